@@ -1,0 +1,67 @@
+const lower = Command { id: CommandId { priority: 3, sender: 7, sequence: 0 }, payload: "lower" }
+const stop = Command { id: CommandId { priority: 0, sender: 8, sequence: 0 }, payload: "stop" }
+
+fn controller() -> Controller { Controller(1, reaction: 100) }
+
+fn Controller.payloads(self) -> List<Text> {
+  @delivered.map(delivery => delivery.arrival.command.payload)
+}
+
+test "a command is held until its confirmation arrives" {
+  var section = controller()
+  section.observe(:received(:command(lower)), 520)
+  expect section.delivered.is_empty()
+
+  section.observe(:received(:confirmation(lower.id)), 840)
+  expect section.delivered == [Delivery { arrival: Arrival { command: lower, at: 520 }, at: 840 }]
+}
+
+test "a confirmed command waits for an earlier one" {
+  var section = controller()
+  section.observe(:received(:command(lower)), 520)
+  section.observe(:received(:command(stop)), 1000)
+  section.observe(:received(:confirmation(stop.id)), 1320)
+  expect section.delivered.is_empty()
+
+  section.observe(:received(:confirmation(lower.id)), 1640)
+  expect section.payloads() == ["lower", "stop"]
+}
+
+test "a duplicate moves to the back, and is delivered once" {
+  var section = controller()
+  section.observe(:received(:command(lower)), 600)
+  section.observe(:received(:command(stop)), 1080)
+  section.observe(:received(:confirmation(stop.id)), 1400)
+  section.observe(:received(:command(lower)), 1920)
+  expect section.payloads() == ["stop"]
+
+  section.observe(:received(:confirmation(lower.id)), 2240)
+  section.observe(:received(:confirmation(lower.id)), 2560)
+  expect section.payloads() == ["stop", "lower"]
+}
+
+test "a sender retries its command, and then its confirmation, until each goes through" {
+  var cab = controller()
+  id = cab.issue(3, "lower")
+  frame = Frame.command(Command { id, payload: "lower" })
+  cab.observe(:error, 600)
+  expect cab.offer(600) == frame
+
+  cab.observe(:sent(frame), 1120)
+  expect cab.offer(1219) is none
+  expect cab.offer(1220) == :confirmation(id)
+
+  cab.observe(:error, 1620)
+  expect cab.offer(1620) == :confirmation(id) and cab.delivered.is_empty()
+
+  cab.observe(:sent(:confirmation(id)), 1940)
+  expect cab.offer(1940) is none and cab.payloads() == ["lower"]
+}
+
+test "a sender offers its most urgent command, and the oldest of those" {
+  var cab = controller()
+  _ = cab.issue(5, "slow")
+  first = cab.issue(2, "first")
+  _ = cab.issue(2, "second")
+  expect cab.offer(0) == :command(Command { id: first, payload: "first" })
+}
