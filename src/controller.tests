@@ -1,7 +1,10 @@
 const lower = Command { id: CommandId { priority: 3, sender: 7, sequence: 0 }, payload: "lower" }
 const stop = Command { id: CommandId { priority: 0, sender: 8, sequence: 0 }, payload: "stop" }
 
-fn controller() -> Controller { Controller(1, reaction: 100) }
+// It holds a command for 3 * (100 + 640) = 2220 microseconds of quiet time.
+fn controller() -> Controller {
+  Controller(1, reaction: 100, tuning: Tuning { fault_limit: 2, slowest_reaction: 100 })
+}
 
 fn Controller.payloads(self) -> List<Text> {
   @delivered.map(delivery => delivery.arrival.command.payload)
@@ -64,4 +67,54 @@ test "a sender offers its most urgent command, and the oldest of those" {
   first = cab.issue(2, "first")
   _ = cab.issue(2, "second")
   expect cab.offer(0) == :command(Command { id: first, payload: "first" })
+}
+
+test "a receiver repeats a confirmation once" {
+  var section = controller()
+  section.observe(:received(:command(lower)), 520)
+  section.observe(:received(:confirmation(lower.id)), 840)
+  expect section.alarm(840) == 940
+  expect section.offer(940) == :confirmation(lower.id)
+
+  section.observe(:sent(:confirmation(lower.id)), 1260)
+  section.observe(:received(:confirmation(lower.id)), 1580)
+  expect section.offer(9000) is none and section.alarm(1580) is none
+}
+
+test "a receiver drops its repeat when it has heard more copies than the fault limit" {
+  var section = controller()
+  section.observe(:received(:command(lower)), 520)
+  section.observe(:received(:confirmation(lower.id)), 840)
+  section.observe(:received(:confirmation(lower.id)), 1160)
+  expect section.offer(1160) == :confirmation(lower.id)
+
+  section.observe(:received(:confirmation(lower.id)), 1480)
+  expect section.offer(1480) is none
+}
+
+test "an unconfirmed command is discarded on time, which frees those behind it" {
+  var section = controller()
+  section.observe(:received(:command(lower)), 520)
+  section.observe(:received(:command(stop)), 1000)
+  section.observe(:received(:confirmation(stop.id)), 1320)
+  section.observe(:sent(:confirmation(stop.id)), 1640)
+  section.observe(:error, 2040)
+
+  // So far, only the 480 microseconds of the second command have counted.
+  expect section.alarm(2040) == 2040 + 2220 - 480
+  section.observe(:silence(1739), 3779)
+  expect section.discarded.is_empty() and section.delivered.is_empty()
+
+  section.observe(:silence(1), 3780)
+  expect section.discarded == [Discard { id: lower.id, at: 3780 }]
+  expect section.payloads() == ["stop"]
+}
+
+test "a command whose copy was discarded is still delivered if it's retransmitted" {
+  var section = controller()
+  section.observe(:received(:command(lower)), 600)
+  section.observe(:silence(2220), 2820)
+  section.observe(:received(:command(lower)), 3340)
+  section.observe(:received(:confirmation(lower.id)), 3660)
+  expect section.discarded.size == 1 and section.payloads() == ["lower"]
 }

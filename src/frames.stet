@@ -4,6 +4,11 @@
 // A time since the start of a run, or a length of time, in microseconds.
 pub type Micros = Int where it >= 0
 
+// Returns the earlier of two times, where none means never.
+pub fn earlier(a: Micros?, b: Micros?) -> Micros? {
+  if a is some(first) and b is some(second) { min(first, second) } else { a else b }
+}
+
 pub type Address = u8
 
 // 0 is the most urgent.
