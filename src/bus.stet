@@ -1,0 +1,129 @@
+// The simulated bus: it picks the most urgent frame, and tells each working controller what that
+// controller would observe. Its caller chooses the traffic and the faults.
+import ./controller { Controller, FaultLimit, Observation, Reaction, Tuning }
+import ./frames { Address, CommandId, Frame, Micros, Payload, Priority }
+
+// A controller's place on the bus. Its address is its index.
+pub data Station { controller: Controller, died_at: Micros? = none }
+
+// An error so late in a frame that the receivers which aren't listed have already accepted it.
+// Its senders notice the error either way.
+pub data LateError { rejected_by: List<Address> }
+
+pub data Transmission {
+  frame: Frame,
+  start: Micros,
+  end: Micros,
+  senders: List<Address>,
+  error: LateError?,
+}
+
+pub type Bus {
+  pub readonly tuning: Tuning,
+  pub readonly stations: List<Station>,
+  pub readonly now: Micros = 0,
+
+  // The most errors that have hit the confirmations of one command.
+  pub readonly most_errors: Size = 0,
+  confirmation_errors: Map<CommandId, Size> = Map(),
+}
+
+pub const max_controllers = 256
+
+// Makes a bus with one controller for each reaction time.
+pub fn Bus.new(reactions: [Reaction], fault_limit: FaultLimit) -> Bus {
+  require reactions.size <= max_controllers
+
+  tuning = Tuning { fault_limit, slowest_reaction: reactions.max() else 0 }
+  var stations = List<Station>()
+  for index, reaction in reactions {
+    stations.push(Station { controller: Controller(Address(index), reaction, tuning) })
+  }
+
+  Bus { tuning, stations }
+}
+
+pub fn Station.is_working(self) -> Bool { @died_at is none }
+
+pub fn Bus.is_within_limit(self) -> Bool { @most_errors <= @tuning.fault_limit }
+
+// A dead controller takes the command too, but never sends it.
+pub fn Bus.issue(edit self, sender: Address, priority: Priority, payload: Payload) -> CommandId {
+  require sender < @stations.size
+
+  @stations[sender].controller.issue(priority, payload)
+}
+
+pub fn Bus.kill(edit self, address: Address) {
+  require address < @stations.size
+
+  if @stations[address].is_working() { @stations[address].died_at = @now }
+}
+
+fn Station.offer(self, now: Micros) -> Frame? {
+  if @is_working() { @controller.offer(now) } else { none }
+}
+
+// Returns the frame that would win the bus now.
+pub fn Bus.arbitrate(self) -> Frame? {
+  var winner: Frame? = none
+  for station in @stations {
+    offer = station.offer(@now) else continue
+    if winner is not some(other) or offer.outranks(other) { winner = offer }
+  }
+
+  winner
+}
+
+// Carries the winning frame, or returns none if nobody has anything to send.
+pub fn Bus.transmit(edit self, error: LateError?) -> Transmission? {
+  frame = try @arbitrate()
+  start = @now
+  end = start + frame.duration() + if error is none { 0 } else { frames.error_time }
+
+  var senders = List<Address>()
+  for edit station in @stations {
+    if not station.is_working() { continue }
+    address = station.controller.address
+    is_sender = station.offer(start) == frame
+    if is_sender { senders.push(address) }
+    station.controller.observe(observation(frame, error, address, is_sender), end)
+  }
+
+  if error is not none and frame is :confirmation(id) {
+    errors = (@confirmation_errors.get(id) else 0) + 1
+    @confirmation_errors[id] = errors
+    @most_errors = max(@most_errors, errors)
+  }
+
+  @now = end
+  Transmission { frame, start, end, senders, error }
+}
+
+fn observation(frame: Frame, error: LateError?, address: Address, is_sender: Bool) -> Observation {
+  if error is some(late) and (is_sender or late.rejected_by.has(address)) { return :error }
+  if is_sender { :sent(frame) } else { :received(frame) }
+}
+
+// Returns when a working controller will next have something to do if the bus stays idle.
+pub fn Bus.alarm(self) -> Micros? {
+  var alarm: Micros? = none
+  for station in @stations {
+    if station.is_working() {
+      alarm = frames.earlier(alarm, station.controller.alarm(@now))
+    }
+  }
+
+  alarm
+}
+
+// Leaves the bus idle until that time, or until a controller's alarm if that comes first.
+pub fn Bus.wait(edit self, until: Micros) {
+  end = min(until, @alarm() else until)
+  if end <= @now { return }
+  for edit station in @stations {
+    if station.is_working() { station.controller.observe(:silence(end - @now), end) }
+  }
+
+  @now = end
+}
