@@ -1,0 +1,87 @@
+// Plays a scenario's traffic and faults on a bus, until nothing more can happen.
+import ./bus { Bus, LateError, Transmission }
+import ./controller { FaultLimit, Reaction }
+import ./frames { Address, Command, Micros, Payload, Priority }
+
+pub data Member { name: Text, reaction: Reaction = 0 }
+
+pub data Send { at: Micros, sender: Address, priority: Priority, payload: Payload }
+
+// Frames are numbered in the order that the bus carries them, including those that an error hits.
+pub type FrameNumber = Int where it >= 1
+
+pub type Fault =
+  | error(FrameNumber, LateError)
+  | death_after(Address, FrameNumber)
+  | death_at(Address, Micros)  // If the bus is busy then, the death comes when that frame ends.
+
+// A controller's address is its index in `members`.
+pub data Scenario {
+  members: List<Member>,
+  fault_limit: FaultLimit,
+  traffic: List<Send>,
+  faults: List<Fault> = [],
+}
+
+pub data Issued { command: Command, at: Micros }
+
+pub data Run { bus: Bus, issued: List<Issued> = [], log: List<Transmission> = [] }
+
+// A scenario's faults, arranged by when they strike.
+data Schedule {
+  errors: Map<FrameNumber, LateError> = Map(),
+  deaths_after: Map<FrameNumber, List<Address>> = Map(),
+  deaths_at: List<(Micros, Address)> = [],  // The next one is last.
+}
+
+fn Schedule.new(faults: [Fault]) -> Schedule {
+  var schedule = Schedule {}
+  for fault in faults {
+    match fault {
+      :error(frame, error) => {
+        edit merged = schedule.errors.get_or_insert(frame, LateError { rejected_by: [] })
+        merged.rejected_by.extend(error.rejected_by)
+      }
+      :death_after(address, frame) => schedule.deaths_after.get_or_insert(frame, []).push(address)
+      :death_at(address, at) => schedule.deaths_at.push((at, address))
+    }
+  }
+
+  schedule.deaths_at.sort_by(((at, _)) => -at)
+  schedule
+}
+
+pub fn simulate(scenario: Scenario) -> Run {
+  reactions = scenario.members.map(member => member.reaction)
+  traffic = scenario.traffic.sorted_by(send => send.at)
+  var run = Run { bus: Bus(reactions, scenario.fault_limit) }
+  var schedule = Schedule(scenario.faults)
+  loop {
+    while schedule.deaths_at.last() is some((at, address)) and at <= run.bus.now {
+      run.bus.kill(address)
+      _ = schedule.deaths_at.pop()
+    }
+
+    while traffic.get(run.issued.size) is some(send) and send.at <= run.bus.now { run.issue(send) }
+
+    number = run.log.size + 1
+    if run.bus.transmit(schedule.errors.get(number)) is some(transmission) {
+      run.log.push(transmission)
+      for address in schedule.deaths_after.get(number) else [] { run.bus.kill(address) }
+    } else {
+      next_death = schedule.deaths_at.last().map(((at, _)) => at)
+      next_event = frames.earlier(traffic.get(run.issued.size)?.at, next_death)
+      run.bus.wait(frames.earlier(next_event, run.bus.alarm()) else return run)
+    }
+  }
+}
+
+fn Run.issue(edit self, send: Send) {
+  id = @bus.issue(send.sender, send.priority, send.payload)
+  @issued.push(Issued { command: Command { id, payload: send.payload }, at: send.at })
+}
+
+// Returns what a controller delivered, in order.
+pub fn Run.commands_of(self, address: Int) -> List<Command> {
+  @bus.stations[address].controller.delivered.map(delivery => delivery.arrival.command)
+}

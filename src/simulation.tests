@@ -1,0 +1,46 @@
+fn run(traffic: List<Send>, faults: List<Fault> = []) -> Run {
+  members = ["cab", "left", "right"].map(name => Member { name })
+  simulate(Scenario { members, fault_limit: 2, traffic, faults })
+}
+
+fn from_cab(at: Micros, payload: Payload) -> Send { Send { at, sender: 0, priority: 3, payload } }
+
+fn Run.payloads(self, address: Int) -> List<Text> {
+  @commands_of(address).map(command => command.payload)
+}
+
+test "a run with no traffic ends at once" { expect run([]).bus.now == 0 }
+
+test "traffic is played in the order of its times, and ties keep their order" {
+  result = run([from_cab(9000, "c"), from_cab(100, "a"), from_cab(100, "b")])
+  expect result.payloads(each(0..3)) == ["a", "b", "c"]
+  expect result.log.map(frame => frame.start) == [100, 460, 780, 1100, 1460, 1780, 9000, 9360, 9680]
+}
+
+test "two errors in one frame are one error with both lists" {
+  faults: List<Fault> = [
+    :error(1, LateError { rejected_by: [1] }),
+    :error(1, LateError { rejected_by: [2] }),
+  ]
+  result = run([from_cab(0, "a")], faults)
+  expect result.log[0].error == LateError { rejected_by: [1, 2] }
+  expect result.log.size == 4
+}
+
+test "a death during a frame comes when that frame ends" {
+  result = run([from_cab(0, "a")], [:death_at(0, 100)])
+  expect result.bus.stations[0].died_at == 360
+  expect result.log.size == 1 and result.payloads(each(0..3)) == []
+}
+
+test "a controller that dies on an idle bus sends nothing more" {
+  result = run([from_cab(0, "a"), from_cab(5000, "b")], [:death_at(0, 5000), :death_at(1, 2000)])
+  expect result.bus.stations.map(station => station.died_at) == [5000, 2000, none]
+  expect result.payloads(2) == ["a"] and result.issued.size == 2
+}
+
+test "a controller that dies after a frame has still seen that frame" {
+  result = run([from_cab(0, "a")], [:death_after(1, 2)])
+  expect result.bus.stations[1].died_at == 680 and result.payloads(1) == ["a"]
+  expect result.log[2].senders == [2]
+}
