@@ -1,7 +1,7 @@
 // Plays a scenario's traffic and faults on a bus, until nothing more can happen.
 import ./bus { Bus, LateError, Transmission }
 import ./controller { FaultLimit, Reaction }
-import ./frames { Address, Command, Micros, Payload, Priority }
+import ./frames { Address, Command, CommandId, Micros, Payload, Priority }
 
 pub data Member { name: Text, reaction: Reaction = 0 }
 
@@ -84,4 +84,15 @@ fn Run.issue(edit self, send: Send) {
 // Returns what a controller delivered, in order.
 pub fn Run.commands_of(self, address: Int) -> List<Command> {
   @bus.stations[address].controller.delivered.map(delivery => delivery.arrival.command)
+}
+
+pub fn Run.ids_of(self, address: Int) -> Set<CommandId> {
+  Set.of(@bus.stations[address].controller.delivered.map(delivery => delivery.arrival.command.id))
+}
+
+// Returns the controllers that never died.
+pub fn Run.working(self) -> List<Address> {
+  @bus.stations.filter_map(station => {
+    if station.is_working() { station.controller.address } else { none }
+  })
 }
