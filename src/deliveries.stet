@@ -1,0 +1,113 @@
+// The part of a report that says who delivered what, and what became of the other commands.
+import ./frames { Address, Command, CommandId }
+import ./layout { milliseconds, names, titled_table }
+import ./simulation { Member, Run }
+
+// Working controllers that delivered the same commands in the same order. Within the fault limit,
+// they're all in one group.
+data Group { commands: List<Command>, addresses: List<Address> }
+
+fn groups_of(run: Run) -> List<Group> {
+  var groups = List<Group>()
+  for address in run.working() {
+    commands = run.commands_of(address)
+    if edit groups.first_where(group => group.commands == commands) is some(group) {
+      group.addresses.push(address)
+    } else {
+      groups.push(Group { commands, addresses: [address] })
+    }
+  }
+
+  groups
+}
+
+// Returns the report's paragraphs. A summary counts the commands, and doesn't list them.
+pub fn paragraphs(run: Run, members: [Member], is_summary: Bool) -> List<Text> {
+  groups = groups_of(run)
+  var result = List<Text>()
+  for group in groups {
+    title = "{names(group.addresses, members)} delivered {group.commands.size.with_noun("command", "commands")}"
+    result.push(
+      titled_table(title, if is_summary { [] } else { group_rows(group, run, members) }, "rllrrr")
+    )
+  }
+
+  for address, station in run.bus.stations {
+    died_at = station.died_at else continue
+    commands = run.commands_of(address)
+    result.push(
+      "{members[address].name} died at {milliseconds(died_at)} ms, having delivered "
+        + "{describe_dead(commands, groups, is_summary)}\n"
+    )
+  }
+
+  missing = missing_rows(run, groups, members)
+  if missing.size > 1 {
+    title = "No working controller delivered {(missing.size - 1).with_noun("command", "commands")}"
+    result.push(titled_table(title, if is_summary { [] } else { missing }, "llrl"))
+  }
+
+  result
+}
+
+fn group_rows(group: Group, run: Run, members: [Member]) -> List<List<Text>> {
+  issued_at = Map.of(run.issued, issued => (issued.command.id, issued.at))
+  var rows: List<List<Text>> = [["#", "command", "from", "issued ms", "first ms", "last ms"]]
+  for index, command in group.commands {
+    times = group.addresses.map(address => run.bus.stations[address].controller.delivered[index].at)
+    rows.push([
+      "{index + 1}",
+      command.payload,
+      members[command.id.sender].name,
+      milliseconds(issued_at[command.id]),
+      milliseconds(times.min() else panic("a group has a member")),
+      milliseconds(times.max() else panic("a group has a member")),
+    ])
+  }
+
+  rows
+}
+
+// A dead controller's deliveries are usually the start of everybody else's.
+fn describe_dead(commands: [Command], groups: [Group], is_summary: Bool) -> Text {
+  if commands.is_empty() { return "nothing" }
+  if is_summary { return commands.size.with_noun("command", "commands") }
+
+  var shared = 0
+  if groups is [only] {
+    while shared < commands.size and only.commands.get(shared) == commands[shared] { shared += 1 }
+  }
+
+  others = commands[shared..].map(command => command.payload).join(", ")
+  if shared == 0 { return others }
+  start = "the first {shared} of those"
+  if others.is_empty() { start } else { "{start}, and then {others}" }
+}
+
+fn missing_rows(run: Run, groups: [Group], members: [Member]) -> List<List<Text>> {
+  delivered = Set.of(groups.flat_map(group => group.commands.map(command => command.id)))
+  transmitted = Set.of(run.log.map(transmission => transmission.frame.id()))
+  var discarded_by = Map<CommandId, List<Address>>()
+  for address in run.working() {
+    for discard in run.bus.stations[address].controller.discarded {
+      discarded_by.get_or_insert(discard.id, []).push_unique(address)
+    }
+  }
+
+  var rows: List<List<Text>> = [["command", "from", "issued ms", "fate"]]
+  for issued in run.issued {
+    id = issued.command.id
+    if delivered.has(id) { continue }
+    fate = if discarded_by.get(id) is some(addresses) {
+      "discarded by {names(addresses, members)}"
+    } else if transmitted.has(id) {
+      "reached none of them"
+    } else {
+      "never sent"
+    }
+
+    rows.push([issued.command.payload, members[id.sender].name, milliseconds(issued.at), fate])
+  }
+
+  rows
+}

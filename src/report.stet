@@ -1,0 +1,26 @@
+// Describes a finished run.
+import ./audit { Rule }
+import ./deliveries
+import ./simulation { Member, Run }
+
+pub data Detail { is_summary: Bool = false }
+
+pub fn describe(run: Run, members: [Member], broken: [Rule], detail: Detail) -> Text {
+  var paragraphs = deliveries.paragraphs(run, members, detail.is_summary)
+  paragraphs.push(fault_summary(run) + verdict(broken))
+  paragraphs.join("\n")
+}
+
+fn fault_summary(run: Run) -> Text {
+  errors = run.log.count(transmission => transmission.error is not none)
+  deaths = run.bus.stations.count(station => not station.is_working())
+  side = if run.bus.is_within_limit() { "Within" } else { "OVER" }
+  "Faults: {errors.with_noun("error", "errors")} and {deaths.with_noun("death", "deaths")}\n"
+    + "{side} the fault limit of {run.bus.tuning.fault_limit}: "
+    + "the worst-hit command had {run.bus.most_errors.with_noun("error", "errors")} in its confirmations\n"
+}
+
+pub fn verdict(broken: [Rule]) -> Text {
+  if broken.is_empty() { return "Every rule held\n" }
+  broken.map(rule => "BROKEN: {rule.promise}\n").join("")
+}
