@@ -23,6 +23,13 @@ const planter_report = """
     command  from      issued ms  fate
     raise    headland     10.000  discarded by left, right
 
+  Bus load was 49.1% over 10.600 ms:
+    use                     frames  busy ms   load
+    commands                     4    2.360  22.3%
+    retransmitted commands       1    0.520   4.9%
+    confirmations                3    1.040   9.8%
+    repeated confirmations       4    1.280  12.1%
+
   Faults: 3 errors and 2 deaths
   Within the fault limit of 1: the worst-hit command had 1 error in its confirmations
   Every rule held
@@ -37,6 +44,13 @@ const over_limit_report = """
   right delivered 0 commands
 
   cab died at 0.920 ms, having delivered nothing
+
+  Bus load was 100.0% over 0.920 ms:
+    use                     frames  busy ms   load
+    commands                     1    0.520  56.5%
+    retransmitted commands       0    0.000   0.0%
+    confirmations                1    0.400  43.5%
+    repeated confirmations       0    0.000   0.0%
 
   Faults: 1 error and 1 death
   OVER the fault limit of 0: the worst-hit command had 1 error in its confirmations

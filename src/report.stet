@@ -1,12 +1,14 @@
 // Describes a finished run.
 import ./audit { Rule }
 import ./deliveries
+import ./load
 import ./simulation { Member, Run }
 
 pub data Detail { is_summary: Bool = false }
 
 pub fn describe(run: Run, members: [Member], broken: [Rule], detail: Detail) -> Text {
   var paragraphs = deliveries.paragraphs(run, members, detail.is_summary)
+  paragraphs.push(load.paragraph(run.log))
   paragraphs.push(fault_summary(run) + verdict(broken))
   paragraphs.join("\n")
 }
