@@ -13,6 +13,7 @@ type Action =
 
 data RunOptions {
   summary: Bool,  // count the commands, and don't list them
+  frames: Bool,   // list every frame that the bus carried
 }
 
 Action is cli.Cli
@@ -42,7 +43,7 @@ data BadInput { message: Text }
 fn play(scenario: Scenario, options: RunOptions) -> Answer {
   run = simulation.simulate(scenario)
   broken = audit.broken_rules(run)
-  detail = report.Detail { is_summary: options.summary }
+  detail = report.Detail { is_summary: options.summary, lists_frames: options.frames }
   Answer {
     text: report.describe(run, scenario.members, broken, detail),
     exit: if broken.is_empty() { :rules_held } else { :rule_broken },

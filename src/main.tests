@@ -71,6 +71,13 @@ test "a broken rule is reported, with exit code 1" with scenarios {
   })
 }
 
+test "--frames puts the list of frames before the report" with scenarios {
+  with_tool(() => {
+    printed = run_command("run planter --frames").stdout
+    expect printed.starts_with("The bus carried 12 frames:") and printed.ends_with(planter_report)
+  })
+}
+
 test "a summary only counts the commands" with scenarios {
   with_tool(() => {
     printed = run_command("run planter --summary").stdout

@@ -3,11 +3,14 @@ import ./audit { Rule }
 import ./deliveries
 import ./load
 import ./simulation { Member, Run }
+import ./timeline
 
-pub data Detail { is_summary: Bool = false }
+pub data Detail { is_summary: Bool = false, lists_frames: Bool = false }
 
 pub fn describe(run: Run, members: [Member], broken: [Rule], detail: Detail) -> Text {
-  var paragraphs = deliveries.paragraphs(run, members, detail.is_summary)
+  var paragraphs = List<Text>()
+  if detail.lists_frames { paragraphs.push(timeline.paragraph(run, members)) }
+  paragraphs.append(deliveries.paragraphs(run, members, detail.is_summary))
   paragraphs.push(load.paragraph(run.log))
   paragraphs.push(fault_summary(run) + verdict(broken))
   paragraphs.join("\n")

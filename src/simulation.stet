@@ -96,3 +96,12 @@ pub fn Run.working(self) -> List<Address> {
     if station.is_working() { station.controller.address } else { none }
   })
 }
+
+// Returns the controllers that were listening to a frame of this run.
+pub fn Run.receivers(self, transmission: Transmission) -> List<Address> {
+  @bus.stations.filter_map(station => {
+    address = station.controller.address
+    was_dead = station.died_at is some(death) and death <= transmission.start
+    if was_dead or transmission.senders.has(address) { none } else { address }
+  })
+}
