@@ -3,6 +3,7 @@ import cli
 import io
 import system
 import ./audit
+import ./random_faults { Budget }
 import ./report
 import ./scenario_file
 import ./simulation { Scenario }
@@ -12,8 +13,11 @@ type Action =
   | run(scenario: cli.FileOrDash, RunOptions)  // play a scenario, and print what happened
 
 data RunOptions {
-  summary: Bool,  // count the commands, and don't list them
-  frames: Bool,   // list every frame that the bus carried
+  errors: Size = 0,  // add up to this many late errors, at random
+  deaths: Size = 0,  // kill up to this many senders, at random
+  seed: Int = 1,     // choose other random faults
+  summary: Bool,     // count the commands, and don't list them
+  frames: Bool,      // list every frame that the bus carried
 }
 
 Action is cli.Cli
@@ -40,14 +44,20 @@ fn read_scenario(file: cli.FileOrDash) -> Scenario {
 
 data BadInput { message: Text }
 
-fn play(scenario: Scenario, options: RunOptions) -> Answer {
+fn play(take scenario: Scenario, options: RunOptions) -> Answer {
+  budget = Budget { errors: options.errors, deaths: options.deaths }
+  added = random_faults.choose(scenario, budget, options.seed)
+  scenario.faults.extend(added)
+
   run = simulation.simulate(scenario)
   broken = audit.broken_rules(run)
   detail = report.Detail { is_summary: options.summary, lists_frames: options.frames }
-  Answer {
-    text: report.describe(run, scenario.members, broken, detail),
-    exit: if broken.is_empty() { :rules_held } else { :rule_broken },
+  var text = report.describe(run, scenario.members, broken, detail)
+  if not added.is_empty() and not options.summary {
+    text = "Faults added at random:\n{report.fault_lines(added, scenario.members)}\n{text}"
   }
+
+  Answer { text, exit: if broken.is_empty() { :rules_held } else { :rule_broken } }
 }
 
 fn perform(action: Action) -> Answer {

@@ -2,7 +2,8 @@
 import ./audit { Rule }
 import ./deliveries
 import ./load
-import ./simulation { Member, Run }
+import ./scenario_file
+import ./simulation { Fault, Member, Run }
 import ./timeline
 
 pub data Detail { is_summary: Bool = false, lists_frames: Bool = false }
@@ -28,4 +29,9 @@ fn fault_summary(run: Run) -> Text {
 pub fn verdict(broken: [Rule]) -> Text {
   if broken.is_empty() { return "Every rule held\n" }
   broken.map(rule => "BROKEN: {rule.promise}\n").join("")
+}
+
+// Lists faults as lines that can be pasted into a scenario.
+pub fn fault_lines(faults: [Fault], members: [Member]) -> Text {
+  faults.map(fault => "  {scenario_file.fault_line(fault, members)}\n").join("")
 }

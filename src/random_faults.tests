@@ -1,0 +1,35 @@
+import ./scenario_file
+
+fn busy() -> Scenario {
+  scenario_file.parse("""
+    controller cab
+    controller left
+    controller right
+    send cab rate priority 3 at 0ms every 2ms times 10
+    send left ok priority 5 at 0ms every 3ms times 10
+    """)
+}
+
+test "the budget is spent exactly, and a seed repeats" (seed: Int) {
+  budget = Budget { errors: 5, deaths: 2 }
+  faults = choose(busy(), budget, seed)
+  expect faults.size == 7 and faults.count(fault => fault is :error(_, _)) == 5
+  expect choose(busy(), budget, seed) == faults
+}
+
+test "a death takes a sender just after its error" (seed: Int) {
+  faults = choose(busy(), Budget { errors: 1, deaths: 1 }, seed)
+  [:error(frame, _), :death_after(address, last_frame)] = faults else panic("wrong kinds of fault")
+  run = simulate(Scenario { ..busy(), faults })
+  expect last_frame == frame and run.log[frame - 1].senders.has(address)
+}
+
+test "a huge budget stops when the frames and the controllers run out" {
+  faults = choose(busy(), Budget { errors: 1 << 40, deaths: 1 << 40 }, 1)
+  expect faults.count(fault => fault is :error(_, _)) == simulate(busy()).log.size
+  expect faults.count(fault => fault is :death_after(_, _)) <= 3
+}
+
+test "a scenario with no traffic gets no faults" {
+  expect choose(Scenario { ..busy(), traffic: [] }, Budget { errors: 3, deaths: 3 }, 1) == []
+}
