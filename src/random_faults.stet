@@ -1,7 +1,8 @@
 // Chooses faults for a scenario at random. The same seed always gives the same ones.
 import random { Rng }
 import ./bus { LateError }
-import ./simulation { Fault, Run, Scenario, simulate }
+import ./frames { Address }
+import ./simulation { Fault, FrameNumber, Run, Scenario, simulate }
 
 pub data Budget { errors: Size, deaths: Size }
 
@@ -13,8 +14,11 @@ pub fn choose(scenario: Scenario, budget: Budget, seed: Int) -> List<Fault> {
     faulty.faults.append(errors(simulate(faulty), budget.errors, edit rng))
   }
 
+  var victims = List<Address>()
   for _ in 0..budget.deaths {
-    faulty.faults.push(death(simulate(faulty), edit rng) else break)
+    (victim, frame) = death(simulate(faulty), victims, edit rng) else break
+    victims.push(victim)
+    faulty.faults.push(:death_after(victim, frame))
   }
 
   faulty.faults.split_off(scenario.faults.size)
@@ -32,14 +36,15 @@ fn errors(run: Run, count: Size, edit rng: Rng) -> List<Fault> {
   faults
 }
 
-// Kills a sender when it hurts most, which is before it can retry. If no error is left to follow,
-// any frame will do.
-fn death(run: Run, edit rng: Rng) -> Fault? {
-  var after_errors = List<Fault>(), others = List<Fault>()
+// Picks a sender to die when it hurts most, which is before it can retry. If no error is left to
+// follow, any frame will do.
+fn death(run: Run, victims: [Address], edit rng: Rng) -> (Address, FrameNumber)? {
+  spared = run.working().filter(address => not victims.has(address))
+  var after_errors = List<(Address, FrameNumber)>(), others = List<(Address, FrameNumber)>()
   for index, transmission in run.log {
-    sender = transmission.senders.first_where(address => run.bus.stations[address].is_working())
+    sender = transmission.senders.first_where(address => spared.has(address)) else continue
     edit candidates = if transmission.error is none { others } else { after_errors }
-    candidates.push(:death_after(sender else continue, index + 1))
+    candidates.push((sender, index + 1))
   }
 
   rng.choice(if after_errors.is_empty() { others } else { after_errors })

@@ -24,8 +24,8 @@ test "a death takes a sender just after its error" (seed: Int) {
   expect last_frame == frame and run.log[frame - 1].senders.has(address)
 }
 
-test "a huge budget stops when the frames and the controllers run out" {
-  faults = choose(busy(), Budget { errors: 1 << 40, deaths: 1 << 40 }, 1)
+test "a huge budget stops when the frames and the controllers run out" (seed: Int) {
+  faults = choose(busy(), Budget { errors: 1 << 40, deaths: 1 << 40 }, seed)
   expect faults.count(fault => fault is :error(_, _)) == simulate(busy()).log.size
   expect faults.count(fault => fault is :death_after(_, _)) <= 3
 }
