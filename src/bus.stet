@@ -45,6 +45,10 @@ pub fn Bus.new(reactions: [Reaction], fault_limit: FaultLimit) -> Bus {
 
 pub fn Station.is_working(self) -> Bool { @died_at is none }
 
+pub fn Station.is_working_after(self, time: Micros) -> Bool {
+  @died_at is not some(death) or time < death
+}
+
 pub fn Bus.is_within_limit(self) -> Bool { @most_errors <= @tuning.fault_limit }
 
 // A dead controller takes the command too, but never sends it.

@@ -3,10 +3,10 @@ import cli
 import io
 import system
 import ./audit
-import ./random_faults { Budget }
+import ./random_faults
 import ./report
 import ./scenario_file
-import ./simulation { Scenario }
+import ./simulation { Budget, Scenario }
 
 // Simulates ordered, all-or-nothing delivery among the controllers on a machinery bus.
 type Action =

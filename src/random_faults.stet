@@ -2,9 +2,7 @@
 import random { Rng }
 import ./bus { LateError }
 import ./frames { Address }
-import ./simulation { Fault, FrameNumber, Run, Scenario, simulate }
-
-pub data Budget { errors: Size, deaths: Size }
+import ./simulation { Budget, Fault, FrameNumber, Run, Scenario, simulate }
 
 // Returns faults to add to the scenario's own. There are fewer than the budget allows if the frames
 // or the senders run out.

@@ -15,6 +15,9 @@ pub type Fault =
   | death_after(Address, FrameNumber)
   | death_at(Address, Micros)  // If the bus is busy then, the death comes when that frame ends.
 
+// How many faults of each kind may be added to a scenario.
+pub data Budget { errors: Size, deaths: Size }
+
 // A controller's address is its index in `members`.
 pub data Scenario {
   members: List<Member>,
@@ -101,7 +104,7 @@ pub fn Run.working(self) -> List<Address> {
 pub fn Run.receivers(self, transmission: Transmission) -> List<Address> {
   @bus.stations.filter_map(station => {
     address = station.controller.address
-    was_dead = station.died_at is some(death) and death <= transmission.start
-    if was_dead or transmission.senders.has(address) { none } else { address }
+    was_working = station.is_working_after(transmission.start)
+    if was_working and not transmission.senders.has(address) { address } else { none }
   })
 }

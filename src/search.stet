@@ -1,0 +1,98 @@
+// Plays a scenario with every way of adding a few faults to it.
+//
+// A fault changes nothing before its own frame. So faults are added in the order that they strike,
+// each to a run that already has the earlier ones, and every combination comes up exactly once.
+import ./audit { Rule }
+import ./bus { LateError }
+import ./frames { Address }
+import ./simulation { Budget, Fault, Run, Scenario, simulate }
+
+pub data Tally { runs: Size = 0, broken: Size = 0 }
+
+pub data Example { added: List<Fault>, broken: List<Rule> }
+
+pub data Findings {
+  within_limit: Tally = Tally {},
+  over_limit: Tally = Tally {},
+  example: Example? = none,  // A run that broke a rule with the fewest added faults.
+  is_complete: Bool = true,
+}
+
+// When a fault strikes. A frame's error has the turn 0, and the deaths after it come by address.
+data Place { frame: Int, turn: Int }
+
+Place is Ordered
+
+type Search { scenario: Scenario, runs_left: Size, findings: Findings = Findings {} }
+
+pub fn search(scenario: Scenario, budget: Budget, max_runs: Size) -> Findings {
+  var state = Search { scenario, runs_left: max_runs }
+  state.explore([], Place { frame: 0, turn: 0 }, budget)
+  state.findings
+}
+
+// Plays these faults, and then adds each fault that can follow the latest of them.
+fn Search.explore(edit self, added: List<Fault>, latest: Place, budget: Budget) {
+  if @runs_left == 0 {
+    @findings.is_complete = false
+    return
+  }
+
+  @runs_left -= 1
+  run = simulate(Scenario { ..@scenario, faults: @scenario.faults + added })
+  @findings.record(run, added)
+
+  for index, transmission in run.log {
+    frame = index + 1
+    if budget.errors > 0 and transmission.error is none and latest.frame < frame {
+      @explore_errors(added, frame, run.receivers(transmission), budget)
+    }
+
+    if budget.deaths == 0 { continue }
+    for address, station in run.bus.stations {
+      place = Place { frame, turn: 1 + address }
+      if latest < place and station.is_working_after(transmission.end) {
+        death = Fault.death_after(Address(address), frame)
+        @explore(added + [death], place, Budget { ..budget, deaths: budget.deaths - 1 })
+      }
+    }
+  }
+}
+
+// Tries an error in this frame with every set of receivers that could reject it.
+fn Search.explore_errors(
+  edit self,
+  added: List<Fault>,
+  frame: Int,
+  receivers: [Address],
+  budget: Budget,
+) {
+  var rejected_by = List<Address>()
+  while @findings.is_complete {
+    error = Fault.error(frame, LateError { rejected_by })
+    @explore(
+      added + [error],
+      Place { frame, turn: 0 },
+      Budget { ..budget, errors: budget.errors - 1 },
+    )
+    rejected_by = next_subset(rejected_by, receivers) else return
+  }
+}
+
+// Counts upward in binary, with a bit for each address in `all`, which is in ascending order.
+fn next_subset(subset: [Address], all: [Address]) -> List<Address>? {
+  lowest_missing = try all.first_where(address => not subset.has(address))
+  [lowest_missing] + subset.filter(address => address > lowest_missing)
+}
+
+fn Findings.record(edit self, run: Run, added: List<Fault>) {
+  broken = audit.broken_rules(run)
+  edit tally = if run.bus.is_within_limit() { @within_limit } else { @over_limit }
+  tally.runs += 1
+  if broken.is_empty() { return }
+
+  tally.broken += 1
+  if @example is not some(best) or added.size < best.added.size {
+    @example = Example { added, broken }
+  }
+}
