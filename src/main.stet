@@ -6,11 +6,13 @@ import ./audit
 import ./random_faults
 import ./report
 import ./scenario_file
+import ./search
 import ./simulation { Budget, Scenario }
 
 // Simulates ordered, all-or-nothing delivery among the controllers on a machinery bus.
 type Action =
-  | run(scenario: cli.FileOrDash, RunOptions)  // play a scenario, and print what happened
+  | run(scenario: cli.FileOrDash, RunOptions)        // play a scenario, and print what happened
+  | search(scenario: cli.FileOrDash, SearchOptions)  // try every way of adding a few faults
 
 data RunOptions {
   errors: Size = 0,  // add up to this many late errors, at random
@@ -20,6 +22,16 @@ data RunOptions {
   frames: Bool,      // list every frame that the bus carried
 }
 
+data SearchOptions {
+  errors: Allowance = 1,           // add up to this many late errors
+  deaths: Allowance = 1,           // add up to this many deaths
+  max_runs: RunCount = 1_000_000,  // give up after this many runs
+}
+
+// A search recurses once for each fault.
+type Allowance = Int where 0 <= it <= 255
+type RunCount = Size where it >= 1
+
 Action is cli.Cli
 
 table Exit    | code: u8 {
@@ -27,6 +39,7 @@ table Exit    | code: u8 {
   rule_broken | 1
   bad_input   | 2
   output_lost | 3
+  gave_up     | 4
 }
 
 data Answer { text: Text, exit: Exit }
@@ -60,9 +73,24 @@ fn play(take scenario: Scenario, options: RunOptions) -> Answer {
   Answer { text, exit: if broken.is_empty() { :rules_held } else { :rule_broken } }
 }
 
+fn try_all(scenario: Scenario, options: SearchOptions) -> Answer {
+  budget = Budget { errors: options.errors, deaths: options.deaths }
+  findings = search.search(scenario, budget, options.max_runs)
+  exit: Exit = if findings.example is not none {
+    :rule_broken
+  } else if findings.is_complete {
+    :rules_held
+  } else {
+    :gave_up
+  }
+
+  Answer { text: report.describe_search(findings, scenario, budget), exit }
+}
+
 fn perform(action: Action) -> Answer {
   match action {
     :run(file, options) => play(read_scenario(file), options)
+    :search(file, options) => try_all(read_scenario(file), options)
   }
 }
 

@@ -135,6 +135,37 @@ test "random faults are printed as lines that repeat the run" (seed: u8) with sc
   })
 }
 
+const one_command = """
+  controller cab
+  controller left
+  controller right
+  send cab lower priority 3 at 0ms
+
+  """
+
+test "a search counts its runs, and exits with 4 if it gave up" with scenarios {
+  with_tool(() => {
+    expect run_command("search - --deaths 0", input: one_command).stdout.lines() == [
+      "Tried every way of adding up to 1 error and 0 deaths",
+      "Within the fault limit of 2: 11 runs, of which 0 broke a rule",
+      "Over it: 0 runs, of which 0 broke a rule",
+    ]
+    expect run_command("search -", input: one_command).exit_code == 0
+
+    stopped = run_command("search - --max-runs 5", input: one_command)
+    expect stopped.exit_code == 4 and stopped.stdout.starts_with("GAVE UP")
+  })
+}
+
+test "a search prints faults that break a rule, with exit code 1" with scenarios {
+  with_tool(() => {
+    found = run_command("search -", input: one_command + "limit 0")
+    expect found.exit_code == 1
+    expect found.stdout.contains("add:\n  error frame 2 left\n  die cab after frame 2\nBROKEN: ")
+    expect run_command("search over").stdout.contains("breaks a rule with nothing added")
+  })
+}
+
 fn refusal(message: Str) -> CommandResult {
   CommandResult { exit_code: 2, stderr: "sections: {message}\n" }
 }

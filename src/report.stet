@@ -1,9 +1,10 @@
-// Describes a finished run.
+// Describes a finished run or search.
 import ./audit { Rule }
 import ./deliveries
 import ./load
 import ./scenario_file
-import ./simulation { Fault, Member, Run }
+import ./search { Findings, Tally }
+import ./simulation { Budget, Fault, Member, Run, Scenario }
 import ./timeline
 
 pub data Detail { is_summary: Bool = false, lists_frames: Bool = false }
@@ -17,16 +18,42 @@ pub fn describe(run: Run, members: [Member], broken: [Rule], detail: Detail) -> 
   paragraphs.join("\n")
 }
 
+pub fn describe_search(findings: Findings, scenario: Scenario, budget: Budget) -> Text {
+  faults = count_faults(budget.errors, budget.deaths)
+  start = if findings.is_complete { "Tried every way" } else { "GAVE UP before trying every way" }
+  var text = "{start} of adding up to {faults}\n"
+  text.add("Within the fault limit of {scenario.fault_limit}: {tally_line(findings.within_limit)}")
+  text.add("Over it: {tally_line(findings.over_limit)}")
+  example = findings.example else return text
+
+  if example.added.is_empty() {
+    text.add("\nThe scenario breaks a rule with nothing added\n")
+  } else {
+    text.add("\nOne of the shortest ways to break a rule is to add:\n")
+    text.add(fault_lines(example.added, scenario.members))
+  }
+
+  text + verdict(example.broken)
+}
+
+fn tally_line(tally: Tally) -> Text {
+  "{tally.runs.with_noun("run", "runs")}, of which {tally.broken.with_commas()} broke a rule\n"
+}
+
+fn count_faults(errors: Int, deaths: Int) -> Text {
+  "{errors.with_noun("error", "errors")} and {deaths.with_noun("death", "deaths")}"
+}
+
 fn fault_summary(run: Run) -> Text {
   errors = run.log.count(transmission => transmission.error is not none)
   deaths = run.bus.stations.count(station => not station.is_working())
   side = if run.bus.is_within_limit() { "Within" } else { "OVER" }
-  "Faults: {errors.with_noun("error", "errors")} and {deaths.with_noun("death", "deaths")}\n"
+  "Faults: {count_faults(errors, deaths)}\n"
     + "{side} the fault limit of {run.bus.tuning.fault_limit}: "
     + "the worst-hit command had {run.bus.most_errors.with_noun("error", "errors")} in its confirmations\n"
 }
 
-pub fn verdict(broken: [Rule]) -> Text {
+fn verdict(broken: [Rule]) -> Text {
   if broken.is_empty() { return "Every rule held\n" }
   broken.map(rule => "BROKEN: {rule.promise}\n").join("")
 }

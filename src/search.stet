@@ -53,7 +53,7 @@ fn Search.explore(edit self, added: List<Fault>, latest: Place, budget: Budget) 
       place = Place { frame, turn: 1 + address }
       if latest < place and station.is_working_after(transmission.end) {
         death = Fault.death_after(Address(address), frame)
-        @explore(added + [death], place, Budget { ..budget, deaths: budget.deaths - 1 })
+        @explore(copy added + [death], place, Budget { ..budget, deaths: budget.deaths - 1 })
       }
     }
   }
@@ -71,7 +71,7 @@ fn Search.explore_errors(
   while @findings.is_complete {
     error = Fault.error(frame, LateError { rejected_by })
     @explore(
-      added + [error],
+      copy added + [error],
       Place { frame, turn: 0 },
       Budget { ..budget, errors: budget.errors - 1 },
     )
