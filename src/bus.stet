@@ -1,5 +1,7 @@
 // The simulated bus: it picks the most urgent frame, and tells each working controller what that
 // controller would observe. Its caller chooses the traffic and the faults.
+part proofs/bus
+
 import ./controller { Controller, FaultLimit, Observation, Reaction, Tuning }
 import ./frames { Address, CommandId, Frame, Micros, Payload, Priority }
 
@@ -27,6 +29,7 @@ pub type Bus {
   pub readonly most_errors: Size = 0,
   confirmation_errors: Map<CommandId, Size> = Map(),
 }
+  claim every station in @stations { station.controller.arrivals_are_before(@now + 1) }
 
 pub const max_controllers = 256
 
@@ -70,6 +73,17 @@ fn Station.offer(self, now: Micros) -> Frame? {
 
 // Returns the frame that would win the bus now.
 pub fn Bus.arbitrate(self) -> Frame? {
+  // The winner is a frame that a working controller has ready, and no other such frame outranks it.
+  claim if result is some(frame) {
+    any station in @stations { station.has_ready(frame, @now) }
+  }
+
+  claim every station in @stations {
+    every frame: Frame {
+      if station.has_ready(frame, @now) { result is some(best) and not frame.outranks(best) }
+    }
+  }
+
   var winner: Frame? = none
   for station in @stations {
     offer = station.offer(@now) else continue
@@ -82,31 +96,26 @@ pub fn Bus.arbitrate(self) -> Frame? {
 // Carries the winning frame, or returns none if nobody has anything to send.
 pub fn Bus.transmit(edit self, error: LateError?) -> Transmission? {
   frame = try @arbitrate()
-  start = @now
-  end = start + frame.duration() + if error is none { 0 } else { frames.error_time }
-
-  var senders = List<Address>()
-  for edit station in @stations {
-    if not station.is_working() { continue }
-    address = station.controller.address
-    is_sender = station.offer(start) == frame
-    if is_sender { senders.push(address) }
-    station.controller.observe(observation(frame, error, address, is_sender), end)
-  }
-
+  end = @now + frame.duration() + if error is none { 0 } else { frames.error_time }
+  transmission = Transmission { frame, start: @now, end, senders: @senders_of(frame), error }
   if error is not none and frame is :confirmation(id) {
     errors = (@confirmation_errors.get(id) else 0) + 1
     @confirmation_errors[id] = errors
     @most_errors = max(@most_errors, errors)
   }
 
+  broadcast(edit @stations, :frame(transmission), end)
   @now = end
-  Transmission { frame, start, end, senders, error }
+  transmission
 }
 
-fn observation(frame: Frame, error: LateError?, address: Address, is_sender: Bool) -> Observation {
-  if error is some(late) and (is_sender or late.rejected_by.has(address)) { return :error }
-  if is_sender { :sent(frame) } else { :received(frame) }
+fn Bus.senders_of(self, frame: Frame) -> List<Address> {
+  var senders = List<Address>()
+  for station in @stations {
+    if station.offer(@now) == frame { senders.push(station.controller.address) }
+  }
+
+  senders
 }
 
 // Returns when a working controller will next have something to do if the bus stays idle.
@@ -125,9 +134,38 @@ pub fn Bus.alarm(self) -> Micros? {
 pub fn Bus.wait(edit self, until: Micros) {
   end = min(until, @alarm() else until)
   if end <= @now { return }
-  for edit station in @stations {
-    if station.is_working() { station.controller.observe(:silence(end - @now), end) }
-  }
-
+  broadcast(edit @stations, :silence(end - @now), end)
   @now = end
+}
+
+// A stretch of the bus's time.
+type Event = silence(Micros) | frame(Transmission)
+
+fn Event.seen_from(self, address: Address) -> Observation {
+  match self {
+    :silence(length) => :silence(length)
+    :frame(carried) => {
+      is_sender = carried.senders.has(address)
+      if carried.error is some(late) and (is_sender or late.rejected_by.has(address)) {
+        return :error
+      }
+
+      if is_sender { :sent(carried.frame) } else { :received(carried.frame) }
+    }
+  }
+}
+
+fn broadcast(edit stations: List<Station>, event: Event, end: Micros) {
+  proved require every station in stations { station.controller.arrivals_are_before(end) }
+  claim all_follow(old stations, stations, event, end)
+
+  for index, edit station in stations {
+    invariant stations.size == (old stations).size
+    invariant every i in 0..index { (old stations)[i].leads_to(stations[i], event, end) }
+    invariant every i in index..stations.size { identical(stations[i], (old stations)[i]) }
+
+    if station.is_working() {
+      station.controller.observe(event.seen_from(station.controller.address), end)
+    }
+  }
 }

@@ -7,6 +7,8 @@
 //
 // A sender may die when only some have its confirmation, so whoever hears one repeats it. It may
 // also die before anyone has, so a command is discarded once no confirmation can be on its way.
+part proofs/controller
+
 import sorted { SortedMap }
 import ./frames { Address, Command, CommandId, Frame, Micros, Payload, Priority, longest_frame }
 
@@ -42,10 +44,10 @@ pub data Delivery { arrival: Arrival, at: Micros }
 pub data Discard { id: CommandId, at: Micros }
 
 // `expires_at` is in quiet time.
-data Held { arrival: Arrival, expires_at: Micros, is_confirmed: Bool = false }
+pub data Held { arrival: Arrival, expires_at: Micros, is_confirmed: Bool = false }
 
 // A confirmation that this controller has yet to get through.
-data Owed { ready_at: Micros, copies_heard: Size = 0 }
+pub data Owed { ready_at: Micros, copies_heard: Size = 0 }
 
 pub type Controller {
   pub readonly address: Address,
@@ -57,18 +59,42 @@ pub type Controller {
   // A clock that runs only while the bus is idle or carries a command. It stops for errors and
   // confirmations, since those can keep a confirmation waiting for much longer than one frame.
   quiet_time: Micros = 0,
-  next_sequence: Size = 0,
+  pub readonly next_sequence: Size = 0,
   outbox: SortedMap<CommandId, Payload> = SortedMap.new(),
   held: Map<CommandId, Held> = Map(),
   owed: Map<CommandId, Owed> = Map(),
 }
+  claim @outbox.is_valid()
+  claim every id, held in @held { held.arrival.command.id == id }
+
+  // Commands are delivered in the order that they arrived, and none overtakes one that's held.
+  claim every i in 0..@delivered.size {
+    every j in i + 1..@delivered.size { @delivered[i].arrival.at < @delivered[j].arrival.at }
+  }
+  claim every delivery in @delivered {
+    every _, held in @held { delivery.arrival.at < held.arrival.at }
+  }
+  claim every id, held in @held {
+    every other_id, other in @held { id == other_id or held.arrival.at != other.arrival.at }
+  }
 
 pub fn Controller.new(address: Address, reaction: Reaction, tuning: Tuning) -> Controller {
+  claim result.address == address and result.reaction == reaction and result.tuning == tuning
+  claim result.is_idle() and result.delivered.is_empty()
+
   Controller { address, reaction, tuning }
 }
 
 // Queues a command for every controller, including this one.
 pub fn Controller.issue(edit self, priority: Priority, payload: Payload) -> CommandId {
+  claim result == CommandId { priority, sender: @address, sequence: old @next_sequence }
+  claim @next_sequence == old @next_sequence + 1
+  claim every id: CommandId {
+    @queued(id) == if id == result { payload } else { (old self).queued(id) }
+  }
+
+  claim identical(self, Controller { ..old self, outbox: @outbox, next_sequence: @next_sequence })
+
   id = CommandId { priority, sender: @address, sequence: @next_sequence }
   @next_sequence += 1
   _ = @outbox.put(id, payload)
@@ -77,12 +103,20 @@ pub fn Controller.issue(edit self, priority: Priority, payload: Payload) -> Comm
 
 // Returns the frame that this controller enters in an arbitration that starts now.
 pub fn Controller.offer(self, now: Micros) -> Frame? {
+  claim if result is some(frame) { @has_ready(frame, now) }
+  claim every frame: Frame {
+    if @has_ready(frame, now) { result is some(best) and not frame.outranks(best) }
+  }
+
   if @ready_confirmation(now) is some(id) { return :confirmation(id) }
   next = try @outbox.first()
   :command(Command { id: next.key, payload: next.value })
 }
 
 fn Controller.ready_confirmation(self, now: Micros) -> CommandId? {
+  claim if result is some(id) { @owed.get(id) is some(owed) and owed.ready_at <= now }
+  claim every id, owed in @owed { owed.ready_at > now or (result is some(best) and best <= id) }
+
   var best: CommandId? = none
   for id, owed in @owed {
     if owed.ready_at <= now and (best is not some(other) or id < other) { best = id }
@@ -93,6 +127,9 @@ fn Controller.ready_confirmation(self, now: Micros) -> CommandId? {
 
 // Returns when this controller will next have something to do if the bus stays idle.
 pub fn Controller.alarm(self, now: Micros) -> Micros? {
+  claim if result is none { @held.is_empty() }
+  claim every _, owed in @owed { result is some(time) and time <= owed.ready_at }
+
   var alarm: Micros? = none
   if @front() is some(held) { alarm = now + held.expires_at - @quiet_time }
   for _, owed in @owed { alarm = frames.earlier(alarm, owed.ready_at) }
@@ -101,6 +138,18 @@ pub fn Controller.alarm(self, now: Micros) -> Micros? {
 
 // Takes in a stretch of the bus's time that ends now.
 pub fn Controller.observe(edit self, observation: Observation, now: Micros) {
+  proved require @arrivals_are_before(now)
+  claim follows(old self, self, observation, now)
+
+  @react(observation, now)
+  @release(now)
+}
+
+fn Controller.react(edit self, observation: Observation, now: Micros) {
+  proved require @arrivals_are_before(now)
+  claim keeps_settings(old self, self) and @delivered == old @delivered
+  claim every id: CommandId { @view(id) == (old self).reacted(id, observation, now) }
+
   @quiet_time += observation.quiet_time()
   match observation {
     :silence(_) | :error => {}
@@ -119,8 +168,6 @@ pub fn Controller.observe(edit self, observation: Observation, now: Micros) {
       @owed.swap_remove(id)
     }
   }
-
-  @release(now)
 }
 
 fn Observation.quiet_time(self) -> Micros {
@@ -133,6 +180,8 @@ fn Observation.quiet_time(self) -> Micros {
 
 // A duplicate replaces the earlier copy, and so moves to the back of the queue.
 fn Controller.hold(edit self, command: Command, now: Micros) {
+  proved require @arrivals_are_before(now)
+
   expires_at = @quiet_time + @tuning.hold_time()
   @held[command.id] = Held { arrival: Arrival { command, at: now }, expires_at }
 }
@@ -156,7 +205,11 @@ fn Controller.count_copy(edit self, id: CommandId) {
 
 // Delivers or discards from the front of the queue, as far as the first command that has to wait.
 fn Controller.release(edit self, now: Micros) {
+  claim is_release(old self, self)
+
   while @front() is some(held) {
+    invariant is_release(old self, self)
+
     id = held.arrival.command.id
     if held.is_confirmed {
       @delivered.push(Delivery { arrival: held.arrival, at: now })
@@ -171,6 +224,11 @@ fn Controller.release(edit self, now: Micros) {
 }
 
 fn Controller.front(self) -> Held? {
+  claim if result is some(first) { @held.get(first.arrival.command.id) == first }
+  claim every _, held in @held {
+    result is some(first) and first.arrival.at <= held.arrival.at
+  }
+
   var front: Held? = none
   for _, held in @held {
     if front is not some(other) or held.arrival.at < other.arrival.at { front = held }

@@ -6,6 +6,10 @@ pub type Micros = Int where it >= 0
 
 // Returns the earlier of two times, where none means never.
 pub fn earlier(a: Micros?, b: Micros?) -> Micros? {
+  claim (result is none) == (a is none and b is none)
+  claim if a is some(time) { result is some(first) and first <= time }
+  claim if b is some(time) { result is some(first) and first <= time }
+
   if a is some(first) and b is some(second) { min(first, second) } else { a else b }
 }
 

@@ -1,0 +1,150 @@
+// A controller as the bus's proof sees it, which is one command at a time.
+part of controller
+
+// `patience` is how much more quiet time the command will be held for.
+pub spec type Hold = absent | waiting(arrival: Arrival, patience: Int) | confirmed(Arrival)
+
+pub spec type Debt = nothing | owed(ready_at: Int, copies_heard: Int)
+
+// All that a controller knows about one command.
+pub spec data View { queued: Payload?, hold: Hold, debt: Debt, is_delivered: Bool }
+
+pub spec fn Controller.view(self, id: CommandId) -> View {
+  hold: Hold = match @held.get(id) {
+    none => :absent
+    some(held) if held.is_confirmed => :confirmed(held.arrival)
+    some(held) => :waiting(held.arrival, held.expires_at - @quiet_time)
+  }
+
+  debt: Debt = match @owed.get(id) {
+    none => :nothing
+    some(owed) => :owed(owed.ready_at, owed.copies_heard)
+  }
+
+  View { queued: @queued(id), hold, debt, is_delivered: @has_delivered(id) }
+}
+
+pub spec fn View.is_confirmed(self) -> Bool { @is_delivered or @hold is :confirmed(_) }
+
+pub spec fn Controller.queued(self, id: CommandId) -> Payload? { @outbox.get(id) }
+
+pub spec fn Controller.has_delivered(self, id: CommandId) -> Bool {
+  any delivery in @delivered { delivery.arrival.command.id == id }
+}
+
+pub spec fn Controller.has_ready(self, frame: Frame, now: Int) -> Bool {
+  match frame {
+    :command(command) => @queued(command.id) == command.payload
+    :confirmation(id) => @owed.get(id) is some(owed) and owed.ready_at <= now
+  }
+}
+
+pub spec fn Controller.arrivals_are_before(self, now: Int) -> Bool {
+  (every delivery in @delivered { delivery.arrival.at < now })
+    and every _, held in @held { held.arrival.at < now }
+}
+
+// It has nothing to send, to deliver or to discard.
+pub spec fn Controller.is_idle(self) -> Bool {
+  every id: CommandId {
+    @queued(id) is none and not @held.has(id) and not @owed.has(id)
+  }
+}
+
+pub spec fn keeps_settings(before: Controller, after: Controller) -> Bool {
+  after.address == before.address
+    and after.reaction == before.reaction
+    and after.tuning == before.tuning
+    and after.next_sequence == before.next_sequence
+}
+
+// What a controller knows about a command after an observation, and before it releases anything.
+pub spec fn View.reacted(
+  self,
+  id: CommandId,
+  observation: Observation,
+  now: Micros,
+  reaction: Reaction,
+  tuning: Tuning,
+) -> View {
+  match observation {
+    :received(:command(command)) if command.id == id => View {
+      ..self,
+      hold: :waiting(Arrival { command, at: now }, tuning.hold_time()),
+    }
+    :sent(:command(command)) if command.id == id => View {
+      ..self,
+      queued: none,
+      hold: :waiting(Arrival { command, at: now }, tuning.hold_time()),
+      debt: :owed(now + reaction, 0),
+    }
+    :received(:confirmation(confirmed)) if confirmed == id => {
+      is_new = @hold is :waiting(_, _) and @debt is :nothing
+      debt: Debt = if is_new { :owed(now + reaction, 0) } else { @debt }
+      View { ..self, hold: @hold.with_confirmation(), debt: debt.with_copy(tuning) }
+    }
+    :sent(:confirmation(confirmed)) if confirmed == id => View {
+      ..self,
+      hold: @hold.with_confirmation(),
+      debt: :nothing,
+    }
+    else => View { ..self, hold: @hold.aged(observation.quiet_time()) }
+  }
+}
+
+spec fn Hold.with_confirmation(self) -> Hold {
+  if self is :waiting(arrival, _) { :confirmed(arrival) } else { self }
+}
+
+spec fn Hold.aged(self, quiet_time: Int) -> Hold {
+  if self is :waiting(arrival, patience) { :waiting(arrival, patience - quiet_time) } else { self }
+}
+
+spec fn Debt.with_copy(self, tuning: Tuning) -> Debt {
+  if self is :owed(ready_at, copies) and copies < tuning.fault_limit {
+    :owed(ready_at, copies + 1)
+  } else {
+    :nothing
+  }
+}
+
+// A command stays where it is, or is delivered if it's confirmed, or is discarded if it's expired.
+pub spec fn View.may_become(self, after: View) -> Bool {
+  after == self or match @hold {
+    :absent => false
+    :waiting(_, patience) => patience <= 0 and after == View { ..self, hold: :absent }
+    :confirmed(_) => after == View { ..self, hold: :absent, is_delivered: true }
+  }
+}
+
+spec fn is_release(before: Controller, after: Controller) -> Bool {
+  keeps_settings(before, after)
+    and (every id: CommandId { before.view(id).may_become(after.view(id)) })
+    and every delivery in after.delivered {
+      before.delivered.has(delivery)
+        or before.view(delivery.arrival.command.id).hold == :confirmed(delivery.arrival)
+    }
+}
+
+pub spec fn Controller.reacted(self, id: CommandId, observation: Observation, now: Micros) -> View {
+  @view(id).reacted(id, observation, now, @reaction, @tuning)
+}
+
+// Everything that `observe` does.
+pub spec fn follows(
+  before: Controller,
+  after: Controller,
+  observation: Observation,
+  now: Micros,
+) -> Bool {
+  keeps_settings(before, after)
+    and after.arrivals_are_before(now + 1)
+    and (every id: CommandId {
+      before.reacted(id, observation, now).may_become(after.view(id))
+    })
+    and every delivery in after.delivered {
+      before.delivered.has(delivery)
+        or before.reacted(delivery.arrival.command.id, observation, now).hold
+          == :confirmed(delivery.arrival)
+    }
+}
