@@ -2,7 +2,7 @@
 // controller would observe. Its caller chooses the traffic and the faults.
 part proofs/bus
 
-import ./controller { Controller, FaultLimit, Observation, Reaction, Tuning }
+import ./controller { Arrival, Controller, FaultLimit, Observation, Reaction, Tuning }
 import ./frames { Address, CommandId, Frame, Micros, Payload, Priority }
 
 // A controller's place on the bus. Its address is its index.
@@ -20,6 +20,17 @@ pub data Transmission {
   error: LateError?,
 }
 
+// The log has a confirmation of this command that the controller accepted, or sent with no error.
+pub spec fn saw_confirmed(log: [Transmission], address: Address, id: CommandId) -> Bool {
+  any carried in log {
+    carried.frame is :confirmation(confirmed)
+      and confirmed == id
+      and if carried.error is some(late) {
+        not carried.senders.has(address) and not late.rejected_by.has(address)
+      }
+  }
+}
+
 pub type Bus {
   pub readonly tuning: Tuning,
   pub readonly stations: List<Station>,
@@ -28,7 +39,11 @@ pub type Bus {
   // The most errors that have hit the confirmations of one command.
   pub readonly most_errors: Size = 0,
   confirmation_errors: Map<CommandId, Size> = Map(),
+  pub readonly history: ProofOnly<History> = proof_only(History.empty()),
 }
+  claim is_wired(@stations, @tuning)
+  claim @history.is_genuine()
+  claim every station in @stations { station.fits(@history) }
   claim every station in @stations { station.controller.arrivals_are_before(@now + 1) }
 
 pub const max_controllers = 256
@@ -58,7 +73,9 @@ pub fn Bus.is_within_limit(self) -> Bool { @most_errors <= @tuning.fault_limit }
 pub fn Bus.issue(edit self, sender: Address, priority: Priority, payload: Payload) -> CommandId {
   require sender < @stations.size
 
-  @stations[sender].controller.issue(priority, payload)
+  id = @stations[sender].controller.issue(priority, payload)
+  @history = proof_only(@history.with_command(id, payload))
+  id
 }
 
 pub fn Bus.kill(edit self, address: Address) {
@@ -98,18 +115,15 @@ pub fn Bus.transmit(edit self, error: LateError?) -> Transmission? {
   frame = try @arbitrate()
   end = @now + frame.duration() + if error is none { 0 } else { frames.error_time }
   transmission = Transmission { frame, start: @now, end, senders: @senders_of(frame), error }
-  if error is not none and frame is :confirmation(id) {
-    errors = (@confirmation_errors.get(id) else 0) + 1
-    @confirmation_errors[id] = errors
-    @most_errors = max(@most_errors, errors)
-  }
-
-  broadcast(edit @stations, :frame(transmission), end)
-  @now = end
+  @pass(:frame(transmission), end)
   transmission
 }
 
 fn Bus.senders_of(self, frame: Frame) -> List<Address> {
+  claim every address: Address {
+    result.has(address) == (address < @stations.size and @stations[address].offer(@now) == frame)
+  }
+
   var senders = List<Address>()
   for station in @stations {
     if station.offer(@now) == frame { senders.push(station.controller.address) }
@@ -120,6 +134,14 @@ fn Bus.senders_of(self, frame: Frame) -> List<Address> {
 
 // Returns when a working controller will next have something to do if the bus stays idle.
 pub fn Bus.alarm(self) -> Micros? {
+  claim every station in @stations {
+    every id: CommandId {
+      if station.is_working() and station.controller.view(id).debt is :owed(ready_at, _) {
+        result is some(time) and time <= ready_at
+      }
+    }
+  }
+
   var alarm: Micros? = none
   for station in @stations {
     if station.is_working() {
@@ -133,9 +155,7 @@ pub fn Bus.alarm(self) -> Micros? {
 // Leaves the bus idle until that time, or until a controller's alarm if that comes first.
 pub fn Bus.wait(edit self, until: Micros) {
   end = min(until, @alarm() else until)
-  if end <= @now { return }
-  broadcast(edit @stations, :silence(end - @now), end)
-  @now = end
+  if end > @now { @pass(:silence(end - @now), end) }
 }
 
 // A stretch of the bus's time.
@@ -153,6 +173,23 @@ fn Event.seen_from(self, address: Address) -> Observation {
       if is_sender { :sent(carried.frame) } else { :received(carried.frame) }
     }
   }
+}
+
+// Moves time on to the end of an event.
+fn Bus.pass(edit self, event: Event, end: Micros) {
+  proved require event.is_possible(@stations, @now, end)
+  claim identical(@history, (old @history).after(event))
+
+  if event is :frame(carried) and carried.error is not none and carried.frame is :confirmation(id) {
+    errors = (@confirmation_errors.get(id) else 0) + 1
+    @confirmation_errors[id] = errors
+    @most_errors = max(@most_errors, errors)
+  }
+
+  broadcast(edit @stations, event, end)
+  proof all_still_fit(old @stations, @stations, @history, event, @now, end)
+  @history = proof_only(@history.after(event))
+  @now = end
 }
 
 fn broadcast(edit stations: List<Station>, event: Event, end: Micros) {
