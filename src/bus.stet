@@ -1,8 +1,8 @@
 // The simulated bus: it picks the most urgent frame, and tells each working controller what that
 // controller would observe. Its caller chooses the traffic and the faults.
-part proofs/bus
+part proofs/bus, proofs/agreement
 
-import ./controller { Arrival, Controller, FaultLimit, Observation, Reaction, Tuning }
+import ./controller { Arrival, Controller, FaultLimit, Observation, Reaction, Tuning, View }
 import ./frames { Address, CommandId, Frame, Micros, Payload, Priority }
 
 // A controller's place on the bus. Its address is its index.
@@ -31,6 +31,15 @@ pub spec fn saw_confirmed(log: [Transmission], address: Address, id: CommandId) 
   }
 }
 
+// This is what the fault limit counts.
+pub spec fn confirmation_errors(log: [Transmission], id: CommandId) -> Int {
+  log.count(carried => carried.spoils_confirmation(id))
+}
+
+spec fn Transmission.spoils_confirmation(self, id: CommandId) -> Bool {
+  @frame == :confirmation(id) and @error is not none
+}
+
 pub type Bus {
   pub readonly tuning: Tuning,
   pub readonly stations: List<Station>,
@@ -38,12 +47,17 @@ pub type Bus {
 
   // The most errors that have hit the confirmations of one command.
   pub readonly most_errors: Size = 0,
-  confirmation_errors: Map<CommandId, Size> = Map(),
+  error_counts: Map<CommandId, Size> = Map(),
   pub readonly history: ProofOnly<History> = proof_only(History.empty()),
 }
   claim is_wired(@stations, @tuning)
   claim @history.is_genuine()
   claim every station in @stations { station.fits(@history) }
+  claim every id: CommandId { is_safe(@stations, id, @history, @tuning, @now) }
+  claim every id: CommandId {
+    confirmation_errors(@history.log, id) == (@error_counts.get(id) else 0)
+  }
+  claim every _, count in @error_counts { count <= @most_errors }
   claim every station in @stations { station.controller.arrivals_are_before(@now + 1) }
 
 pub const max_controllers = 256
@@ -68,6 +82,13 @@ pub fn Station.is_working_after(self, time: Micros) -> Bool {
 }
 
 pub fn Bus.is_within_limit(self) -> Bool { @most_errors <= @tuning.fault_limit }
+
+// No working controller has anything left to send, to deliver or to discard.
+pub spec fn Bus.is_settled(self) -> Bool {
+  every station in @stations {
+    if station.is_working() { station.controller.is_idle() }
+  }
+}
 
 // A dead controller takes the command too, but never sends it.
 pub fn Bus.issue(edit self, sender: Address, priority: Priority, payload: Payload) -> CommandId {
@@ -181,13 +202,17 @@ fn Bus.pass(edit self, event: Event, end: Micros) {
   claim identical(@history, (old @history).after(event))
 
   if event is :frame(carried) and carried.error is not none and carried.frame is :confirmation(id) {
-    errors = (@confirmation_errors.get(id) else 0) + 1
-    @confirmation_errors[id] = errors
+    errors = (@error_counts.get(id) else 0) + 1
+    @error_counts[id] = errors
     @most_errors = max(@most_errors, errors)
   }
 
   broadcast(edit @stations, event, end)
   proof all_still_fit(old @stations, @stations, @history, event, @now, end)
+  prove every id: CommandId { is_safe(@stations, id, @history.after(event), @tuning, end) } by {
+    command_stays_safe(old @stations, @stations, id, @history, @tuning, event, @now, end)
+  }
+
   @history = proof_only(@history.after(event))
   @now = end
 }

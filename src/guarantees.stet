@@ -1,28 +1,84 @@
 // The rules in NOTES.md, as theorems about every state that a bus can reach.
-import ./bus { Bus, Station, saw_confirmed }
+part proofs/order
+
+import ./bus { Bus, confirmation_errors, saw_confirmed }
+import ./controller { Delivery }
 import ./frames { Address, CommandId }
 
-// This holds for dead controllers too, and whatever the faults.
-pub proof fn nothing_is_delivered_twice(bus: Bus, address: Address, i: Size, j: Size) {
-  require address < bus.stations.size
-
-  spec delivered = bus.stations[address].controller.delivered
-
-  require i < j < delivered.size
-
-  claim delivered[i].arrival.command.id != delivered[j].arrival.command.id
+spec fn within_fault_limit(bus: Bus) -> Bool {
+  every id: CommandId {
+    confirmation_errors(bus.history.log, id) <= bus.tuning.fault_limit
+  }
 }
 
-// So does this.
+spec fn is_working(bus: Bus, address: Address) -> Bool {
+  address < bus.stations.size and bus.stations[address].died_at is none
+}
+
+spec fn deliveries(bus: Bus, address: Address) -> [Delivery] {
+  if address < bus.stations.size { bus.stations[address].controller.delivered } else { [] }
+}
+
+// When a report says that a run was within the fault limit, it was.
+pub proof fn the_limit_is_counted(bus: Bus) {
+  claim if bus.is_within_limit() { within_fault_limit(bus) }
+}
+
+// At any moment, one working controller can only be ahead of another, and never on another course.
+pub proof fn deliveries_never_diverge(bus: Bus, a: Address, b: Address) {
+  require within_fault_limit(bus), is_working(bus, a), is_working(bus, b)
+  claim every i in 0..min(deliveries(bus, a).size, deliveries(bus, b).size) {
+    deliveries(bus, a)[i].arrival.command == deliveries(bus, b)[i].arrival.command
+  }
+
+  skips_nothing(bus, a, b)
+  skips_nothing(bus, b, a)
+  same_start(
+    deliveries(bus, a),
+    deliveries(bus, b),
+    min(deliveries(bus, a).size, deliveries(bus, b).size),
+  )
+}
+
+// In the end, they have delivered the same commands in the same order.
+pub proof fn working_controllers_agree(bus: Bus, a: Address, b: Address) {
+  require within_fault_limit(bus), is_working(bus, a), is_working(bus, b), bus.is_settled()
+  claim deliveries(bus, a).map(delivery => delivery.arrival.command)
+    == deliveries(bus, b).map(delivery => delivery.arrival.command)
+
+  deliveries_never_diverge(bus, a, b)
+  catches_up(bus, a, b)
+  catches_up(bus, b, a)
+}
+
+// In the end, every working controller has each command from a sender that's still working.
+pub proof fn nothing_is_lost(bus: Bus, id: CommandId, address: Address) {
+  require within_fault_limit(bus), bus.is_settled(), is_working(bus, address)
+  require bus.history.issued.has(id), is_working(bus, id.sender)
+  claim any delivery in deliveries(bus, address) { delivery.arrival.command.id == id }
+
+  prove bus.stations[id.sender].controller.has_delivered(id)
+
+  is_shared(bus, id.sender, address, id)
+}
+
+// The rest hold for dead controllers too, and whatever the faults.
+pub proof fn nothing_is_delivered_twice(bus: Bus, address: Address, i: Size, j: Size) {
+  require i < j < deliveries(bus, address).size
+  claim deliveries(bus, address)[i].arrival.command.id
+    != deliveries(bus, address)[j].arrival.command.id
+}
+
 pub proof fn only_issued_commands_are_delivered(bus: Bus, address: Address) {
-  require address < bus.stations.size
-  claim every delivery in bus.stations[address].controller.delivered {
+  claim every delivery in deliveries(bus, address) {
     bus.history.issued.get(delivery.arrival.command.id) == delivery.arrival.command.payload
   }
 }
 
-// And this, so a command that no working controller saw confirmed is delivered by none of them.
-pub proof fn delivery_needs_a_confirmation(bus: Bus, address: Address, id: CommandId) {
-  require address < bus.stations.size, not saw_confirmed(bus.history.log, address, id)
-  claim not bus.stations[address].controller.has_delivered(id)
+// So a command that no working controller saw confirmed is delivered by none of them. None of them
+// still holds it either, once the bus has settled.
+pub proof fn delivery_needs_a_confirmation(bus: Bus, address: Address) {
+  claim every delivery in deliveries(bus, address) {
+    saw_confirmed(bus.history.log, address, delivery.arrival.command.id)
+  }
 }

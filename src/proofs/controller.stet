@@ -32,6 +32,10 @@ pub spec fn Controller.has_delivered(self, id: CommandId) -> Bool {
   any delivery in @delivered { delivery.arrival.command.id == id }
 }
 
+pub spec fn Controller.holds(self, arrival: Arrival) -> Bool {
+  @held.get(arrival.command.id) is some(held) and held.arrival == arrival
+}
+
 pub spec fn Controller.has_ready(self, frame: Frame, now: Int) -> Bool {
   match frame {
     :command(command) => @queued(command.id) == command.payload
