@@ -65,6 +65,8 @@ pub const max_controllers = 256
 // Makes a bus with one controller for each reaction time.
 pub fn Bus.new(reactions: [Reaction], fault_limit: FaultLimit) -> Bus {
   require reactions.size <= max_controllers
+  claim result.tuning.fault_limit == fault_limit
+  claim result.history.log.is_empty() and result.history.issued.is_empty()
 
   tuning = Tuning { fault_limit, slowest_reaction: reactions.max() else 0 }
   var stations = List<Station>()
@@ -93,6 +95,8 @@ pub spec fn Bus.is_settled(self) -> Bool {
 // A dead controller takes the command too, but never sends it.
 pub fn Bus.issue(edit self, sender: Address, priority: Priority, payload: Payload) -> CommandId {
   require sender < @stations.size
+  claim result.sender == sender and not (old @history).issued.has(result)
+  claim identical(@history, (old @history).with_command(result, payload)) and @tuning == old @tuning
 
   id = @stations[sender].controller.issue(priority, payload)
   @history = proof_only(@history.with_command(id, payload))
@@ -101,6 +105,7 @@ pub fn Bus.issue(edit self, sender: Address, priority: Priority, payload: Payloa
 
 pub fn Bus.kill(edit self, address: Address) {
   require address < @stations.size
+  claim identical(@history, old @history) and @tuning == old @tuning
 
   if @stations[address].is_working() { @stations[address].died_at = @now }
 }
@@ -133,6 +138,10 @@ pub fn Bus.arbitrate(self) -> Frame? {
 
 // Carries the winning frame, or returns none if nobody has anything to send.
 pub fn Bus.transmit(edit self, error: LateError?) -> Transmission? {
+  claim if result is none { identical(self, old self) and @has_no_commands_queued() }
+  claim if result is some(carried) { @history.log == (old @history).log + [carried] }
+  claim identical(@history.issued, (old @history).issued) and @tuning == old @tuning
+
   frame = try @arbitrate()
   end = @now + frame.duration() + if error is none { 0 } else { frames.error_time }
   transmission = Transmission { frame, start: @now, end, senders: @senders_of(frame), error }
@@ -155,6 +164,7 @@ fn Bus.senders_of(self, frame: Frame) -> List<Address> {
 
 // Returns when a working controller will next have something to do if the bus stays idle.
 pub fn Bus.alarm(self) -> Micros? {
+  claim if result is none and @has_no_commands_queued() { @is_settled() }
   claim every station in @stations {
     every id: CommandId {
       if station.is_working() and station.controller.view(id).debt is :owed(ready_at, _) {
@@ -175,6 +185,8 @@ pub fn Bus.alarm(self) -> Micros? {
 
 // Leaves the bus idle until that time, or until a controller's alarm if that comes first.
 pub fn Bus.wait(edit self, until: Micros) {
+  claim identical(@history, old @history) and @tuning == old @tuning
+
   end = min(until, @alarm() else until)
   if end > @now { @pass(:silence(end - @now), end) }
 }
@@ -199,7 +211,7 @@ fn Event.seen_from(self, address: Address) -> Observation {
 // Moves time on to the end of an event.
 fn Bus.pass(edit self, event: Event, end: Micros) {
   proved require event.is_possible(@stations, @now, end)
-  claim identical(@history, (old @history).after(event))
+  claim identical(@history, (old @history).after(event)) and @tuning == old @tuning
 
   if event is :frame(carried) and carried.error is not none and carried.frame is :confirmation(id) {
     errors = (@error_counts.get(id) else 0) + 1

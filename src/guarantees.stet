@@ -1,4 +1,5 @@
-// The rules in NOTES.md, as theorems about every state that a bus can reach.
+// The rules in NOTES.md, as theorems about every state that a bus can reach. `simulate` claims that
+// a run ends with a settled bus, whose history is the run's own traffic and log.
 part proofs/order
 
 import ./bus { Bus, confirmation_errors, saw_confirmed }

@@ -54,23 +54,66 @@ fn Schedule.new(faults: [Fault]) -> Schedule {
   schedule
 }
 
+// The history that the proofs speak of is what this run records.
+spec fn Run.is_faithful(self) -> Bool {
+  @bus.history.log == @log
+    and (every entry in @issued {
+      @bus.history.issued.get(entry.command.id) == entry.command.payload
+    })
+    and every id: CommandId {
+      if @bus.history.issued.has(id) {
+        any entry in @issued { entry.command.id == id }
+      }
+    }
+}
+
+spec fn Issued.is_for(self, send: Send) -> Bool {
+  @command.id.sender == send.sender and @command.payload == send.payload
+}
+
+spec fn Run.has_played(self, traffic: [Send], fault_limit: FaultLimit) -> Bool {
+  @is_faithful()
+    and @bus.tuning.fault_limit == fault_limit
+    and @issued.size <= traffic.size
+    and every index, entry in @issued { entry.is_for(traffic[index]) }
+}
+
 pub fn simulate(scenario: Scenario) -> Run {
+  claim result.bus.is_settled() and result.is_faithful()
+  claim result.bus.tuning.fault_limit == scenario.fault_limit
+
+  // Each command of the traffic is issued once.
+  claim result.issued.size == scenario.traffic.size
+  claim every index, send in in_time_order(scenario.traffic) { result.issued[index].is_for(send) }
+
   reactions = scenario.members.map(member => member.reaction)
-  traffic = scenario.traffic.sorted_by(send => send.at)
+  traffic = in_time_order(scenario.traffic)
   var run = Run { bus: Bus(reactions, scenario.fault_limit) }
   var schedule = Schedule(scenario.faults)
   loop {
+    invariant run.has_played(traffic, scenario.fault_limit)
+
     while schedule.deaths_at.last() is some((at, address)) and at <= run.bus.now {
+      invariant run.has_played(traffic, scenario.fault_limit)
+
       run.bus.kill(address)
       _ = schedule.deaths_at.pop()
     }
 
-    while traffic.get(run.issued.size) is some(send) and send.at <= run.bus.now { run.issue(send) }
+    while traffic.get(run.issued.size) is some(send) and send.at <= run.bus.now {
+      invariant run.has_played(traffic, scenario.fault_limit)
+
+      run.issue(send)
+    }
 
     number = run.log.size + 1
     if run.bus.transmit(schedule.errors.get(number)) is some(transmission) {
       run.log.push(transmission)
-      for address in schedule.deaths_after.get(number) else [] { run.bus.kill(address) }
+      for address in schedule.deaths_after.get(number) else [] {
+        invariant run.has_played(traffic, scenario.fault_limit)
+
+        run.bus.kill(address)
+      }
     } else {
       next_death = schedule.deaths_at.last().map(((at, _)) => at)
       next_event = frames.earlier(traffic.get(run.issued.size)?.at, next_death)
@@ -78,6 +121,8 @@ pub fn simulate(scenario: Scenario) -> Run {
     }
   }
 }
+
+fn in_time_order(traffic: [Send]) -> List<Send> { traffic.sorted_by(send => send.at) }
 
 fn Run.issue(edit self, send: Send) {
   id = @bus.issue(send.sender, send.priority, send.payload)

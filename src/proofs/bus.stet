@@ -5,6 +5,14 @@ spec fn Station.has_ready(self, frame: Frame, now: Int) -> Bool {
   @is_working() and @controller.has_ready(frame, now)
 }
 
+spec fn Bus.has_no_commands_queued(self) -> Bool {
+  every station in @stations {
+    every id: CommandId {
+      if station.is_working() { station.controller.queued(id) is none }
+    }
+  }
+}
+
 spec fn Station.leads_to(self, after: Station, event: Event, end: Micros) -> Bool {
   if not @is_working() { return identical(after, self) }
   after.is_working()
