@@ -234,7 +234,7 @@ fn broadcast(edit stations: List<Station>, event: Event, end: Micros) {
   claim all_follow(old stations, stations, event, end)
 
   for index, edit station in stations {
-    invariant stations.size == (old stations).size
+    // The stations so far have taken in the event, and the rest are untouched.
     invariant every i in 0..index { (old stations)[i].leads_to(stations[i], event, end) }
     invariant every i in index..stations.size { identical(stations[i], (old stations)[i]) }
 

@@ -33,7 +33,7 @@ pub proof fn deliveries_never_diverge(bus: Bus, a: Address, b: Address) {
   }
 
   skips_nothing(bus, a, b)
-  skips_nothing(bus, b, a)
+  skips_nothing(bus, b, a)  // The argument needs both directions.
   same_start(
     deliveries(bus, a),
     deliveries(bus, b),
@@ -49,7 +49,7 @@ pub proof fn working_controllers_agree(bus: Bus, a: Address, b: Address) {
 
   deliveries_never_diverge(bus, a, b)
   catches_up(bus, a, b)
-  catches_up(bus, b, a)
+  catches_up(bus, b, a)  // So the lists are as long as each other.
 }
 
 // In the end, every working controller has each command from a sender that's still working.
@@ -58,6 +58,7 @@ pub proof fn nothing_is_lost(bus: Bus, id: CommandId, address: Address) {
   require bus.history.issued.has(id), is_working(bus, id.sender)
   claim any delivery in deliveries(bus, address) { delivery.arrival.command.id == id }
 
+  // The sender went on until it saw the command confirmed, and it holds nothing now.
   prove bus.stations[id.sender].controller.has_delivered(id)
 
   is_shared(bus, id.sender, address, id)

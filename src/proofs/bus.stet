@@ -167,7 +167,6 @@ proof fn all_still_fit(
   claim history.allows(event, end), history.after(event).is_genuine()
   claim every station in after { station.fits(history.after(event)) }
 
-  prove history.allows(event, end)
   prove every i in 0..after.size { after[i].fits(history.after(event)) } by {
     still_fits(before[i], after[i], history, event, end)
   }

@@ -33,8 +33,6 @@ proof fn skips_nothing(bus: Bus, a: Address, b: Address) {
   prove every x in deliveries(bus, a) {
     (any z in deliveries(bus, b) { z.arrival == x.arrival })
       or bus.stations[b].controller.holds(x.arrival)
-  } by {
-    is_shared(bus, a, b, x.arrival.command.id)
   }
 }
 
@@ -43,11 +41,7 @@ proof fn same_start(first: [Delivery], second: [Delivery], count: Size) {
   require count <= first.size, count <= second.size
   claim every i in 0..count { first[i].arrival == second[i].arrival }
 
-  if count > 0 {
-    same_start(first, second, count - 1)
-    prove first[count - 1].arrival.at >= second[count - 1].arrival.at
-    prove first[count - 1].arrival.at <= second[count - 1].arrival.at
-  }
+  if count > 0 { same_start(first, second, count - 1) }
 }
 
 proof fn catches_up(bus: Bus, a: Address, b: Address) {
@@ -57,7 +51,6 @@ proof fn catches_up(bus: Bus, a: Address, b: Address) {
   spec count = deliveries(bus, b).size
   if count < deliveries(bus, a).size {
     skips_nothing(bus, a, b)
-    skips_nothing(bus, b, a)
     same_start(deliveries(bus, a), deliveries(bus, b), count)
     is_shared(bus, a, b, deliveries(bus, a)[count].arrival.command.id)
   }
