@@ -50,6 +50,7 @@ pub type Bus {
   error_counts: Map<CommandId, Size> = Map(),
   pub readonly history: ProofOnly<History> = proof_only(History.empty()),
 }
+  // The theorems in guarantees.stet rest on these, whose terms are defined in proofs/.
   claim is_wired(@stations, @tuning)
   claim @history.is_genuine()
   claim every station in @stations { station.fits(@history) }

@@ -26,10 +26,9 @@ pub fn paragraphs(run: Run, members: [Member], is_summary: Bool) -> List<Text> {
   groups = groups_of(run)
   var result = List<Text>()
   for group in groups {
-    title = "{names(group.addresses, members)} delivered {group.commands.size.with_noun("command", "commands")}"
-    result.push(
-      titled_table(title, if is_summary { [] } else { group_rows(group, run, members) }, "rllrrr")
-    )
+    title = "{names(group.addresses, members)} delivered {count_commands(group.commands.size)}"
+    rows = if is_summary { [] } else { group_rows(group, run, members) }
+    result.push(titled_table(title, rows, "rllrrr"))
   }
 
   for address, station in run.bus.stations {
@@ -43,12 +42,14 @@ pub fn paragraphs(run: Run, members: [Member], is_summary: Bool) -> List<Text> {
 
   missing = missing_rows(run, groups, members)
   if missing.size > 1 {
-    title = "No working controller delivered {(missing.size - 1).with_noun("command", "commands")}"
+    title = "No working controller delivered {count_commands(missing.size - 1)}"
     result.push(titled_table(title, if is_summary { [] } else { missing }, "llrl"))
   }
 
   result
 }
+
+fn count_commands(count: Int) -> Text { count.with_noun("command", "commands") }
 
 fn group_rows(group: Group, run: Run, members: [Member]) -> List<List<Text>> {
   issued_at = Map.of(run.issued, issued => (issued.command.id, issued.at))
@@ -71,7 +72,7 @@ fn group_rows(group: Group, run: Run, members: [Member]) -> List<List<Text>> {
 // A dead controller's deliveries are usually the start of everybody else's.
 fn describe_dead(commands: [Command], groups: [Group], is_summary: Bool) -> Text {
   if commands.is_empty() { return "nothing" }
-  if is_summary { return commands.size.with_noun("command", "commands") }
+  if is_summary { return count_commands(commands.size) }
 
   var shared = 0
   if groups is [only] {

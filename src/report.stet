@@ -29,7 +29,7 @@ pub fn describe_search(findings: Findings, scenario: Scenario, budget: Budget) -
   if example.added.is_empty() {
     text.add("\nThe scenario breaks a rule with nothing added\n")
   } else {
-    text.add("\nOne of the shortest ways to break a rule is to add:\n")
+    text.add("\nThe shortest way found to break a rule is to add:\n")
     text.add(fault_lines(example.added, scenario.members))
   }
 
