@@ -31,3 +31,12 @@ expect_text err 'no such file or folder'
 
 expect_exit 0 "$PROGRAM" --help
 expect_text out usage
+
+expect_exit 0 "$PROGRAM" run "$examples/field.txt" --errors 200 --deaths 1 --summary
+expect_text out 'Every rule held'
+
+expect_exit 0 "$PROGRAM" search "$examples/crossing.txt" --errors 1 --deaths 3
+expect_text out 'Over it: 0 runs'
+
+expect_exit 1 "$PROGRAM" search "$examples/crossing.txt" --errors 2
+expect_text out 'die cab after frame 3'
