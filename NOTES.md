@@ -18,3 +18,18 @@
 4. Within the fault limit, a command from a controller that keeps working is never lost.
 5. A controller only delivers commands that were issued, and delivers them unchanged.
 6. The most urgent frame wins the bus.
+
+## Other rules
+- Between equal priorities, the controller that's declared first wins, and then its oldest command.
+- A sender delivers its own commands too, when it sees them confirmed.
+- A death that falls inside a frame takes effect when that frame ends. For a frame that's cut short,
+  script an error that everybody rejects, and a death after it.
+- An error makes the senders retry even if it names no receiver. Two for one frame are merged.
+- A fault that names a frame which never comes has no effect. So `--errors` and `--deaths` are upper
+  bounds, and a report counts the faults that struck.
+- Random and searched faults are added to the scenario's own, and aren't kept within the fault limit.
+  A search exits with 1 if any run breaks a rule, even one that's over the limit.
+- A controller has to be declared before a line names it, and `#` always starts a comment.
+- Times are rounded down to a microsecond, and go up to 100 years. One `send` line makes at most a
+  million commands.
+- A command's sequence number never wraps, as it would have to in a real 29-bit identifier.
