@@ -1,9 +1,9 @@
 // Checks a finished run against the rules, going only by what was issued, what the bus carried and
 // what was delivered.
-import ./bus { Transmission }
+import ./bus { Station, Transmission, saw_confirmed }
 import ./controller { Delivery }
-import ./frames { Address, Command, CommandId }
-import ./simulation { Run }
+import ./frames { Command, CommandId }
+import ./simulation { Issued, Run }
 
 pub table Rule | promise: Str {
   agreement    | "working controllers deliver the same commands in the same order"
@@ -13,50 +13,129 @@ pub table Rule | promise: Str {
   genuine      | "only commands that were issued are delivered"
 }
 
-pub fn broken_rules(run: Run) -> List<Rule> { Rule.all.filter(rule => not holds(rule, run)) }
+// What each rule says. These know nothing of a `Bus`, whose claims would make some of them true of
+// any run, and so of any verdict.
+spec fn Rule.is_kept(self, stations: [Station], issued: [Issued], log: [Transmission]) -> Bool {
+  match self {
+    :agreement => every a in stations {
+      every b in stations {
+        if a.died_at is none and b.died_at is none { commands_in(a) == commands_in(b) }
+      }
+    }
+    :only_once => every station in stations { has_no_repeat(station.controller.delivered) }
+    :confirmed => every station in stations {
+      every delivery in station.controller.delivered {
+        if station.died_at is none {
+          any witness in stations {
+            witness.died_at is none
+              and saw_confirmed(log, witness.controller.address, delivery.arrival.command.id)
+          }
+        }
+      }
+    }
+    :nothing_lost => every station in stations {
+      every entry in issued {
+        if station.died_at is none
+            and stations.get(entry.command.id.sender) is some(sender)
+            and sender.died_at is none {
+          station.controller.has_delivered(entry.command.id)
+        }
+      }
+    }
+    :genuine => every station in stations {
+      every delivery in station.controller.delivered {
+        any entry in issued { entry.command == delivery.arrival.command }
+      }
+    }
+  }
+}
 
-fn holds(rule: Rule, run: Run) -> Bool {
-  working = run.working()
+spec fn commands_in(station: Station) -> [Command] {
+  station.controller.delivered.map(delivery => delivery.arrival.command)
+}
+
+spec fn has_no_repeat(deliveries: [Delivery]) -> Bool {
+  every j in 0..deliveries.size {
+    every i in 0..j {
+      deliveries[i].arrival.command.id != deliveries[j].arrival.command.id
+    }
+  }
+}
+
+pub fn broken_rules(run: Run) -> List<Rule> {
+  claim every rule: Rule {
+    result.has(rule) == not rule.is_kept(run.bus.stations, run.issued, run.log)
+  }
+
+  judge(run.bus.stations, run.issued, run.log)
+}
+
+fn judge(stations: [Station], issued: [Issued], log: [Transmission]) -> List<Rule> {
+  // A verdict names the rules that were broken, and no others.
+  claim every rule: Rule { result.has(rule) == not rule.is_kept(stations, issued, log) }
+
+  Rule.all.filter(rule => not holds(rule, stations, issued, log))
+}
+
+fn holds(rule: Rule, stations: [Station], issued: [Issued], log: [Transmission]) -> Bool {
+  claim result == rule.is_kept(stations, issued, log)
+
   match rule {
     :agreement => {
-      first = run.commands_of(working.first() else return true)
-      working.all(address => run.commands_of(address) == first)
+      first = (stations.first_where(station => station.is_working()) else return true).commands()
+      stations.all(station => not station.is_working() or station.commands() == first)
     }
-    :only_once => not run.bus.stations.any(station => has_duplicate(station.controller.delivered))
+    :only_once => not stations.any(station => has_duplicate(station.controller.delivered))
     :confirmed => {
-      confirmed = seen_confirmed(run.log, working)
-      working.all(address => confirmed.has_all(run.ids_of(address)))
+      confirmed = seen_confirmed(log, stations)
+      stations.all(station => not station.is_working() or confirmed.has_all(ids_of(station)))
     }
     :nothing_lost => {
-      ids = run.issued.map(issued => issued.command.id)
-      expected = Set.of(ids.filter(id => run.bus.stations[id.sender].is_working()))
-      working.all(address => run.ids_of(address).has_all(expected))
+      ids = issued.map(entry => entry.command.id)
+      expected = Set.of(ids.filter(id => stations[id.sender].is_working()))
+      stations.all(station => not station.is_working() or ids_of(station).has_all(expected))
     }
     :genuine => {
-      issued = Set<Command>.of(run.issued.map(entry => entry.command))
-      run.bus.stations.all(station => {
-        station.controller.delivered.all(delivery => issued.has(delivery.arrival.command))
+      commands = Set<Command>.of(issued.map(entry => entry.command))
+      stations.all(station => {
+        station.controller.delivered.all(delivery => commands.has(delivery.arrival.command))
       })
     }
   }
 }
 
+fn ids_of(station: Station) -> Set<CommandId> {
+  claim every id: CommandId { result.has(id) == station.controller.has_delivered(id) }
+
+  Set.of(station.controller.delivered.map(delivery => delivery.arrival.command.id))
+}
+
 fn has_duplicate(deliveries: [Delivery]) -> Bool {
+  claim result == not has_no_repeat(deliveries)
+
   Set.of(deliveries.map(delivery => delivery.arrival.command.id)).size < deliveries.size
 }
 
-// Returns the commands whose confirmation any of these controllers accepted, or sent with no error.
-fn seen_confirmed(log: [Transmission], working: [Address]) -> Set<CommandId> {
+// Returns the commands whose confirmation a working controller accepted, or sent with no error.
+fn seen_confirmed(log: [Transmission], stations: [Station]) -> Set<CommandId> {
+  claim every id: CommandId {
+    result.has(id) == any station in stations {
+      station.died_at is none and saw_confirmed(log, station.controller.address, id)
+    }
+  }
+
   var seen = Set<CommandId>()
   for transmission in log {
     :confirmation(id) = transmission.frame else continue
-    if working.any(address => was_good_for(address, transmission)) { seen.add(id) }
+    if stations.any(station => was_good_for(station, transmission)) { seen.add(id) }
   }
 
   seen
 }
 
-fn was_good_for(address: Address, transmission: Transmission) -> Bool {
+fn was_good_for(station: Station, transmission: Transmission) -> Bool {
+  if not station.is_working() { return false }
   error = transmission.error else return true
+  address = station.controller.address
   not transmission.senders.has(address) and not error.rejected_by.has(address)
 }

@@ -1,5 +1,6 @@
 import ./bus { LateError }
-import ./controller { FaultLimit }
+import ./controller { Controller, FaultLimit, Tuning }
+import ./frames { Address, Frame, Micros, Payload }
 import ./simulation { Fault, Member, Scenario, Send, simulate }
 
 fn run(fault_limit: FaultLimit, faults: List<Fault>) -> Run {
@@ -44,4 +45,64 @@ test "a second delivery is noticed" {
   delivered = run(1, []).bus.stations[0].controller.delivered
   expect not has_duplicate(delivered)
   expect has_duplicate(delivered + [Delivery { ..delivered[0], at: 9000 }])
+}
+
+fn command(sequence: Size, payload: Payload) -> Command {
+  Command { id: CommandId { priority: 3, sender: 0, sequence }, payload }
+}
+
+const lower = command(0, "lower")
+const raise = command(1, "raise")
+
+// No bus would feed controllers like this. Each one hears its own list of commands confirmed. The
+// first controller is their sender, and is dead, so that none of them counts as lost.
+fn verdict_on(lists: [List<Command>], dead: [Address] = []) -> List<Rule> {
+  var stations = List<Station>(), log = List<Transmission>()
+  for index, commands in [List<Command>()] + lists {
+    address = Address(index)
+    var section = Controller(address, 0, Tuning { fault_limit: 0, slowest_reaction: 0 })
+    for turn, heard in commands {
+      start = turn * 1000 + 520
+      frame = Frame.confirmation(heard.id)
+      section.observe(:received(:command(heard)), start)
+      section.observe(:received(frame), start + 320)
+      log.push(Transmission { frame, start, end: start + 320, senders: [0], error: none })
+    }
+
+    died_at: Micros? = if address == 0 or dead.has(address) { 9000 } else { none }
+    stations.push(Station { controller: section, died_at })
+  }
+
+  judge(stations, [lower, raise].map(command => Issued { command, at: 0 }), log)
+}
+
+test "another order, or another command, is noticed in any one working controller" {
+  (usual, odd) = each<(List<Command>, List<Command>)>(
+    ([lower, raise], [raise, lower]),
+    ([lower], [raise]),
+    ([lower, raise], [lower]),
+  )
+  var lists = List.filled(3, usual)
+  expect verdict_on(lists) == []
+
+  index = each(0..3)
+  lists[index] = odd
+  expect verdict_on(lists) == [:agreement]
+  expect verdict_on(lists, dead: [Address(index + 1)]) == []
+}
+
+test "a second delivery is noticed in any one controller, even a dead one" {
+  var lists: List<List<Command>> = List.filled(3, [lower, raise])
+  index = each(0..3)
+  lists[index].push(lower)
+  expect verdict_on(lists) == [:agreement, :only_once]
+  expect verdict_on(lists, dead: [Address(index + 1)]) == [:only_once]
+}
+
+test "a changed command is noticed in any one controller, even a dead one" {
+  var lists: List<List<Command>> = List.filled(3, [lower])
+  index = each(0..3)
+  lists[index][0].payload = "fold"
+  expect verdict_on(lists) == [:agreement, :genuine]
+  expect verdict_on(lists, dead: [Address(index + 1)]) == [:genuine]
 }

@@ -3,7 +3,7 @@
 part proofs/bus, proofs/agreement
 
 import ./controller { Arrival, Controller, FaultLimit, Observation, Reaction, Tuning, View }
-import ./frames { Address, CommandId, Frame, Micros, Payload, Priority }
+import ./frames { Address, Command, CommandId, Frame, Micros, Payload, Priority }
 
 // A controller's place on the bus. Its address is its index.
 pub data Station { controller: Controller, died_at: Micros? = none }
@@ -82,6 +82,11 @@ pub fn Station.is_working(self) -> Bool { @died_at is none }
 
 pub fn Station.is_working_after(self, time: Micros) -> Bool {
   @died_at is not some(death) or time < death
+}
+
+// Returns what its controller delivered, in order.
+pub fn Station.commands(self) -> List<Command> {
+  @controller.delivered.map(delivery => delivery.arrival.command)
 }
 
 pub fn Bus.is_within_limit(self) -> Bool { @most_errors <= @tuning.fault_limit }

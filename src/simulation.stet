@@ -129,14 +129,7 @@ fn Run.issue(edit self, send: Send) {
   @issued.push(Issued { command: Command { id, payload: send.payload }, at: send.at })
 }
 
-// Returns what a controller delivered, in order.
-pub fn Run.commands_of(self, address: Int) -> List<Command> {
-  @bus.stations[address].controller.delivered.map(delivery => delivery.arrival.command)
-}
-
-pub fn Run.ids_of(self, address: Int) -> Set<CommandId> {
-  Set.of(@bus.stations[address].controller.delivered.map(delivery => delivery.arrival.command.id))
-}
+pub fn Run.commands_of(self, address: Int) -> List<Command> { @bus.stations[address].commands() }
 
 // Returns the controllers that never died.
 pub fn Run.working(self) -> List<Address> {
