@@ -120,18 +120,18 @@ fn Station.offer(self, now: Micros) -> Frame? {
   if @is_working() { @controller.offer(now) } else { none }
 }
 
-// Returns the frame that would win the bus now.
-pub fn Bus.arbitrate(self) -> Frame? {
-  // The winner is a frame that a working controller has ready, and no other such frame outranks it.
-  claim if result is some(frame) {
-    any station in @stations { station.has_ready(frame, @now) }
-  }
-
-  claim every station in @stations {
-    every frame: Frame {
-      if station.has_ready(frame, @now) { result is some(best) and not frame.outranks(best) }
+// A working controller has this frame ready, and none has a frame ready that beats it.
+spec fn wins(frame: Frame, stations: [Station], now: Int) -> Bool {
+  (any station in stations { station.has_ready(frame, now) }) and every station in stations {
+    every other: Frame {
+      if station.has_ready(other, now) { not frames.beats(other, frame) }
     }
   }
+}
+
+// Returns the frame that would win the bus now.
+pub fn Bus.arbitrate(self) -> Frame? {
+  claim if result is some(frame) { wins(frame, @stations, @now) } else { @has_nothing_ready() }
 
   var winner: Frame? = none
   for station in @stations {
@@ -144,8 +144,15 @@ pub fn Bus.arbitrate(self) -> Frame? {
 
 // Carries the winning frame, or returns none if nobody has anything to send.
 pub fn Bus.transmit(edit self, error: LateError?) -> Transmission? {
-  claim if result is none { identical(self, old self) and @has_no_commands_queued() }
-  claim if result is some(carried) { @history.log == (old @history).log + [carried] }
+  claim if result is none { identical(self, old self) and @has_nothing_ready() }
+  claim if result is some(carried) {
+    wins(carried.frame, old @stations, old @now)
+      and carried.error == error
+      and carried.start == old @now
+      and carried.end == @now
+      and @history.log == (old @history).log + [carried]
+  }
+
   claim identical(@history.issued, (old @history).issued) and @tuning == old @tuning
 
   frame = try @arbitrate()
@@ -170,7 +177,7 @@ fn Bus.senders_of(self, frame: Frame) -> List<Address> {
 
 // Returns when a working controller will next have something to do if the bus stays idle.
 pub fn Bus.alarm(self) -> Micros? {
-  claim if result is none and @has_no_commands_queued() { @is_settled() }
+  claim if result is none and @has_nothing_ready() { @is_settled() }
   claim every station in @stations {
     every id: CommandId {
       if station.is_working() and station.controller.view(id).debt is :owed(ready_at, _) {
@@ -191,6 +198,7 @@ pub fn Bus.alarm(self) -> Micros? {
 
 // Leaves the bus idle until that time, or until a controller's alarm if that comes first.
 pub fn Bus.wait(edit self, until: Micros) {
+  proved require @has_nothing_ready()
   claim identical(@history, old @history) and @tuning == old @tuning
 
   end = min(until, @alarm() else until)

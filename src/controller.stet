@@ -105,7 +105,7 @@ pub fn Controller.issue(edit self, priority: Priority, payload: Payload) -> Comm
 pub fn Controller.offer(self, now: Micros) -> Frame? {
   claim if result is some(frame) { @has_ready(frame, now) }
   claim every frame: Frame {
-    if @has_ready(frame, now) { result is some(best) and not frame.outranks(best) }
+    if @has_ready(frame, now) { result is some(best) and not frames.beats(frame, best) }
   }
 
   if @ready_confirmation(now) is some(id) { return :confirmation(id) }

@@ -52,14 +52,36 @@ pub fn Frame.id(self) -> CommandId {
 pub fn Frame.duration(self) -> Micros {
   claim 0 < result <= longest_frame
 
+  // At 250 kbit/s a bit takes 4 microseconds. A frame has 80 of them, and 10 for each byte.
+  claim result == 4 * if self is :command(command) { 80 + 10 * command.payload.size } else { 80 }
+
   match self {
     :command(command) => (header_bits + command.payload.size * bits_per_byte) * bit_time
     :confirmation(_) => header_bits * bit_time
   }
 }
 
+// The lower priority number wins, then the controller that's declared first, then its older
+// command.
+pub spec fn is_more_urgent(a: CommandId, b: CommandId) -> Bool {
+  if a.priority != b.priority { return a.priority < b.priority }
+  if a.sender != b.sender { return a.sender < b.sender }
+  a.sequence < b.sequence
+}
+
 // Every confirmation beats every command, so that no amount of traffic can hold one up.
+pub spec fn beats(a: Frame, b: Frame) -> Bool {
+  match (a, b) {
+    (:confirmation(_), :command(_)) => true
+    (:command(_), :confirmation(_)) => false
+    (:confirmation(first), :confirmation(second)) => is_more_urgent(first, second)
+    (:command(first), :command(second)) => is_more_urgent(first.id, second.id)
+  }
+}
+
 pub fn Frame.outranks(self, other: Frame) -> Bool {
+  claim result == beats(self, other)
+
   match (self, other) {
     (:confirmation(_), :command(_)) => true
     (:command(_), :confirmation(_)) => false
