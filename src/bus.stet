@@ -59,6 +59,7 @@ pub type Bus {
     confirmation_errors(@history.log, id) == (@error_counts.get(id) else 0)
   }
   claim every _, count in @error_counts { count <= @most_errors }
+  claim @most_errors == 0 or any id: CommandId { @error_counts.get(id) == @most_errors }
   claim every station in @stations { station.controller.arrivals_are_before(@now + 1) }
 
 pub const max_controllers = 256

@@ -6,7 +6,7 @@ import ./bus { Bus, confirmation_errors, saw_confirmed }
 import ./controller { Delivery }
 import ./frames { Address, CommandId }
 
-spec fn within_fault_limit(bus: Bus) -> Bool {
+pub spec fn within_fault_limit(bus: Bus) -> Bool {
   every id: CommandId {
     confirmation_errors(bus.history.log, id) <= bus.tuning.fault_limit
   }
@@ -20,9 +20,13 @@ spec fn deliveries(bus: Bus, address: Address) -> [Delivery] {
   if address < bus.stations.size { bus.stations[address].controller.delivered } else { [] }
 }
 
-// When a report says that a run was within the fault limit, it was.
+// A bus says that it's within the fault limit if it is, and that it's over if it isn't. The count
+// that it gives is that of the worst-hit command.
 pub proof fn the_limit_is_counted(bus: Bus) {
-  claim if bus.is_within_limit() { within_fault_limit(bus) }
+  claim bus.is_within_limit() == within_fault_limit(bus)
+  claim every id: CommandId { confirmation_errors(bus.history.log, id) <= bus.most_errors }
+  claim bus.most_errors == 0
+    or any id: CommandId { confirmation_errors(bus.history.log, id) == bus.most_errors }
 }
 
 // At any moment, one working controller can only be ahead of another, and never on another course.

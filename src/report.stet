@@ -1,6 +1,8 @@
 // Describes a finished run or search.
 import ./audit { Rule }
+import ./bus { Bus }
 import ./deliveries
+import ./guarantees { within_fault_limit }
 import ./load
 import ./scenario_file
 import ./search { Findings, Tally }
@@ -47,10 +49,15 @@ fn count_faults(errors: Int, deaths: Int) -> Text {
 fn fault_summary(run: Run) -> Text {
   errors = run.log.count(transmission => transmission.error is not none)
   deaths = run.bus.stations.count(station => not station.is_working())
-  side = if run.bus.is_within_limit() { "Within" } else { "OVER" }
-  "Faults: {count_faults(errors, deaths)}\n"
-    + "{side} the fault limit of {run.bus.tuning.fault_limit}: "
-    + "the worst-hit command had {run.bus.most_errors.with_noun("error", "errors")} in its confirmations\n"
+  "Faults: {count_faults(errors, deaths)}\n{limit_line(run.bus)}"
+}
+
+fn limit_line(bus: Bus) -> Text {
+  claim result.starts_with(if within_fault_limit(bus) { "Within" } else { "OVER" })
+
+  side = if bus.is_within_limit() { "Within" } else { "OVER" }
+  "{side} the fault limit of {bus.tuning.fault_limit}: "
+    + "the worst-hit command had {bus.most_errors.with_noun("error", "errors")} in its confirmations\n"
 }
 
 fn verdict(broken: [Rule]) -> Text {
