@@ -61,6 +61,7 @@ pub type Bus {
   claim every _, count in @error_counts { count <= @most_errors }
   claim @most_errors == 0 or any id: CommandId { @error_counts.get(id) == @most_errors }
   claim every station in @stations { station.controller.arrivals_are_before(@now + 1) }
+  claim every station in @stations { station.is_working() or station.is_dead_by(@now) }
 
 pub const max_controllers = 256
 
@@ -68,7 +69,11 @@ pub const max_controllers = 256
 pub fn Bus.new(reactions: [Reaction], fault_limit: FaultLimit) -> Bus {
   require reactions.size <= max_controllers
   claim result.tuning.fault_limit == fault_limit
-  claim result.history.log.is_empty() and result.history.issued.is_empty()
+  claim result.history.log.is_empty() and result.history.issued.is_empty() and result.now == 0
+  claim result.stations.size == reactions.size
+  claim every address, station in result.stations {
+    station.died_at is none and station.controller.reaction == reactions[address]
+  }
 
   tuning = Tuning { fault_limit, slowest_reaction: reactions.max() else 0 }
   var stations = List<Station>()
@@ -80,6 +85,18 @@ pub fn Bus.new(reactions: [Reaction], fault_limit: FaultLimit) -> Bus {
 }
 
 pub fn Station.is_working(self) -> Bool { @died_at is none }
+
+pub spec fn Station.is_dead_by(self, time: Int) -> Bool {
+  @died_at is some(death) and death <= time
+}
+
+// The same controllers are on the bus, and none has died or come back.
+pub spec fn same_members(before: [Station], after: [Station]) -> Bool {
+  after.size == before.size and every address, station in after {
+    station.died_at == before[address].died_at
+      and station.controller.reaction == before[address].controller.reaction
+  }
+}
 
 pub fn Station.is_working_after(self, time: Micros) -> Bool {
   @died_at is not some(death) or time < death
@@ -104,17 +121,26 @@ pub fn Bus.issue(edit self, sender: Address, priority: Priority, payload: Payloa
   require sender < @stations.size
   claim result.sender == sender and not (old @history).issued.has(result)
   claim identical(@history, (old @history).with_command(result, payload)) and @tuning == old @tuning
+  claim same_members(old @stations, @stations) and @now == old @now
 
   id = @stations[sender].controller.issue(priority, payload)
   @history = proof_only(@history.with_command(id, payload))
   id
 }
 
-pub fn Bus.kill(edit self, address: Address) {
-  require address < @stations.size
-  claim identical(@history, old @history) and @tuning == old @tuning
+// Those that are already dead keep their time of death.
+pub fn Bus.kill(edit self, victims: [Address]) {
+  require victims.all(address => address < @stations.size)
+  claim identical(@history, old @history) and @tuning == old @tuning and @now == old @now
+  claim @stations.size == old @stations.size and every address, station in @stations {
+    was = (old @stations)[address]
+    is_killed = was.died_at is none and victims.any(victim => victim == address)
+    identical(station, Station { ..was, died_at: if is_killed { @now } else { was.died_at } })
+  }
 
-  if @stations[address].is_working() { @stations[address].died_at = @now }
+  for address in victims {
+    if @stations[address].is_working() { @stations[address].died_at = @now }
+  }
 }
 
 fn Station.offer(self, now: Micros) -> Frame? {
@@ -155,6 +181,7 @@ pub fn Bus.transmit(edit self, error: LateError?) -> Transmission? {
   }
 
   claim identical(@history.issued, (old @history).issued) and @tuning == old @tuning
+  claim same_members(old @stations, @stations)
 
   frame = try @arbitrate()
   end = @now + frame.duration() + if error is none { 0 } else { frames.error_time }
@@ -201,6 +228,7 @@ pub fn Bus.alarm(self) -> Micros? {
 pub fn Bus.wait(edit self, until: Micros) {
   proved require @has_nothing_ready()
   claim identical(@history, old @history) and @tuning == old @tuning
+  claim same_members(old @stations, @stations) and old @now <= @now <= max(until, old @now)
 
   end = min(until, @alarm() else until)
   if end > @now { @pass(:silence(end - @now), end) }
@@ -210,6 +238,17 @@ pub fn Bus.wait(edit self, until: Micros) {
 type Event = silence(Micros) | frame(Transmission)
 
 fn Event.seen_from(self, address: Address) -> Observation {
+  // An error reaches a frame's senders and the receivers that it names. The rest get the frame.
+  claim if self is :frame(carried) {
+    is_hit = carried.error is some(late) and (carried.senders + late.rejected_by).has(address)
+    match result {
+      :error => is_hit
+      :sent(frame) => not is_hit and frame == carried.frame and carried.senders.has(address)
+      :received(frame) => not is_hit and frame == carried.frame and not carried.senders.has(address)
+      :silence(_) => false
+    }
+  }
+
   match self {
     :silence(length) => :silence(length)
     :frame(carried) => {
@@ -227,6 +266,7 @@ fn Event.seen_from(self, address: Address) -> Observation {
 fn Bus.pass(edit self, event: Event, end: Micros) {
   proved require event.is_possible(@stations, @now, end)
   claim identical(@history, (old @history).after(event)) and @tuning == old @tuning
+  claim all_follow(old @stations, @stations, event, end) and @now == end
 
   if event is :frame(carried) and carried.error is not none and carried.frame is :confirmation(id) {
     errors = (@error_counts.get(id) else 0) + 1

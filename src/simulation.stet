@@ -1,5 +1,7 @@
 // Plays a scenario's traffic and faults on a bus, until nothing more can happen.
-import ./bus { Bus, LateError, Transmission }
+part proofs/simulation
+
+import ./bus { Bus, LateError, Station, Transmission }
 import ./controller { FaultLimit, Reaction }
 import ./frames { Address, Command, CommandId, Micros, Payload, Priority }
 
@@ -38,8 +40,14 @@ data Schedule {
 }
 
 fn Schedule.new(faults: [Fault]) -> Schedule {
+  claim result.is_for(faults) and result.is_in_order()
+  claim every fault in faults { fault is not :death_at(_, _) or result.awaits(fault) }
+
   var schedule = Schedule {}
-  for fault in faults {
+  for index, fault in faults {
+    invariant schedule.is_for(faults[..index])
+    invariant every done in faults[..index] { done is not :death_at(_, _) or schedule.awaits(done) }
+
     match fault {
       :error(frame, error) => {
         edit merged = schedule.errors.get_or_insert(frame, LateError { rejected_by: [] })
@@ -67,66 +75,180 @@ spec fn Run.is_faithful(self) -> Bool {
     }
 }
 
+spec fn is_ascending(traffic: [Send]) -> Bool {
+  every j in 0..traffic.size {
+    every i in 0..j { traffic[i].at <= traffic[j].at }
+  }
+}
+
 spec fn Issued.is_for(self, send: Send) -> Bool {
   @command.id.sender == send.sender and @command.payload == send.payload
 }
 
-spec fn Run.has_played(self, traffic: [Send], fault_limit: FaultLimit) -> Bool {
-  @is_faithful()
-    and @bus.tuning.fault_limit == fault_limit
-    and @issued.size <= traffic.size
-    and every index, entry in @issued { entry.is_for(traffic[index]) }
+// Something that's due at a time has to happen by then, or by the end of a frame that has begun.
+spec fn is_in_time(time: Int, due: Int, log: [Transmission]) -> Bool {
+  time <= due or any carried in log { carried.start < due and time <= carried.end }
+}
+
+// A frame has an error if a fault names it, and its rejecters are those that such faults name.
+spec fn is_scripted(error: LateError?, frame: FrameNumber, faults: [Fault]) -> Bool {
+  (error is not none) == (any fault in faults { fault is :error(number, _) and number == frame })
+    and every address: Address {
+      (error is some(late) and late.rejected_by.has(address)) == any fault in faults {
+        fault is :error(number, named) and number == frame and named.rejected_by.has(address)
+      }
+    }
+}
+
+// This fault is a reason for that controller to have died at that time.
+spec fn Fault.explains_death(self, address: Int, time: Int, log: [Transmission]) -> Bool {
+  match self {
+    :error(_, _) => false
+    :death_after(victim, frame) => victim == address and log.get(frame - 1)?.end == time
+    :death_at(victim, due) => victim == address and due <= time and is_in_time(time, due, log)
+  }
+}
+
+// If this fault is a death, its victim didn't outlive it.
+spec fn Fault.has_killed(self, stations: [Station], log: [Transmission]) -> Bool {
+  match self {
+    :error(_, _) => true
+    :death_after(victim, frame) => frame > log.size
+      or (victim < stations.size and stations[victim].is_dead_by(log[frame - 1].end))
+    :death_at(victim, due) => victim < stations.size
+      and stations[victim].died_at is some(time)
+      and is_in_time(time, due, log)
+  }
+}
+
+spec fn Run.has_members(self, members: [Member]) -> Bool {
+  @bus.stations.size == members.size and every address, station in @bus.stations {
+    station.controller.reaction == members[address].reaction
+  }
+}
+
+spec fn Run.has_scripted_errors(self, faults: [Fault]) -> Bool {
+  every index, carried in @log { is_scripted(carried.error, index + 1, faults) }
+}
+
+spec fn Run.has_only_scripted_deaths(self, faults: [Fault]) -> Bool {
+  every address, station in @bus.stations {
+    if station.died_at is some(time) {
+      any fault in faults { fault.explains_death(address, time, @log) }
+    }
+  }
 }
 
 pub fn simulate(scenario: Scenario) -> Run {
   claim result.bus.is_settled() and result.is_faithful()
   claim result.bus.tuning.fault_limit == scenario.fault_limit
+  claim result.has_members(scenario.members)
 
   // Each command of the traffic is issued once.
   claim result.issued.size == scenario.traffic.size
   claim every index, send in in_time_order(scenario.traffic) { result.issued[index].is_for(send) }
 
+  // The scenario's faults strike when it says, and no others do.
+  claim result.has_scripted_errors(scenario.faults)
+  claim result.has_only_scripted_deaths(scenario.faults)
+  claim every fault in scenario.faults { fault.has_killed(result.bus.stations, result.log) }
+
+  var player = Player(scenario)
+  while player.step() {}
+  player.run
+}
+
+fn in_time_order(traffic: [Send]) -> List<Send> {
+  claim is_permutation(result, traffic) and is_ascending(result)
+
+  traffic.sorted_by(send => send.at)
+}
+
+// A run in progress. The commands that are still to come are those past `run.issued`.
+type Player { run: Run, traffic: List<Send>, schedule: Schedule, scenario: ProofOnly<Scenario> }
+  claim @run.is_faithful() and @run.bus.tuning.fault_limit == @scenario.fault_limit
+  claim @run.has_members(@scenario.members)
+  claim is_ascending(@traffic) and @run.issued.size <= @traffic.size
+  claim every index, entry in @run.issued { entry.is_for(@traffic[index]) }
+  claim @schedule.is_for(@scenario.faults) and @schedule.is_in_order()
+  claim @run.has_scripted_errors(@scenario.faults)
+  claim @run.has_only_scripted_deaths(@scenario.faults)
+  claim every fault in @scenario.faults {
+    fault.has_killed(@run.bus.stations, @run.log) or @schedule.awaits(fault)
+  }
+  claim every (at, _) in @schedule.deaths_at { is_in_time(@run.bus.now, at, @run.log) }
+
+fn Player.new(scenario: Scenario) -> Player {
+  claim result.traffic == in_time_order(scenario.traffic) and identical(result.scenario, scenario)
+
   reactions = scenario.members.map(member => member.reaction)
-  traffic = in_time_order(scenario.traffic)
-  var run = Run { bus: Bus(reactions, scenario.fault_limit) }
-  var schedule = Schedule(scenario.faults)
-  loop {
-    invariant run.has_played(traffic, scenario.fault_limit)
-
-    while schedule.deaths_at.last() is some((at, address)) and at <= run.bus.now {
-      invariant run.has_played(traffic, scenario.fault_limit)
-
-      run.bus.kill(address)
-      _ = schedule.deaths_at.pop()
-    }
-
-    while traffic.get(run.issued.size) is some(send) and send.at <= run.bus.now {
-      invariant run.has_played(traffic, scenario.fault_limit)
-
-      run.issue(send)
-    }
-
-    number = run.log.size + 1
-    if run.bus.transmit(schedule.errors.get(number)) is some(transmission) {
-      run.log.push(transmission)
-      for address in schedule.deaths_after.get(number) else [] {
-        invariant run.has_played(traffic, scenario.fault_limit)
-
-        run.bus.kill(address)
-      }
-    } else {
-      next_death = schedule.deaths_at.last().map(((at, _)) => at)
-      next_event = frames.earlier(traffic.get(run.issued.size)?.at, next_death)
-      run.bus.wait(frames.earlier(next_event, run.bus.alarm()) else return run)
-    }
+  Player {
+    run: Run { bus: Bus(reactions, scenario.fault_limit) },
+    traffic: in_time_order(scenario.traffic),
+    schedule: Schedule(scenario.faults),
+    scenario: proof_only(scenario),
   }
 }
 
-fn in_time_order(traffic: [Send]) -> List<Send> { traffic.sorted_by(send => send.at) }
+// Does the next thing, or returns false if nothing more can happen.
+fn Player.step(edit self) -> Bool {
+  claim result or (@run.bus.is_settled() and @next_event() is none)
 
-fn Run.issue(edit self, send: Send) {
-  id = @bus.issue(send.sender, send.priority, send.payload)
-  @issued.push(Issued { command: Command { id, payload: send.payload }, at: send.at })
+  if @schedule.deaths_at.last() is some((at, _)) and at <= @run.bus.now {
+    @kill_next()
+  } else if @traffic.get(@run.issued.size) is some(send) and send.at <= @run.bus.now {
+    @issue_next()
+  } else if not @carry_frame() {
+    @run.bus.wait(frames.earlier(@next_event(), @run.bus.alarm()) else return false)
+  }
+
+  true
+}
+
+// Returns when the next command or timed death is due.
+fn Player.next_event(self) -> Micros? {
+  frames.earlier(
+    @traffic.get(@run.issued.size)?.at,
+    @schedule.deaths_at.last().map(((at, _)) => at),
+  )
+}
+
+fn Player.kill_next(edit self) {
+  proved require @schedule.deaths_at.last() is some((at, _)) and at <= @run.bus.now
+
+  (_, address) = @schedule.deaths_at.pop() else panic("a death is due")
+  @run.bus.kill([address])
+}
+
+fn Player.issue_next(edit self) {
+  proved require @traffic.get(@run.issued.size) is some(send) and send.at <= @run.bus.now
+
+  send = @traffic[@run.issued.size]
+  id = @run.bus.issue(send.sender, send.priority, send.payload)
+  @run.issued.push(Issued { command: Command { id, payload: send.payload }, at: send.at })
+}
+
+// Carries a frame with its faults, or returns false if nobody has one ready.
+fn Player.carry_frame(edit self) -> Bool {
+  proved require @next_event() is not some(at) or @run.bus.now < at
+  claim result or (identical(self, old self) and @run.bus.has_nothing_ready())
+
+  number = @run.log.size + 1
+  @run.log.push(@run.bus.transmit(@schedule.errors.get(number)) else return false)
+  if @schedule.deaths_after.get(number) is some(victims) { @run.bus.kill(victims) }
+  prove every fault in @scenario.faults {
+    if fault is :death_after(victim, frame) and frame == number {
+      victim < @run.bus.stations.size and @run.bus.stations[victim].is_dead_by(@run.bus.now)
+    }
+  }
+
+  prove every fault in @scenario.faults {
+    if fault.has_killed(old @run.bus.stations, old @run.log) {
+      fault.has_killed(@run.bus.stations, @run.log)
+    }
+  }
+
+  true
 }
 
 pub fn Run.commands_of(self, address: Int) -> List<Command> { @bus.stations[address].commands() }

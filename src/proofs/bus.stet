@@ -5,7 +5,7 @@ spec fn Station.has_ready(self, frame: Frame, now: Int) -> Bool {
   @is_working() and @controller.has_ready(frame, now)
 }
 
-spec fn Bus.has_nothing_ready(self) -> Bool {
+pub spec fn Bus.has_nothing_ready(self) -> Bool {
   no_debt_before(@stations, @now + 1) and every station in @stations {
     every id: CommandId {
       if station.is_working() { station.controller.queued(id) is none }
