@@ -1,6 +1,6 @@
 // The simulated bus: it picks the most urgent frame, and tells each working controller what that
 // controller would observe. Its caller chooses the traffic and the faults.
-part proofs/bus, proofs/agreement
+part proofs/bus, proofs/agreement, proofs/urgency
 
 import ./controller { Arrival, Controller, FaultLimit, Observation, Reaction, Tuning, View }
 import ./frames { Address, Command, CommandId, Frame, Micros, Payload, Priority }
@@ -28,6 +28,16 @@ pub spec fn saw_confirmed(log: [Transmission], address: Address, id: CommandId) 
       and if carried.error is some(late) {
         not carried.senders.has(address) and not late.rejected_by.has(address)
       }
+  }
+}
+
+// The log has a copy of this command that no error hit, and that had ended by that time.
+pub spec fn went_through(log: [Transmission], id: CommandId, time: Int) -> Bool {
+  any carried in log {
+    carried.frame is :command(command)
+      and command.id == id
+      and carried.error is none
+      and carried.end <= time
   }
 }
 
@@ -62,6 +72,9 @@ pub type Bus {
   claim @most_errors == 0 or any id: CommandId { @error_counts.get(id) == @most_errors }
   claim every station in @stations { station.controller.arrivals_are_before(@now + 1) }
   claim every station in @stations { station.is_working() or station.is_dead_by(@now) }
+  claim @history.is_before(@now)
+  claim every station in @stations { station.has_backlog(@history, @now) }
+  claim every carried in @history.log { was_fair(carried, @stations, @history) }
 
 pub const max_controllers = 256
 
@@ -119,12 +132,19 @@ pub spec fn Bus.is_settled(self) -> Bool {
 // A dead controller takes the command too, but never sends it.
 pub fn Bus.issue(edit self, sender: Address, priority: Priority, payload: Payload) -> CommandId {
   require sender < @stations.size
-  claim result.sender == sender and not (old @history).issued.has(result)
-  claim identical(@history, (old @history).with_command(result, payload)) and @tuning == old @tuning
+  claim result.sender == sender and result.priority == priority
+  claim every earlier: CommandId {
+    if earlier.sender == sender and (old @history).issued.has(earlier) {
+      earlier.sequence < result.sequence
+    }
+  }
+
+  claim identical(@history, (old @history).with_command(result, payload, @now))
+    and @tuning == old @tuning
   claim same_members(old @stations, @stations) and @now == old @now
 
   id = @stations[sender].controller.issue(priority, payload)
-  @history = proof_only(@history.with_command(id, payload))
+  @history = proof_only(@history.with_command(id, payload, @now))
   id
 }
 
@@ -181,6 +201,7 @@ pub fn Bus.transmit(edit self, error: LateError?) -> Transmission? {
   }
 
   claim identical(@history.issued, (old @history).issued) and @tuning == old @tuning
+  claim identical(@history.issued_at, (old @history).issued_at)
   claim same_members(old @stations, @stations)
 
   frame = try @arbitrate()
@@ -276,6 +297,7 @@ fn Bus.pass(edit self, event: Event, end: Micros) {
 
   broadcast(edit @stations, event, end)
   proof all_still_fit(old @stations, @stations, @history, event, @now, end)
+  proof stays_fair(old @stations, @stations, @history, event, @now, end)
   prove every id: CommandId { is_safe(@stations, id, @history.after(event), @tuning, end) } by {
     command_stays_safe(old @stations, @stations, id, @history, @tuning, event, @now, end)
   }

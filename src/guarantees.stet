@@ -2,9 +2,9 @@
 // a run ends with a settled bus, whose history is the run's own traffic and log.
 part proofs/order
 
-import ./bus { Bus, confirmation_errors, saw_confirmed }
+import ./bus { Bus, confirmation_errors, saw_confirmed, went_through }
 import ./controller { Delivery }
-import ./frames { Address, CommandId }
+import ./frames { Address, CommandId, is_more_urgent }
 
 pub spec fn within_fault_limit(bus: Bus) -> Bool {
   every id: CommandId {
@@ -14,6 +14,10 @@ pub spec fn within_fault_limit(bus: Bus) -> Bool {
 
 spec fn is_working(bus: Bus, address: Address) -> Bool {
   address < bus.stations.size and bus.stations[address].died_at is none
+}
+
+spec fn was_issued_by(bus: Bus, id: CommandId, time: Int) -> Bool {
+  bus.history.issued_at.get(id) is some(issued_at) and issued_at <= time
 }
 
 spec fn deliveries(bus: Bus, address: Address) -> [Delivery] {
@@ -86,5 +90,21 @@ pub proof fn only_issued_commands_are_delivered(bus: Bus, address: Address) {
 pub proof fn delivery_needs_a_confirmation(bus: Bus, address: Address) {
   claim every delivery in deliveries(bus, address) {
     saw_confirmed(bus.history.log, address, delivery.arrival.command.id)
+  }
+}
+
+// No command takes the bus before it's issued, or while a more urgent one is waiting at a working
+// controller.
+pub proof fn no_command_is_passed_over(bus: Bus, index: Size, urgent: CommandId) {
+  require index < bus.history.log.size, urgent.sender < bus.stations.size
+
+  spec carried = bus.history.log[index]
+  claim if carried.frame is :command(command) {
+    was_issued_by(bus, command.id, carried.start)
+      and if is_more_urgent(urgent, command.id) {
+        not was_issued_by(bus, urgent, carried.start)
+          or bus.stations[urgent.sender].is_dead_by(carried.start)
+          or went_through(bus.history.log, urgent, carried.start)
+      }
   }
 }

@@ -82,7 +82,10 @@ spec fn is_ascending(traffic: [Send]) -> Bool {
 }
 
 spec fn Issued.is_for(self, send: Send) -> Bool {
-  @command.id.sender == send.sender and @command.payload == send.payload
+  @command.id.sender == send.sender
+    and @command.id.priority == send.priority
+    and @command.payload == send.payload
+    and @at == send.at
 }
 
 // Something that's due at a time has to happen by then, or by the end of a frame that has begun.
@@ -127,6 +130,21 @@ spec fn Run.has_members(self, members: [Member]) -> Bool {
   }
 }
 
+// Each command reached its sender's queue at its time, and is older than that sender's later ones.
+spec fn Run.has_issued_in_time(self) -> Bool {
+  (every entry in @issued {
+    @bus.history.issued_at.get(entry.command.id) is some(time)
+      and entry.at <= time
+      and is_in_time(time, entry.at, @log)
+  })
+    and every j in 0..@issued.size {
+      every i in 0..j {
+        (first, second) = (@issued[i].command.id, @issued[j].command.id)
+        first.sender != second.sender or first.sequence < second.sequence
+      }
+    }
+}
+
 spec fn Run.has_scripted_errors(self, faults: [Fault]) -> Bool {
   every index, carried in @log { is_scripted(carried.error, index + 1, faults) }
 }
@@ -144,8 +162,8 @@ pub fn simulate(scenario: Scenario) -> Run {
   claim result.bus.tuning.fault_limit == scenario.fault_limit
   claim result.has_members(scenario.members)
 
-  // Each command of the traffic is issued once.
-  claim result.issued.size == scenario.traffic.size
+  // Each command of the traffic is issued once, with its priority and at its time.
+  claim result.issued.size == scenario.traffic.size and result.has_issued_in_time()
   claim every index, send in in_time_order(scenario.traffic) { result.issued[index].is_for(send) }
 
   // The scenario's faults strike when it says, and no others do.
@@ -170,6 +188,10 @@ type Player { run: Run, traffic: List<Send>, schedule: Schedule, scenario: Proof
   claim @run.has_members(@scenario.members)
   claim is_ascending(@traffic) and @run.issued.size <= @traffic.size
   claim every index, entry in @run.issued { entry.is_for(@traffic[index]) }
+  claim @run.has_issued_in_time()
+  claim every index in @run.issued.size..@traffic.size {
+    is_in_time(@run.bus.now, @traffic[index].at, @run.log)
+  }
   claim @schedule.is_for(@scenario.faults) and @schedule.is_in_order()
   claim @run.has_scripted_errors(@scenario.faults)
   claim @run.has_only_scripted_deaths(@scenario.faults)

@@ -27,16 +27,26 @@ spec fn all_follow(before: [Station], after: [Station], event: Event, end: Micro
 // What has happened on a bus.
 pub spec data History {
   issued: SpecMap<CommandId, Payload>,
+  issued_at: SpecMap<CommandId, Micros>,
   through: SpecMap<CommandId, Arrival>,  // The copy of each command that no error hit.
   log: List<Transmission>,
 }
 
 spec fn History.empty() -> History {
-  History { issued: SpecMap<CommandId, Payload>(), through: SpecMap<CommandId, Arrival>(), log: [] }
+  History {
+    issued: SpecMap<CommandId, Payload>(),
+    issued_at: SpecMap<CommandId, Micros>(),
+    through: SpecMap<CommandId, Arrival>(),
+    log: [],
+  }
 }
 
-spec fn History.with_command(self, id: CommandId, payload: Payload) -> History {
-  History { ..self, issued: @issued.with_entry(id, payload) }
+spec fn History.with_command(self, id: CommandId, payload: Payload, now: Micros) -> History {
+  History {
+    ..self,
+    issued: @issued.with_entry(id, payload),
+    issued_at: @issued_at.with_entry(id, now),
+  }
 }
 
 spec fn History.after(self, event: Event) -> History {
@@ -100,7 +110,8 @@ spec fn Event.is_possible(self, stations: [Station], start: Int, end: Int) -> Bo
     :silence(length) => end == start + length and length > 0 and no_debt_before(stations, end)
     :frame(carried) => carried.end == end
       and end >= start + carried.frame.duration()
-      and (any station in stations { station.has_ready(carried.frame, start) })
+      and carried.start == start
+      and wins(carried.frame, stations, start)
       and if carried.frame is :command(command) {
         no_debt_before(stations, start + 1) and every address: Address {
           carried.senders.has(address) == (address == command.id.sender)
