@@ -8,7 +8,7 @@ import ./frames { Address, Command, CommandId, Priority }
 import ./simulation { Fault, Member, Run, Scenario, Send, simulate }
 
 // Makes a crowded, noisy scenario, in which deaths often come just after errors.
-fn generated(seed: Int) -> Scenario {
+pub fn generated(seed: Int) -> Scenario {
   var rng = random.new(seed)
   size = 1 + rng.below(6)
   reactions = [0, 0, 1, 300, 639, 640, 2500]
