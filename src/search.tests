@@ -27,6 +27,15 @@ test "every single fault is tried" {
     == Findings { within_limit: Tally { runs: 1 + 3 * 3 } }
 }
 
+test "two controllers may die after the same frame" {
+  // Each can die after the command, after its confirmation or never. But if the cab dies after the
+  // command, there's no confirmation for the other to die after.
+  pair =
+    scenario_file.parse("limit 0\ncontroller cab\ncontroller left\nsend cab go priority 3 at 0s")
+  expect search(pair, Budget { errors: 0, deaths: 2 }, no_cap)
+    == Findings { within_limit: Tally { runs: 3 * 3 - 1 } }
+}
+
 test "a search says when it stopped early" {
   budget = Budget { errors: 1, deaths: 0 }
   expect search(planter(1), budget, 13).is_complete
@@ -50,4 +59,91 @@ test "one error more than the limit can split the controllers" {
   expect example.added.count(fault => fault is :error(_, _)) == fault_limit + 1
   expect audit.broken_rules(simulate(Scenario { ..planter(fault_limit), faults: example.added }))
     == example.broken
+}
+
+// The rest of this file is a plain search. It lists every fault that could be written, tries every
+// set of those within the budget, and counts the sets in which each fault makes a difference.
+const last_frame = 10
+
+fn sets_of(faults: [Fault], most: Int) -> List<List<Fault>> {
+  var sets: List<List<Fault>> = [[]]
+  if most == 0 { return sets }
+  for index, fault in faults {
+    for rest in sets_of(faults[index + 1..], most - 1) { sets.push([fault] + rest) }
+  }
+
+  sets
+}
+
+fn with_faults(scenario: Scenario, added: [Fault]) -> Run {
+  simulate(Scenario { ..scenario, faults: scenario.faults + added })
+}
+
+// Says whether a fault strikes just as it's written, in a run that has all the others.
+fn makes_a_difference(fault: Fault, others: Run) -> Bool {
+  match fault {
+    :error(frame, error) => others.log.get(frame - 1) is some(carried)
+      and carried.error is none
+      and error.rejected_by.all(address => {
+        outlives(others, address, carried.start) and not carried.senders.has(address)
+      })
+    :death_after(address, frame) =>
+      others.log.get(frame - 1) is some(carried) and outlives(others, address, carried.end)
+    :death_at(_, _) => false
+  }
+}
+
+fn outlives(run: Run, address: Address, time: Int) -> Bool {
+  run.bus.stations[address].died_at is not some(death) or death > time
+}
+
+// Returns the tallies within the limit and over it, and the fewest added faults that broke a rule.
+fn plain_search(scenario: Scenario, budget: Budget) -> (Tally, Tally, Int?) {
+  groups: List<List<Address>> = [[], [0], [1], [2], [0, 1], [0, 2], [1, 2], [0, 1, 2]]
+  var errors = List<Fault>(), deaths = List<Fault>()
+  for frame in 1..=last_frame {
+    for rejected_by in groups { errors.push(:error(frame, LateError { rejected_by })) }
+    for address in 0..3 { deaths.push(:death_after(Address(address), frame)) }
+  }
+
+  var within = Tally {}, over = Tally {}, sizes = List<Int>()
+  death_sets = sets_of(deaths, budget.deaths)
+  for error_set in sets_of(errors, budget.errors) {
+    for death_set in death_sets {
+      added = error_set + death_set
+      counts = added.all(fault => {
+        makes_a_difference(fault, with_faults(scenario, added.filter(other => other != fault)))
+      })
+
+      if not counts { continue }
+
+      run = with_faults(scenario, added)
+      expect run.log.size <= last_frame
+      edit tally = if run.bus.is_within_limit() { within } else { over }
+      tally.runs += 1
+      if audit.broken_rules(run) != [] {
+        tally.broken += 1
+        sizes.push(added.size)
+      }
+    }
+  }
+
+  (within, over, sizes.min())
+}
+
+test "several faults are tried in every combination, each once" {
+  set_time_limit(120s)
+  (scenario, errors, deaths) = each(
+    (planter(1), 0, 3),
+    (planter(0), 1, 2),
+    (planter(1), 2, 1),
+    (planter(0, "send right stop priority 0 at 0.1ms"), 1, 1),
+    (planter(1, "error frame 2 right\ndie left at 2ms"), 1, 2),
+    (planter(0, "die right after frame 2"), 1, 2),
+  )
+  budget = Budget { errors, deaths }
+  findings = search(scenario, budget, no_cap)
+  expect findings.is_complete
+  expect (findings.within_limit, findings.over_limit, findings.example?.added.size)
+    == plain_search(scenario, budget)
 }
