@@ -1,6 +1,6 @@
 // The simulated bus: it picks the most urgent frame, and tells each working controller what that
 // controller would observe. Its caller chooses the traffic and the faults.
-part proofs/bus, proofs/agreement, proofs/urgency
+part proofs/bus, proofs/agreement, proofs/urgency, proofs/delay
 
 import ./controller { Arrival, Controller, FaultLimit, Observation, Reaction, Tuning, View }
 import ./frames { Address, Command, CommandId, Frame, Micros, Payload, Priority }
@@ -41,6 +41,16 @@ pub spec fn went_through(log: [Transmission], id: CommandId, time: Int) -> Bool 
   }
 }
 
+// How much of the time between two frames' ends went to confirmations, and to frames with errors.
+pub spec fn time_paused(log: [Transmission], from: Int, to: Int) -> Int {
+  log.sum(carried => carried.pause_within(from, to))
+}
+
+spec fn Transmission.pause_within(self, from: Int, to: Int) -> Int {
+  is_pause = @frame is :confirmation(_) or @error is not none
+  if is_pause and from <= @start < @end <= to { @end - @start } else { 0 }
+}
+
 // This is what the fault limit counts.
 pub spec fn confirmation_errors(log: [Transmission], id: CommandId) -> Int {
   log.count(carried => carried.spoils_confirmation(id))
@@ -73,6 +83,7 @@ pub type Bus {
   claim every station in @stations { station.controller.arrivals_are_before(@now + 1) }
   claim every station in @stations { station.is_working() or station.is_dead_by(@now) }
   claim @history.is_before(@now)
+  claim every station in @stations { station.is_prompt(@history.log, @now) }
   claim every station in @stations { station.has_backlog(@history, @now) }
   claim every carried in @history.log { was_fair(carried, @stations, @history) }
 
@@ -82,6 +93,7 @@ pub const max_controllers = 256
 pub fn Bus.new(reactions: [Reaction], fault_limit: FaultLimit) -> Bus {
   require reactions.size <= max_controllers
   claim result.tuning.fault_limit == fault_limit
+  claim result.tuning.slowest_reaction == 0 or reactions.has(result.tuning.slowest_reaction)
   claim result.history.log.is_empty() and result.history.issued.is_empty() and result.now == 0
   claim result.stations.size == reactions.size
   claim every address, station in result.stations {
@@ -235,6 +247,14 @@ pub fn Bus.alarm(self) -> Micros? {
     }
   }
 
+  claim every station in @stations {
+    every id: CommandId {
+      if station.is_working() and station.controller.timer(id) is :running(_, left) {
+        result is some(time) and time <= @now + left
+      }
+    }
+  }
+
   var alarm: Micros? = none
   for station in @stations {
     if station.is_working() {
@@ -297,6 +317,10 @@ fn Bus.pass(edit self, event: Event, end: Micros) {
 
   broadcast(edit @stations, event, end)
   proof all_still_fit(old @stations, @stations, @history, event, @now, end)
+  prove every i in 0..@stations.size { @stations[i].is_prompt(@history.after(event).log, end) } by {
+    stays_prompt(old @stations, i, @stations[i], @history, event, @now, end)
+  }
+
   proof stays_fair(old @stations, @stations, @history, event, @now, end)
   prove every id: CommandId { is_safe(@stations, id, @history.after(event), @tuning, end) } by {
     command_stays_safe(old @stations, @stations, id, @history, @tuning, event, @now, end)

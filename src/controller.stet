@@ -78,6 +78,14 @@ pub type Controller {
     every other_id, other in @held { id == other_id or held.arrival.at != other.arrival.at }
   }
 
+  // They expire in that order too, so none waits for one in front for longer than its own hold.
+  claim every _, held in @held { held.expires_at <= @quiet_time + @tuning.hold_time() }
+  claim every _, held in @held {
+    every _, other in @held {
+      held.arrival.at > other.arrival.at or held.expires_at <= other.expires_at
+    }
+  }
+
 pub fn Controller.new(address: Address, reaction: Reaction, tuning: Tuning) -> Controller {
   claim result.address == address and result.reaction == reaction and result.tuning == tuning
   claim result.is_idle() and result.delivered.is_empty()
@@ -129,6 +137,9 @@ fn Controller.ready_confirmation(self, now: Micros) -> CommandId? {
 pub fn Controller.alarm(self, now: Micros) -> Micros? {
   claim if result is none { @held.is_empty() }
   claim every _, owed in @owed { result is some(time) and time <= owed.ready_at }
+  claim every id: CommandId {
+    if @timer(id) is :running(_, left) { result is some(time) and time <= now + left }
+  }
 
   var alarm: Micros? = none
   if @front() is some(held) { alarm = now + held.expires_at - @quiet_time }
@@ -140,6 +151,7 @@ pub fn Controller.alarm(self, now: Micros) -> Micros? {
 pub fn Controller.observe(edit self, observation: Observation, now: Micros) {
   proved require @arrivals_are_before(now)
   claim follows(old self, self, observation, now)
+  claim keeps_time(old self, self, observation, now)
 
   @react(observation, now)
   @release(now)
@@ -149,6 +161,7 @@ fn Controller.react(edit self, observation: Observation, now: Micros) {
   proved require @arrivals_are_before(now)
   claim keeps_settings(old self, self) and @delivered == old @delivered
   claim every id: CommandId { @view(id) == (old self).reacted(id, observation, now) }
+  claim timers_run(old self, self, observation, now)
 
   @quiet_time += observation.quiet_time()
   match observation {
@@ -170,7 +183,7 @@ fn Controller.react(edit self, observation: Observation, now: Micros) {
   }
 }
 
-fn Observation.quiet_time(self) -> Micros {
+pub fn Observation.quiet_time(self) -> Micros {
   match self {
     :silence(length) => length
     :received(frame) | :sent(frame) => if frame is :command(_) { frame.duration() } else { 0 }
@@ -205,10 +218,10 @@ fn Controller.count_copy(edit self, id: CommandId) {
 
 // Delivers or discards from the front of the queue, as far as the first command that has to wait.
 fn Controller.release(edit self, now: Micros) {
-  claim is_release(old self, self)
+  claim is_release(old self, self) and is_release_at(old self, self, now) and @has_nothing_overdue()
 
   while @front() is some(held) {
-    invariant is_release(old self, self)
+    invariant is_release(old self, self) and is_release_at(old self, self, now)
 
     id = held.arrival.command.id
     if held.is_confirmed {

@@ -2,7 +2,7 @@
 // a run ends with a settled bus, whose history is the run's own traffic and log.
 part proofs/order
 
-import ./bus { Bus, confirmation_errors, saw_confirmed, went_through }
+import ./bus { Bus, confirmation_errors, saw_confirmed, time_paused, went_through }
 import ./controller { Delivery }
 import ./frames { Address, CommandId, is_more_urgent }
 
@@ -106,5 +106,18 @@ pub proof fn no_command_is_passed_over(bus: Bus, index: Size, urgent: CommandId)
           or bus.stations[urgent.sender].is_dead_by(carried.start)
           or went_through(bus.history.log, urgent, carried.start)
       }
+  }
+}
+
+// Whatever is in front of a command, such as one that has to be discarded, it's delivered within
+// the hold time and one more frame of going through. Time that goes to errors and confirmations is
+// extra.
+pub proof fn nothing_is_held_up_for_long(bus: Bus, address: Address) {
+  spec hold_time = (bus.tuning.fault_limit + 1) * (bus.tuning.slowest_reaction + 640)
+  claim every delivery in deliveries(bus, address) {
+    arrived_at = delivery.arrival.at
+    bus.history.through.get(delivery.arrival.command.id) == delivery.arrival
+      and delivery.at - arrived_at
+        < hold_time + 640 + time_paused(bus.history.log, arrived_at, delivery.at)
   }
 }

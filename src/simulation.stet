@@ -125,9 +125,12 @@ spec fn Fault.has_killed(self, stations: [Station], log: [Transmission]) -> Bool
 }
 
 spec fn Run.has_members(self, members: [Member]) -> Bool {
-  @bus.stations.size == members.size and every address, station in @bus.stations {
-    station.controller.reaction == members[address].reaction
-  }
+  slowest = @bus.tuning.slowest_reaction
+  (slowest == 0 or any member in members { member.reaction == slowest })
+    and @bus.stations.size == members.size
+    and every address, station in @bus.stations {
+      station.controller.reaction == members[address].reaction
+    }
 }
 
 // Each command reached its sender's queue at its time, and is older than that sender's later ones.

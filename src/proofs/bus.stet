@@ -17,6 +17,12 @@ spec fn Station.leads_to(self, after: Station, event: Event, end: Micros) -> Boo
   if not @is_working() { return identical(after, self) }
   after.is_working()
     and controller.follows(@controller, after.controller, event.seen_from(@controller.address), end)
+    and controller.keeps_time(
+      @controller,
+      after.controller,
+      event.seen_from(@controller.address),
+      end,
+    )
 }
 
 spec fn all_follow(before: [Station], after: [Station], event: Event, end: Micros) -> Bool {
@@ -107,9 +113,15 @@ spec fn is_wired(stations: [Station], tuning: Tuning) -> Bool {
 // doesn't begin while a confirmation is ready, and silence doesn't go on past one.
 spec fn Event.is_possible(self, stations: [Station], start: Int, end: Int) -> Bool {
   match self {
-    :silence(length) => end == start + length and length > 0 and no_debt_before(stations, end)
+    :silence(length) => end == start + length
+      and length > 0
+      and no_debt_before(stations, end)
+      and no_expiry_within(stations, length)
     :frame(carried) => carried.end == end
-      and end >= start + carried.frame.duration()
+      and (end
+        == start
+          + carried.frame.duration()
+          + if carried.error is none { 0 } else { frames.error_time })
       and carried.start == start
       and wins(carried.frame, stations, start)
       and if carried.frame is :command(command) {

@@ -152,3 +152,61 @@ pub spec fn follows(
           == :confirmed(delivery.arrival)
     }
 }
+
+// How much more quiet time a command can be held for, whether or not it's confirmed.
+pub spec type Timer = stopped | running(since: Int, left: Int)
+
+pub spec fn Controller.timer(self, id: CommandId) -> Timer {
+  held = @held.get(id) else return :stopped
+  :running(held.arrival.at, held.expires_at - @quiet_time)
+}
+
+pub spec fn Controller.has_nothing_overdue(self) -> Bool {
+  every id: CommandId {
+    if @timer(id) is :running(_, left) { left > 0 }
+  }
+}
+
+// A timer has just been started, or else it has counted the observation's quiet time.
+pub spec fn timers_run(
+  before: Controller,
+  after: Controller,
+  observation: Observation,
+  now: Micros,
+) -> Bool {
+  every id: CommandId {
+    if after.timer(id) is :running(since, left) {
+      (since == now and left == before.tuning.hold_time())
+        or before.timer(id) == :running(since, left + observation.quiet_time())
+    }
+  }
+}
+
+spec fn is_release_at(before: Controller, after: Controller, now: Micros) -> Bool {
+  (every id: CommandId {
+    after.timer(id) is :stopped or after.timer(id) == before.timer(id)
+  })
+    and every delivery in after.delivered {
+      before.delivered.has(delivery)
+        or (delivery.at == now
+          and before.timer(delivery.arrival.command.id) is :running(since, _)
+          and since == delivery.arrival.at)
+    }
+}
+
+// When `observe` does what it does.
+pub spec fn keeps_time(
+  before: Controller,
+  after: Controller,
+  observation: Observation,
+  now: Micros,
+) -> Bool {
+  timers_run(before, after, observation, now)
+    and after.has_nothing_overdue()
+    and every delivery in after.delivered {
+      before.delivered.has(delivery)
+        or (delivery.at == now
+          and before.timer(delivery.arrival.command.id) is :running(since, _)
+          and since == delivery.arrival.at)
+    }
+}
