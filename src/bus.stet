@@ -1,6 +1,6 @@
 // The simulated bus: it picks the most urgent frame, and tells each working controller what that
 // controller would observe. Its caller chooses the traffic and the faults.
-part proofs/bus, proofs/agreement, proofs/urgency, proofs/delay
+part proofs/bus, proofs/agreement, proofs/urgency, proofs/delay, proofs/progress
 
 import ./controller { Arrival, Controller, FaultLimit, Observation, Reaction, Tuning, View }
 import ./frames { Address, Command, CommandId, Frame, Micros, Payload, Priority }
@@ -170,6 +170,13 @@ pub fn Bus.kill(edit self, victims: [Address]) {
     identical(station, Station { ..was, died_at: if is_killed { @now } else { was.died_at } })
   }
 
+  claim every id: CommandId { @work(id) <= (old self).work(id) } by {
+    total_shrinks(
+      (old @stations).map(station => station.work(id, @history, @now)),
+      @stations.map(station => station.work(id, @history, @now)),
+    )
+  }
+
   for address in victims {
     if @stations[address].is_working() { @stations[address].died_at = @now }
   }
@@ -191,6 +198,9 @@ spec fn wins(frame: Frame, stations: [Station], now: Int) -> Bool {
 // Returns the frame that would win the bus now.
 pub fn Bus.arbitrate(self) -> Frame? {
   claim if result is some(frame) { wins(frame, @stations, @now) } else { @has_nothing_ready() }
+  claim if result is not none {
+    any station in @stations { station.offer(@now) == result }
+  }
 
   var winner: Frame? = none
   for station in @stations {
@@ -215,6 +225,9 @@ pub fn Bus.transmit(edit self, error: LateError?) -> Transmission? {
   claim identical(@history.issued, (old @history).issued) and @tuning == old @tuning
   claim identical(@history.issued_at, (old @history).issued_at)
   claim same_members(old @stations, @stations)
+  claim if result is not none and error is none {
+    has_no_more_work(old self, self) and has_progressed(old self, self)
+  }
 
   frame = try @arbitrate()
   end = @now + frame.duration() + if error is none { 0 } else { frames.error_time }
@@ -255,6 +268,8 @@ pub fn Bus.alarm(self) -> Micros? {
     }
   }
 
+  claim if result is some(time) { has_alarm_at(@stations, time, @now) }
+
   var alarm: Micros? = none
   for station in @stations {
     if station.is_working() {
@@ -265,14 +280,21 @@ pub fn Bus.alarm(self) -> Micros? {
   alarm
 }
 
-// Leaves the bus idle until that time, or until a controller's alarm if that comes first.
-pub fn Bus.wait(edit self, until: Micros) {
-  proved require @has_nothing_ready()
+// Leaves the bus idle until that time, or until a controller's alarm if that comes first. Returns
+// false if there's neither.
+pub fn Bus.wait(edit self, until: Micros?) -> ignorable Bool {
+  proved require @has_nothing_ready() and (until is not some(time) or @now < time)
   claim identical(@history, old @history) and @tuning == old @tuning
-  claim same_members(old @stations, @stations) and old @now <= @now <= max(until, old @now)
+  claim same_members(old @stations, @stations) and old @now <= @now <= (until else @now)
+  claim if result {
+    has_no_more_work(old self, self) and (until == @now or has_progressed(old self, self))
+  } else {
+    until is none and @is_settled()
+  }
 
-  end = min(until, @alarm() else until)
-  if end > @now { @pass(:silence(end - @now), end) }
+  end = frames.earlier(until, @alarm()) else return false
+  @pass(:silence(end - @now), end)
+  true
 }
 
 // A stretch of the bus's time.
@@ -308,6 +330,8 @@ fn Bus.pass(edit self, event: Event, end: Micros) {
   proved require event.is_possible(@stations, @now, end)
   claim identical(@history, (old @history).after(event)) and @tuning == old @tuning
   claim all_follow(old @stations, @stations, event, end) and @now == end
+  claim if event.is_clean() { has_no_more_work(old self, self) }
+  claim if event.is_useful(old @stations, old @now) { has_progressed(old self, self) }
 
   if event is :frame(carried) and carried.error is not none and carried.frame is :confirmation(id) {
     errors = (@error_counts.get(id) else 0) + 1
@@ -321,6 +345,7 @@ fn Bus.pass(edit self, event: Event, end: Micros) {
     stays_prompt(old @stations, i, @stations[i], @history, event, @now, end)
   }
 
+  proof work_goes_down(old @stations, @stations, @history, event, @now, end)
   proof stays_fair(old @stations, @stations, @history, event, @now, end)
   prove every id: CommandId { is_safe(@stations, id, @history.after(event), @tuning, end) } by {
     command_stays_safe(old @stations, @stations, id, @history, @tuning, event, @now, end)

@@ -12,7 +12,7 @@ fn Bus.carry(edit self, rejected_by: List<Address> = []) -> ignorable Transmissi
 
 fn Bus.settle(edit self) {
   loop {
-    if @transmit(none) is none { @wait(@alarm() else return) }
+    if @transmit(none) is none and not @wait(none) { return }
   }
 }
 

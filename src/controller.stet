@@ -141,6 +141,10 @@ pub fn Controller.alarm(self, now: Micros) -> Micros? {
     if @timer(id) is :running(_, left) { result is some(time) and time <= now + left }
   }
 
+  claim if result is some(time) {
+    any id: CommandId { @is_due_at(id, time, now) }
+  }
+
   var alarm: Micros? = none
   if @front() is some(held) { alarm = now + held.expires_at - @quiet_time }
   for _, owed in @owed { alarm = frames.earlier(alarm, owed.ready_at) }

@@ -161,6 +161,7 @@ spec fn Run.has_only_scripted_deaths(self, faults: [Fault]) -> Bool {
 }
 
 pub fn simulate(scenario: Scenario) -> Run {
+  claim terminates
   claim result.bus.is_settled() and result.is_faithful()
   claim result.bus.tuning.fault_limit == scenario.fault_limit
   claim result.has_members(scenario.members)
@@ -175,8 +176,11 @@ pub fn simulate(scenario: Scenario) -> Run {
   claim every fault in scenario.faults { fault.has_killed(result.bus.stations, result.log) }
 
   var player = Player(scenario)
-  while player.step() {}
-  player.run
+  loop {
+    decreases (player.events_left(), player.errors_left(), player.work(), player.waits_left())
+
+    if not player.step() { return player.run }
+  }
 }
 
 fn in_time_order(traffic: [Send]) -> List<Send> {
@@ -218,13 +222,14 @@ fn Player.new(scenario: Scenario) -> Player {
 // Does the next thing, or returns false if nothing more can happen.
 fn Player.step(edit self) -> Bool {
   claim result or (@run.bus.is_settled() and @next_event() is none)
+  claim if result { is_nearer_the_end(old self, self) }
 
   if @schedule.deaths_at.last() is some((at, _)) and at <= @run.bus.now {
     @kill_next()
   } else if @traffic.get(@run.issued.size) is some(send) and send.at <= @run.bus.now {
     @issue_next()
   } else if not @carry_frame() {
-    @run.bus.wait(frames.earlier(@next_event(), @run.bus.alarm()) else return false)
+    return @wait()
   }
 
   true
@@ -253,14 +258,36 @@ fn Player.issue_next(edit self) {
   @run.issued.push(Issued { command: Command { id, payload: send.payload }, at: send.at })
 }
 
+// Lets time pass until there's something to do, or returns false if there never will be.
+fn Player.wait(edit self) -> Bool {
+  proved require @run.bus.has_nothing_ready() and not @has_event_due()
+  claim if result {
+    is_nearer_the_end(old self, self)
+  } else {
+    @run.bus.is_settled() and @next_event() is none
+  }
+
+  has_waited = @run.bus.wait(@next_event())
+  proof if has_waited { work_adds_up(@run.issued, old @run.bus, @run.bus) }
+  has_waited
+}
+
 // Carries a frame with its faults, or returns false if nobody has one ready.
 fn Player.carry_frame(edit self) -> Bool {
-  proved require @next_event() is not some(at) or @run.bus.now < at
+  proved require not @has_event_due()
+  claim if result { is_nearer_the_end(old self, self) }
   claim result or (identical(self, old self) and @run.bus.has_nothing_ready())
 
   number = @run.log.size + 1
   @run.log.push(@run.bus.transmit(@schedule.errors.get(number)) else return false)
-  if @schedule.deaths_after.get(number) is some(victims) { @run.bus.kill(victims) }
+  proof if not @schedule.errors.has(number) { work_adds_up(@run.issued, old @run.bus, @run.bus) }
+  proof errors_run_out(@scenario.faults, number)
+  if @schedule.deaths_after.get(number) is some(victims) {
+    spec before = @run.bus
+    @run.bus.kill(victims)
+    proof work_adds_up(@run.issued, before, @run.bus)
+  }
+
   prove every fault in @scenario.faults {
     if fault is :death_after(victim, frame) and frame == number {
       victim < @run.bus.stations.size and @run.bus.stations[victim].is_dead_by(@run.bus.now)

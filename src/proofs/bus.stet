@@ -88,6 +88,7 @@ spec fn Station.knows_truly(self, id: CommandId, history: History) -> Bool {
 
   (if is_own and history.issued.has(id) { id.sequence < @controller.next_sequence })
     and (if view.queued is some(payload) { is_own and history.issued.get(id) == payload })
+    and (view.hold is :absent or history.issued.has(id))
     and (if view.debt is :owed(_, _) { through is not none })
     and (if view.is_confirmed() {
       through is not none and saw_confirmed(history.log, @controller.address, id)
@@ -124,6 +125,9 @@ spec fn Event.is_possible(self, stations: [Station], start: Int, end: Int) -> Bo
           + if carried.error is none { 0 } else { frames.error_time })
       and carried.start == start
       and wins(carried.frame, stations, start)
+      and (any station in stations {
+        station.has_ready(carried.frame, start) and carried.senders.has(station.controller.address)
+      })
       and if carried.frame is :command(command) {
         no_debt_before(stations, start + 1) and every address: Address {
           carried.senders.has(address) == (address == command.id.sender)

@@ -210,3 +210,9 @@ pub spec fn keeps_time(
           and since == delivery.arrival.at)
     }
 }
+
+// If the bus stays idle, this command's hold ends at that time, or its confirmation gets ready.
+pub spec fn Controller.is_due_at(self, id: CommandId, time: Int, now: Int) -> Bool {
+  (@timer(id) is :running(_, left) and time == now + left)
+    or (@view(id).debt is :owed(ready_at, _) and time == ready_at)
+}
