@@ -1,10 +1,12 @@
 // The rules in NOTES.md, as theorems about every state that a bus can reach. `simulate` claims that
-// a run ends with a settled bus, whose history is the run's own traffic and log.
+// a run ends with a settled bus, which had just the scenario's controllers, traffic and faults. The
+// last two theorems put those together, and speak of a scenario.
 part proofs/order
 
 import ./bus { Bus, confirmation_errors, saw_confirmed, time_paused, went_through }
 import ./controller { Delivery }
 import ./frames { Address, CommandId, is_more_urgent }
+import ./simulation { Scenario, Send, simulate }
 
 pub spec fn within_fault_limit(bus: Bus) -> Bool {
   every id: CommandId {
@@ -119,5 +121,50 @@ pub proof fn nothing_is_held_up_for_long(bus: Bus, address: Address) {
     bus.history.through.get(delivery.arrival.command.id) == delivery.arrival
       and delivery.at - arrived_at
         < hold_time + 640 + time_paused(bus.history.log, arrived_at, delivery.at)
+  }
+}
+
+// The controller is declared, and no fault in the scenario kills it.
+spec fn is_spared(scenario: Scenario, address: Address) -> Bool {
+  address < scenario.members.size and every fault in scenario.faults {
+    match fault {
+      :error(_, _) => true
+      :death_after(victim, _) | :death_at(victim, _) => victim != address
+    }
+  }
+}
+
+// The planter never splits: two controllers that the scenario spares obey the same list.
+pub proof fn spared_controllers_agree(scenario: Scenario, a: Address, b: Address) {
+  require is_spared(scenario, a), is_spared(scenario, b)
+  claim if simulate(scenario) returns run and within_fault_limit(run.bus) {
+    is_working(run.bus, a)
+      and is_working(run.bus, b)
+      and deliveries(run.bus, a).map(delivery => delivery.arrival.command)
+        == deliveries(run.bus, b).map(delivery => delivery.arrival.command)
+  }
+
+  if simulate(scenario) returns run and within_fault_limit(run.bus) {
+    working_controllers_agree(run.bus, a, b)
+  }
+}
+
+// They don't agree by doing nothing: each obeys every `send` line of a spared controller.
+pub proof fn spared_controllers_obey(scenario: Scenario, send: Send, address: Address) {
+  require scenario.traffic.has(send), is_spared(scenario, send.sender), is_spared(scenario, address)
+  claim if simulate(scenario) returns run and within_fault_limit(run.bus) {
+    any delivery in deliveries(run.bus, address) {
+      command = delivery.arrival.command
+      command.id.sender == send.sender
+        and command.id.priority == send.priority
+        and command.payload == send.payload
+    }
+  }
+
+  if simulate(scenario) returns run and within_fault_limit(run.bus) {
+    prove any entry in run.issued { entry.is_for(send) }
+    if run.issued.first_where(entry => entry.is_for(send)) is some(entry) {
+      nothing_is_lost(run.bus, entry.command.id, address)
+    }
   }
 }

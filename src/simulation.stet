@@ -81,7 +81,7 @@ spec fn is_ascending(traffic: [Send]) -> Bool {
   }
 }
 
-spec fn Issued.is_for(self, send: Send) -> Bool {
+pub spec fn Issued.is_for(self, send: Send) -> Bool {
   @command.id.sender == send.sender
     and @command.id.priority == send.priority
     and @command.payload == send.payload
