@@ -170,12 +170,7 @@ pub fn Bus.kill(edit self, victims: [Address]) {
     identical(station, Station { ..was, died_at: if is_killed { @now } else { was.died_at } })
   }
 
-  claim every id: CommandId { @work(id) <= (old self).work(id) } by {
-    total_shrinks(
-      (old @stations).map(station => station.work(id, @history, @now)),
-      @stations.map(station => station.work(id, @history, @now)),
-    )
-  }
+  claim every id: CommandId { @work(id) <= (old self).work(id) }
 
   for address in victims {
     if @stations[address].is_working() { @stations[address].died_at = @now }

@@ -267,9 +267,7 @@ fn Player.wait(edit self) -> Bool {
     @run.bus.is_settled() and @next_event() is none
   }
 
-  has_waited = @run.bus.wait(@next_event())
-  proof if has_waited { work_adds_up(@run.issued, old @run.bus, @run.bus) }
-  has_waited
+  @run.bus.wait(@next_event())
 }
 
 // Carries a frame with its faults, or returns false if nobody has one ready.

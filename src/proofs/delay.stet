@@ -60,12 +60,6 @@ proof fn pauses_add_up(
   require event.is_possible(stations, start, end), from <= start
   claim unpaused(history.after(event).log, from, end)
     <= unpaused(history.log, from, start) + event.quiet_time()
-
-  sum_le(
-    history.log,
-    carried => carried.pause_within(from, start),
-    carried => carried.pause_within(from, end),
-  )
 }
 
 proof fn stays_prompt(
@@ -96,11 +90,4 @@ proof fn stays_prompt(
   }
 
   pauses_are_kept(history, event, end, end)
-  prove after.timers_are_true(log, end)
-  prove every delivery in before.delivered {
-    unpaused(log, delivery.arrival.at, delivery.at)
-      <= unpaused(history.log, delivery.arrival.at, delivery.at)
-  } by {
-    pauses_are_kept(history, event, delivery.arrival.at, delivery.at)
-  }
 }

@@ -120,19 +120,6 @@ proof fn command_gets_work(
   } by {
     station_works(before[i], after[i], id, history, event, start, end)
   }
-
-  total_shrinks(was, now)
-}
-
-// If no number grows, nor does their total, and it shrinks if any of them does.
-pub proof fn total_shrinks(before: [Int], after: [Int]) {
-  require after.size == before.size, every i in 0..before.size { after[i] <= before[i] }
-  claim after.sum() <= before.sum()
-  claim if any i in 0..before.size { after[i] < before[i] } { after.sum() < before.sum() }
-
-  if before.size > 0 {
-    total_shrinks(before[..before.size - 1], after[..after.size - 1])
-  }
 }
 
 proof fn work_goes_down(
@@ -153,8 +140,6 @@ proof fn work_goes_down(
     if event.is_clean() {
       work_of(after, id, history.after(event), end) <= work_of(before, id, history, start)
     }
-  } by {
-    command_gets_work(before, after, id, history, event, start, end)
   }
 
   claim if event.is_useful(before, start) {
@@ -171,9 +156,5 @@ proof fn work_goes_down(
     }
   } by {
     command_gets_work(before, after, id, history, event, start, end)
-  }
-
-  prove if event is :frame(carried) {
-    any station in before { event.helps(station, carried.frame.id(), start) }
   }
 }

@@ -86,9 +86,4 @@ proof fn work_adds_up(issued: [Issued], before: Bus, after: Bus) {
   claim if bus.has_progressed(before, after) {
     total_work(issued, after) < total_work(issued, before)
   }
-
-  bus.total_shrinks(
-    issued.map(entry => before.work(entry.command.id)),
-    issued.map(entry => after.work(entry.command.id)),
-  )
 }

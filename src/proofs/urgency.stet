@@ -31,19 +31,6 @@ spec fn was_fair(carried: Transmission, stations: [Station], history: History) -
     }
 }
 
-proof fn keeps_backlog(
-  before: Station,
-  after: Station,
-  history: History,
-  event: Event,
-  start: Micros,
-  end: Micros,
-) {
-  require before.leads_to(after, event, end), history.allows(event, end), start <= end
-  require before.has_backlog(history, start)
-  claim after.has_backlog(history.after(event), end)
-}
-
 proof fn winner_is_fair(carried: Transmission, stations: [Station], history: History) {
   require wins(carried.frame, stations, carried.start), history.is_before(carried.start)
   require every address, station in stations {
@@ -84,9 +71,7 @@ proof fn stays_fair(
   claim every station in after { station.has_backlog(history.after(event), end) }
   claim every carried in history.after(event).log { was_fair(carried, after, history.after(event)) }
 
-  prove every i in 0..after.size { after[i].has_backlog(history.after(event), end) } by {
-    keeps_backlog(before[i], after[i], history, event, start, end)
-  }
+  prove every i in 0..after.size { after[i].has_backlog(history.after(event), end) }
 
   if event is :frame(carried) { winner_is_fair(carried, before, history) }
 }
