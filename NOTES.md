@@ -18,6 +18,9 @@
 4. Within the fault limit, a command from a controller that keeps working is never lost.
 5. A controller only delivers commands that were issued, and delivers them unchanged.
 6. The most urgent frame wins the bus.
+7. A discard holds up another command for less than the hold time and one frame, not counting the
+   time that goes to errors and confirmations.
+8. Every run ends, and has just the controllers, traffic and faults that it was given.
 
 ## Other rules
 - Between equal priorities, the controller that's declared first wins, and then its oldest command.

@@ -59,20 +59,46 @@ the limit.
 
 ## What's proved, and what's tested
 
-These are proved of the code that runs, for any controllers, traffic and faults on the simulated bus
-(src/guarantees.stet). The bus assumes that a sender notices every error in its frame.
+These are proved of the code that runs, for any scenario on the simulated bus. The bus assumes that a
+sender notices every error in its frame. No proof rules out a crash, such as running out of memory.
 
+**The protocol** (src/guarantees.stet)
 - Within the fault limit, working controllers end a run having delivered the same commands in the
   same order. Along the way, one may be ahead of another, but they never differ.
 - Within the limit, those include every command whose sender is still working.
 - Even over the limit, no controller delivers a command twice, or one that wasn't issued, or one that
   it didn't see confirmed. No working controller still holds a command when a run ends, so one that
   none of them saw confirmed has been discarded by all of them.
-- Arbitration picks a frame that no other ready frame outranks. The ranking itself is only tested.
+- A discard can't hold up other commands for long. Each delivery comes less than the time in step 4,
+  plus one longest frame, after its command went through. Time that the bus spends on confirmations
+  and on frames with errors is extra, and no bound on that is proved.
+- No command takes the bus while a more urgent one is waiting at a working controller.
 
-The rest is only tested: that a run does end, that traffic and faults strike when the scenario says,
-the frame times and the load, reading scenarios, choosing and searching faults, and the reports.
-Generated runs are compared with a plain model. Every run's deliveries are also checked against the
-rules as it finishes, which is where its verdict comes from.
+**The simulation** (`simulate` in src/simulation.stet, and src/bus.stet)
+- Every run ends.
+- The bus has just the declared controllers, with their reaction times and the scenario's limit.
+- Each command is issued once, with its sender and its priority. That happens at its time, or by the
+  end of the frame that's on the bus then.
+- A controller dies if and when the scenario says so, and not otherwise. Errors hit just the frames
+  that it names, and in those just the senders and the receivers that it names.
+- The bus carries the most urgent frame that's ready: confirmations first, then by priority, by
+  sender and by age. It's idle only while no working controller has a frame ready.
+
+**The verdict** (src/audit.stet and src/report.stet)
+- Every run's deliveries are checked as it finishes, and that check finds exactly the rules that they
+  break. It covers the first five rules in NOTES.md. Printing its answer and the exit code are only
+  tested.
+- A run's line about the fault limit begins with "Within" if the run was within it, and with "OVER"
+  if it wasn't.
+
+**Only tested**
+- The exact time of each frame, delivery and discard, and that commands with the same time are issued
+  in the order of their lines. Generated runs are compared with a second, plain simulator
+  (src/timed_model.tests).
+- That working controllers deliver every command that one of them saw confirmed, even if its sender
+  died (src/model.tests).
+- That a search tries every combination once. Its counts are compared with a plain search's, for
+  three controllers and up to three added faults.
+- Reading scenarios, choosing random faults, the load and the rest of the reports.
 
 A run is kept in memory. A million commands among eight controllers took 5 seconds and 1.7 GB.
