@@ -61,6 +61,29 @@ test "one error more than the limit can split the controllers" {
     == example.broken
 }
 
+test "a search makes one of the scenario's own errors worse" {
+  scenario = planter(0, "error frame 2\ndie cab after frame 2")
+  expect search(scenario, Budget { errors: 1, deaths: 0 }, no_cap).example?.added
+    == [Fault.error(2, LateError { rejected_by: [1] })]
+}
+
+test "a search tries a controller that's dead from the start" {
+  // The error hits the cab's command, unless the radar never sends. Then it hits the confirmation.
+  scenario = scenario_file.parse("""
+    limit 0
+    controller radar reacts 1ms
+    controller cab
+    controller left
+    controller right
+    send radar speed=9 priority 3 at 0ms
+    send cab lower priority 3 at 0.1ms
+    error frame 2 right
+    die cab after frame 2
+    """)
+  expect search(scenario, Budget { errors: 0, deaths: 1 }, no_cap).example?.added
+    == [Fault.death_at(0, 0)]
+}
+
 // The rest of this file is a plain search. It lists every fault that could be written, tries every
 // set of those within the budget, and counts the sets in which each fault makes a difference.
 const last_frame = 10
