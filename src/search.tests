@@ -1,4 +1,6 @@
+import random
 import ./scenario_file
+import ./simulation { Member, Send }
 
 fn planter(fault_limit: Int, more: Str = "") -> Scenario {
   scenario_file.parse("""
@@ -84,7 +86,7 @@ test "a search tries a controller that's dead from the start" {
     == [Fault.death_at(0, 0)]
 }
 
-// The rest of this file is a plain search. It lists every fault that could be written, tries every
+// What follows is a plain search. It lists every fault that could be written, tries every
 // set of those within the budget, and counts the sets in which each fault makes a difference.
 const last_frame = 10
 
@@ -169,4 +171,53 @@ test "several faults are tried in every combination, each once" {
   expect findings.is_complete
   expect (findings.within_limit, findings.over_limit, findings.example?.added.size)
     == plain_search(scenario, budget)
+}
+
+// With four controllers, two can die and leave two to disagree.
+const everybody: List<Address> = [0, 1, 2, 3]
+
+fn group(bits: Int) -> List<Address> { everybody.filter(address => ((bits >> address) & 1) == 1) }
+
+// Makes a scenario that's often one fault away from a split.
+fn fragile(seed: Int) -> Scenario {
+  var rng = random.new(seed)
+  members = everybody.map(address => Member { name: "c{address}", reaction: 500 * rng.below(3) })
+  traffic = everybody[..2].map(sender => {
+    Send { at: 100 * rng.below(3), sender, priority: 3, payload: "go" }
+  })
+
+  frame = 2 + rng.below(2)
+  faults: List<Fault> = [
+    :error(frame, LateError { rejected_by: group(rng.below(16)) }),
+    :death_after(everybody[rng.below(2)], frame),
+  ]
+  Scenario { members, fault_limit: 0, traffic, faults }
+}
+
+// This doesn't ask which faults make a difference, so it can't share a gap with the search.
+test "a search finds a broken rule just when some line that could be added breaks one" {
+  var errors = List<Fault>(), deaths = List<Fault>()
+  for frame in 1..=last_frame {
+    for bits in 0..16 {
+      errors.push(:error(frame, LateError { rejected_by: group(bits) }))
+    }
+  }
+
+  for address in everybody {
+    for frame in 1..=last_frame { deaths.push(:death_after(address, frame)) }
+    for at in 0..5000 by 200 { deaths.push(:death_at(address, at)) }
+  }
+
+  (lines, budget) =
+    each((errors, Budget { errors: 1, deaths: 0 }), (deaths, Budget { errors: 0, deaths: 1 }))
+  var splits = 0
+  for seed in 0..200 {
+    scenario = fragile(seed)
+    can_break =
+      sets_of(lines, 1).any(added => audit.broken_rules(with_faults(scenario, added)) != [])
+    expect (seed, search(scenario, budget, no_cap).example is not none) == (seed, can_break)
+    if can_break { splits += 1 }
+  }
+
+  expect splits > 20
 }
