@@ -32,8 +32,8 @@
   bounds, and a report counts the faults that struck.
 - Random and searched faults are added to the scenario's own, and aren't kept within the fault limit.
   A search exits with 1 if any run breaks a rule, even one that's over the limit.
-- A search adds errors to frames that have none, and deaths just after frames. So it doesn't add
-  receivers to one of the scenario's errors, or kill a controller before the first frame.
+- A search adds deaths at the start and just after frames. Adding receivers to one of the scenario's
+  own errors uses up one of its `--errors`.
 - A controller has to be declared before a line names it, and `#` always starts a comment.
 - Times are rounded down to a microsecond, and go up to 100 years. One `send` line makes at most a
   million commands.

@@ -42,32 +42,45 @@ fn Search.explore(edit self, added: List<Fault>, latest: Place, budget: Budget) 
   run = simulate(Scenario { ..@scenario, faults: @scenario.faults + added })
   @findings.record(run, added)
 
-  for index, transmission in run.log {
-    frame = index + 1
-    if budget.errors > 0 and transmission.error is none and latest.frame < frame {
-      @explore_errors(added, frame, run.receivers(transmission), budget)
-    }
+  @explore_deaths(added, latest, 0, run, budget)
+  for frame in 1..=run.log.size {
+    if budget.errors > 0 and latest.frame < frame { @explore_errors(added, frame, run, budget) }
+    @explore_deaths(added, latest, frame, run, budget)
+  }
+}
 
-    if budget.deaths == 0 { continue }
-    for address, station in run.bus.stations {
-      place = Place { frame, turn: 1 + address }
-      if latest < place and station.is_working_after(transmission.end) {
-        death = Fault.death_after(Address(address), frame)
-        @explore(copy added + [death], place, Budget { ..budget, deaths: budget.deaths - 1 })
-      }
+// Tries each controller's death after this frame, or at the start for frame 0. To the others, a
+// death at any other time looks just like one of those.
+fn Search.explore_deaths(
+  edit self,
+  added: List<Fault>,
+  latest: Place,
+  frame: Int,
+  run: Run,
+  budget: Budget,
+) {
+  if budget.deaths == 0 { return }
+  time = if frame == 0 { 0 } else { run.log[frame - 1].end }
+  for station in run.bus.stations {
+    address = station.controller.address
+    place = Place { frame, turn: 1 + Int(address) }
+    if latest < place and station.is_working_after(time) {
+      death: Fault = if frame == 0 { :death_at(address, 0) } else { :death_after(address, frame) }
+      @explore(copy added + [death], place, Budget { ..budget, deaths: budget.deaths - 1 })
     }
   }
 }
 
-// Tries an error in this frame with every set of receivers that could reject it.
-fn Search.explore_errors(
-  edit self,
-  added: List<Fault>,
-  frame: Int,
-  receivers: [Address],
-  budget: Budget,
-) {
-  var rejected_by = List<Address>()
+// Tries an error in this frame with every set of receivers that could reject it. If the scenario
+// has an error there already, that leaves the sets that add somebody to it.
+fn Search.explore_errors(edit self, added: List<Fault>, frame: Int, run: Run, budget: Budget) {
+  transmission = run.log[frame - 1]
+  var receivers = run.receivers(transmission), rejected_by = List<Address>()
+  if transmission.error is some(scripted) {
+    receivers.retain(address => not scripted.rejected_by.has(address))
+    rejected_by = next_subset([], receivers) else return
+  }
+
   while @findings.is_complete {
     error = Fault.error(frame, LateError { rejected_by })
     @explore(

@@ -25,17 +25,19 @@ test "every single fault is tried" {
   // The command, its confirmation and one repeat each have two receivers, and so four errors.
   expect search(planter(1), Budget { errors: 1, deaths: 0 }, no_cap)
     == Findings { within_limit: Tally { runs: 1 + 3 * 4 } }
+
+  // Each controller can die at the start, or after one of those three frames.
   expect search(planter(1), Budget { errors: 0, deaths: 1 }, no_cap)
-    == Findings { within_limit: Tally { runs: 1 + 3 * 3 } }
+    == Findings { within_limit: Tally { runs: 1 + 3 * 4 } }
 }
 
 test "two controllers may die after the same frame" {
-  // Each can die after the command, after its confirmation or never. But if the cab dies after the
-  // command, there's no confirmation for the other to die after.
+  // Each can die at the start, after the command, after its confirmation or never. But the cab's
+  // death takes away the frames after it: both if it's at the start, or else the confirmation.
   pair =
     scenario_file.parse("limit 0\ncontroller cab\ncontroller left\nsend cab go priority 3 at 0s")
   expect search(pair, Budget { errors: 0, deaths: 2 }, no_cap)
-    == Findings { within_limit: Tally { runs: 3 * 3 - 1 } }
+    == Findings { within_limit: Tally { runs: 4 * 4 - 2 - 1 } }
 }
 
 test "a search says when it stopped early" {
@@ -108,13 +110,14 @@ fn with_faults(scenario: Scenario, added: [Fault]) -> Run {
 fn makes_a_difference(fault: Fault, others: Run) -> Bool {
   match fault {
     :error(frame, error) => others.log.get(frame - 1) is some(carried)
-      and carried.error is none
+      and (carried.error is none or not error.rejected_by.is_empty())
       and error.rejected_by.all(address => {
-        outlives(others, address, carried.start) and not carried.senders.has(address)
+        outlives(others, address, carried.start)
+          and not (carried.senders + (carried.error?.rejected_by else [])).has(address)
       })
     :death_after(address, frame) =>
       others.log.get(frame - 1) is some(carried) and outlives(others, address, carried.end)
-    :death_at(_, _) => false
+    :death_at(address, at) => outlives(others, address, at)
   }
 }
 
@@ -125,7 +128,8 @@ fn outlives(run: Run, address: Address, time: Int) -> Bool {
 // Returns the tallies within the limit and over it, and the fewest added faults that broke a rule.
 fn plain_search(scenario: Scenario, budget: Budget) -> (Tally, Tally, Int?) {
   groups: List<List<Address>> = [[], [0], [1], [2], [0, 1], [0, 2], [1, 2], [0, 1, 2]]
-  var errors = List<Fault>(), deaths = List<Fault>()
+  var errors = List<Fault>()
+  var deaths = List.filled_by(3, address => Fault.death_at(Address(address), 0))
   for frame in 1..=last_frame {
     for rejected_by in groups { errors.push(:error(frame, LateError { rejected_by })) }
     for address in 0..3 { deaths.push(:death_after(Address(address), frame)) }
@@ -134,6 +138,10 @@ fn plain_search(scenario: Scenario, budget: Budget) -> (Tally, Tally, Int?) {
   var within = Tally {}, over = Tally {}, sizes = List<Int>()
   death_sets = sets_of(deaths, budget.deaths)
   for error_set in sets_of(errors, budget.errors) {
+    // Two errors for one frame are the same as one that has both lists.
+    frames = error_set.filter_map(fault => if fault is :error(frame, _) { frame } else { none })
+    if Set.of(frames).size < frames.size { continue }
+
     for death_set in death_sets {
       added = error_set + death_set
       counts = added.all(fault => {
