@@ -2,6 +2,9 @@
 # Runs the built program, $PROGRAM, on the widest bus, the longest series and the longest hold.
 set -e
 
+# Each run takes a few seconds of processor time. One that needs far more is killed.
+ulimit -t 30
+
 # Plays the file named scenario with the given options, and looks for a line in the summary.
 expect_line() {
   line=$1
@@ -33,6 +36,6 @@ controller left reacts 1s
 controller right
 send cab lost priority 0 at 0s
 die cab after frame 1
-send right go priority 3 at 0s every 2ms times 5000
+send right go priority 3 at 0s every 2ms times 300000
 END
-expect_line 'left, right delivered 5,000 commands'
+expect_line 'left, right delivered 300,000 commands'
