@@ -63,8 +63,16 @@ pub type Controller {
   outbox: SortedMap<CommandId, Payload> = SortedMap.new(),
   held: Map<CommandId, Held> = Map(),
   owed: Map<CommandId, Owed> = Map(),
+
+  // These keep `held` and `owed` in order of time, since either can have thousands of entries.
+  by_arrival: SortedMap<Micros, CommandId> = SortedMap.new(),
+  by_readiness: SortedMap<(Micros, CommandId), ()> = SortedMap.new(),
 }
-  claim @outbox.is_valid()
+  claim @outbox.is_valid() and @by_arrival.is_valid() and @by_readiness.is_valid()
+  claim every id, held in @held { @by_arrival.get(held.arrival.at) == id }
+  claim every entry in @by_arrival.entries() { @held.get(entry.value)?.arrival.at == entry.key }
+  claim every id, owed in @owed { @by_readiness.has((owed.ready_at, id)) }
+  claim every entry in @by_readiness.entries() { @owed.get(entry.key.1)?.ready_at == entry.key.0 }
   claim every id, held in @held { held.arrival.command.id == id }
 
   // Commands are delivered in the order that they arrived, and none overtakes one that's held.
@@ -126,8 +134,15 @@ fn Controller.ready_confirmation(self, now: Micros) -> CommandId? {
   claim every id, owed in @owed { owed.ready_at > now or (result is some(best) and best <= id) }
 
   var best: CommandId? = none
-  for id, owed in @owed {
-    if owed.ready_at <= now and (best is not some(other) or id < other) { best = id }
+  for index, entry in @by_readiness.iter() {
+    invariant _rest.entries() == @by_readiness.entries()[index..]
+    invariant every seen in @by_readiness.entries()[..index] {
+      best is some(other) and other <= seen.key.1
+    }
+
+    (ready_at, id) = entry.key
+    if ready_at > now { break }
+    if best is not some(other) or id < other { best = id }
   }
 
   best
@@ -147,8 +162,7 @@ pub fn Controller.alarm(self, now: Micros) -> Micros? {
 
   var alarm: Micros? = none
   if @front() is some(held) { alarm = now + held.expires_at - @quiet_time }
-  for _, owed in @owed { alarm = frames.earlier(alarm, owed.ready_at) }
-  alarm
+  frames.earlier(alarm, @by_readiness.first()?.key.0)
 }
 
 // Takes in a stretch of the bus's time that ends now.
@@ -182,7 +196,7 @@ fn Controller.react(edit self, observation: Observation, now: Micros) {
     }
     :sent(:confirmation(id)) => {
       _ = @confirm(id)
-      @owed.swap_remove(id)
+      @drop_debt(id)
     }
   }
 }
@@ -200,7 +214,9 @@ fn Controller.hold(edit self, command: Command, now: Micros) {
   proved require @arrivals_are_before(now)
 
   expires_at = @quiet_time + @tuning.hold_time()
-  @held[command.id] = Held { arrival: Arrival { command, at: now }, expires_at }
+  held = Held { arrival: Arrival { command, at: now }, expires_at }
+  if @held.put(command.id, held) is some(earlier) { _ = @by_arrival.remove(earlier.arrival.at) }
+  _ = @by_arrival.put(now, command.id)
 }
 
 // Returns whether the command was waiting for this.
@@ -210,14 +226,21 @@ fn Controller.confirm(edit self, id: CommandId) -> Bool {
 }
 
 fn Controller.owe(edit self, id: CommandId, now: Micros) {
-  @owed[id] = Owed { ready_at: now + @reaction }
+  @drop_debt(id)
+  ready_at = now + @reaction
+  @owed[id] = Owed { ready_at }
+  _ = @by_readiness.put((ready_at, id), ())
+}
+
+fn Controller.drop_debt(edit self, id: CommandId) {
+  if @owed.swap_remove(id) is some(owed) { _ = @by_readiness.remove((owed.ready_at, id)) }
 }
 
 // Of more copies than the fault limit, one must have reached everybody, so a repeat isn't needed.
 fn Controller.count_copy(edit self, id: CommandId) {
   edit owed = @owed.get(id) else return
   owed.copies_heard += 1
-  if owed.copies_heard > @tuning.fault_limit { @owed.swap_remove(id) }
+  if owed.copies_heard > @tuning.fault_limit { @drop_debt(id) }
 }
 
 // Delivers or discards from the front of the queue, as far as the first command that has to wait.
@@ -236,6 +259,7 @@ fn Controller.release(edit self, now: Micros) {
       return
     }
 
+    _ = @by_arrival.remove(held.arrival.at)
     @held.swap_remove(id)
   }
 }
@@ -246,10 +270,5 @@ fn Controller.front(self) -> Held? {
     result is some(first) and first.arrival.at <= held.arrival.at
   }
 
-  var front: Held? = none
-  for _, held in @held {
-    if front is not some(other) or held.arrival.at < other.arrival.at { front = held }
-  }
-
-  front
+  @held[(try @by_arrival.first()).value]
 }
