@@ -166,6 +166,13 @@ test "a search prints faults that break a rule, with exit code 1" with scenarios
   })
 }
 
+test "a search that finds a broken rule exits with 1, even if it then gives up" with scenarios {
+  with_tool(() => {
+    stopped = run_command("search over --max-runs 1")
+    expect stopped.exit_code == 1 and stopped.stdout.starts_with("GAVE UP")
+  })
+}
+
 fn refusal(message: Str) -> CommandResult {
   CommandResult { exit_code: 2, stderr: "sections: {message}\n" }
 }
