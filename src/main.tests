@@ -173,6 +173,12 @@ test "a search that finds a broken rule exits with 1, even if it then gives up" 
   })
 }
 
+test "the help gives one lower bound for --max-runs" with scenarios {
+  with_tool(() => {
+    expect run_command("search --help").stdout.contains("this many runs (at least 1) (1000000 by")
+  })
+}
+
 fn refusal(message: Str) -> CommandResult {
   CommandResult { exit_code: 2, stderr: "sections: {message}\n" }
 }
