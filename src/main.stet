@@ -30,7 +30,7 @@ data SearchOptions {
 
 // A search recurses once for each fault.
 type Allowance = Int where 0 <= it <= 255
-type RunCount = Size where it >= 1
+type RunCount = Int where it >= 1
 
 Action is cli.Cli
 

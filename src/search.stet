@@ -23,9 +23,9 @@ data Place { frame: Int, turn: Int }
 
 Place is Ordered
 
-type Search { scenario: Scenario, runs_left: Size, findings: Findings = Findings {} }
+type Search { scenario: Scenario, runs_left: Int, findings: Findings = Findings {} }
 
-pub fn search(scenario: Scenario, budget: Budget, max_runs: Size) -> Findings {
+pub fn search(scenario: Scenario, budget: Budget, max_runs: Int) -> Findings {
   var state = Search { scenario, runs_left: max_runs }
   state.explore([], Place { frame: 0, turn: 0 }, budget)
   state.findings
@@ -33,7 +33,7 @@ pub fn search(scenario: Scenario, budget: Budget, max_runs: Size) -> Findings {
 
 // Plays these faults, and then adds each fault that can follow the latest of them.
 fn Search.explore(edit self, added: List<Fault>, latest: Place, budget: Budget) {
-  if @runs_left == 0 {
+  if @runs_left <= 0 {
     @findings.is_complete = false
     return
   }
