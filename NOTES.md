@@ -7,9 +7,19 @@
 - **Does a sender always notice an error?** Here it does: if any controller rejects a frame, its
   senders know, and retry unless they die first. A real CAN bus can break this, when a second
   disturbance hides the error flag from the sender. That isn't simulated, and the rules below
-  wouldn't survive it.
+  wouldn't survive it: one such error in a command loses it for good at those who rejected it. The
+  alternative is for receivers to repeat whole commands, which takes more of the bus.
 - **Can a dead controller come back?** Here it can't. "Working" means that it hasn't died. One that
-  dies may have delivered a command that the working ones discard.
+  dies may have delivered a command that the working ones discard. One that restarted would need a
+  way to catch up, and would reuse its sequence numbers.
+- **Should the verdict count a controller that dies long after a split?** Here agreement is judged
+  among those that never die. So scenarios/over-limit.txt with `die right at 1h` ends with "Every
+  rule held" and exit code 0, though two sections differed for an hour. It still says "OVER". The
+  alternative is to judge each controller up to its death.
+- **Does an urgent command need a deadline?** Here it only wins the bus from other commands. It waits
+  for every confirmation that's ready, and is delivered after the commands in front of it. Under a
+  flood at priority 7, a stop at priority 0 took 1.5 ms with reactions of 200us, and 2.1 s with
+  reactions of 1s. A deadline would need a limit on how many commands may await confirmation.
 
 ## Rules that must always hold
 1. Within the fault limit, working controllers deliver the same commands in the same order.

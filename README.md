@@ -17,7 +17,7 @@ A search grows quickly with the controllers and the frames, so it gives up after
 is a million by default. It prints any faults that break a rule as lines to paste into the scenario.
 
 The exit code is 0 if every rule held, 1 if one was broken, 2 for bad input, 3 if output was lost and
-4 if a search gave up.
+4 if a search gave up without finding a broken rule. A closed pipe, as with `| head`, gives 141.
 
 ## Scenarios
 
@@ -86,8 +86,8 @@ sender notices every error in its frame. No proof rules out a crash, such as run
 
 **The verdict** (src/audit.stet and src/report.stet)
 - Every run's deliveries are checked as it finishes, and that check finds exactly the rules that they
-  break. It covers the first five rules in NOTES.md. Printing its answer and the exit code are only
-  tested.
+  break. It covers the first five rules in NOTES.md, and counts a controller as working only if it
+  never dies. Printing its answer and the exit code are only tested.
 - A run's line about the fault limit begins with "Within" if the run was within it, and with "OVER"
   if it wasn't.
 
@@ -98,7 +98,11 @@ sender notices every error in its frame. No proof rules out a crash, such as run
 - That working controllers deliver every command that one of them saw confirmed, even if its sender
   died (src/model.tests).
 - That a search tries every combination once. Its counts are compared with a plain search's, for
-  three controllers and up to three added faults.
+  three controllers and up to three added faults. For four, its verdict is compared with the results
+  of adding one error or death at a time, in any frame or on a grid of times.
+- That the printed deliveries are the ones that happened (src/deliveries.tests).
+- That a command takes about as long to simulate however many are waiting (test/growth.sh).
 - Reading scenarios, choosing random faults, the load and the rest of the reports.
 
 A run is kept in memory. A million commands among eight controllers took 5 seconds and 1.7 GB.
+That grows with the commands times the controllers: 50,000 among 256 took 6 seconds and 1.3 GB.
