@@ -77,6 +77,8 @@ proof fn stays_prompt(
 
   spec before = stations[index].controller
   spec log = history.after(event).log
+
+  // A controller counts all of the quiet time, and more if it accepts a frame that an error hits.
   prove event.seen_from(before.address).quiet_time() >= event.quiet_time()
   prove every id: CommandId {
     if after.is_working() and before.timer(id) is :running(since, left) {
