@@ -173,6 +173,22 @@ test "a search that finds a broken rule exits with 1, even if it then gives up" 
   })
 }
 
+test "a later death doesn't hide a split from a run" with scenarios {
+  with_tool(() => {
+    result = run_command("run -", input: over_limit + "die right at 1h")
+    expect result.exit_code == 1
+    expect result.stdout.contains("BROKEN: working controllers deliver the same commands")
+  })
+}
+
+test "a later death doesn't hide a split from a search" with scenarios {
+  with_tool(() => {
+    result = run_command("search -", input: one_command + "limit 0\ndie right at 1h")
+    expect result.exit_code == 1
+    expect result.stdout.contains("Over it: 36 runs, of which 2 broke a rule\n")
+  })
+}
+
 test "the help gives one lower bound for --max-runs" with scenarios {
   with_tool(() => {
     expect run_command("search --help").stdout.contains("this many runs (at least 1) (1000000 by")
