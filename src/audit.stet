@@ -4,6 +4,7 @@ import ./bus { Station, Transmission, saw_confirmed }
 import ./controller { Delivery }
 import ./frames { Command, CommandId }
 import ./simulation { Issued, Run }
+import ./splits { has_split }
 
 pub table Rule | promise: Str {
   agreement    | "working controllers deliver the same commands in the same order"
@@ -17,7 +18,7 @@ pub table Rule | promise: Str {
 // any run, and so of any verdict.
 spec fn Rule.is_kept(self, stations: [Station], issued: [Issued], log: [Transmission]) -> Bool {
   match self {
-    :agreement => every a in stations {
+    :agreement => not has_split(stations, log) and every a in stations {
       every b in stations {
         if a.died_at is none and b.died_at is none { commands_in(a) == commands_in(b) }
       }

@@ -81,6 +81,49 @@ test "working controllers deliver exactly what one of them saw confirmed" (seed:
   }
 }
 
+// Makes a scenario that often splits. Senders die just after errors in their confirmations, and
+// other controllers die around then, often just as they deliver or discard something.
+pub fn often_split(seed: Int) -> Scenario {
+  var rng = random.new(seed), scenario = generated(seed)
+  scenario.fault_limit = FaultLimit(rng.below(2))
+  scenario.faults.retain(fault => fault is :error(_, _))
+  for _ in 0..rng.below(3) {
+    scenario.members.push(Member { name: "c{scenario.members.size}" })
+  }
+
+  for _ in 0..1 + rng.below(3) {
+    log = simulate(scenario).log
+    spoiled = List
+      .filled_by(log.size, index => index)
+      .filter(index => log[index].frame is :confirmation(_) and log[index].error is not none)
+    index = rng.choice(spoiled) else break
+    for sender in log[index].senders { scenario.faults.push(:death_after(sender, index + 1)) }
+  }
+
+  for _ in 0..rng.below(3) {
+    times = simulate(scenario).bus.stations.flat_map(station => {
+      station.controller.delivered.map(it => it.at) + station.controller.discarded.map(it => it.at)
+    })
+
+    time = rng.choice(times) else break
+    scenario.faults.push(:death_at(Address(rng.below(scenario.members.size)), time + rng.below(2)))
+  }
+
+  scenario
+}
+
+test "no deaths after a run has ended change the verdict on agreement" (seed: u32) {
+  for round in 0..20 {
+    var scenario = often_split(Int(seed) * 20 + round)
+    run = simulate(scenario)
+    is_broken = audit.broken_rules(run).has(:agreement)
+    for address in run.working() {
+      scenario.faults.push(:death_at(address, run.bus.now + 1))
+      expect audit.broken_rules(simulate(scenario)).has(:agreement) == is_broken
+    }
+  }
+}
+
 // Returns the commands that could have been sent at that time.
 fn waiting(run: Run, at: Int) -> List<CommandId> {
   run.issued.filter_map(issued => {
