@@ -4,7 +4,7 @@ import ./bus { Station, Transmission, saw_confirmed }
 import ./controller { Delivery }
 import ./frames { Command, CommandId }
 import ./simulation { Issued, Run }
-import ./splits { has_split }
+import ./splits { first_split, has_split }
 
 pub table Rule | promise: Str {
   agreement    | "working controllers deliver the same commands in the same order"
@@ -83,6 +83,7 @@ fn holds(rule: Rule, stations: [Station], issued: [Issued], log: [Transmission])
 
   match rule {
     :agreement => {
+      if first_split(stations, log) is not none { return false }
       first = (stations.first_where(station => station.is_working()) else return true).commands()
       stations.all(station => not station.is_working() or station.commands() == first)
     }

@@ -15,6 +15,14 @@ test "a split over the fault limit is noticed" {
   expect broken_rules(run(0, faults)) == [:agreement]
 }
 
+// Left delivers the command at 920, and right discards it at 1560.
+test "a split counts just if both controllers outlive its moment" {
+  faults: List<Fault> = [:error(2, LateError { rejected_by: [2] }), :death_after(0, 2)]
+  victim = Address(each(1, 2))
+  expect broken_rules(run(0, faults + [:death_at(victim, each(1000, 1560))])) == []
+  expect broken_rules(run(0, faults + [:death_at(victim, 1561)])) == [:agreement]
+}
+
 test "no rule is broken when everybody dies" {
   expect broken_rules(run(1, [:death_after(0, 1), :death_after(1, 1), :death_after(2, 1)])) == []
 }

@@ -1,8 +1,10 @@
 // Splits: moments at which one working controller has delivered a command, and another has
 // discarded it for good.
+part proofs/splits
+
 import ./bus { Station, Transmission }
 import ./controller { Discard }
-import ./frames { CommandId }
+import ./frames { CommandId, Micros }
 
 // Returns the index in the log of a command's last copy.
 pub spec fn last_copy(log: [Transmission], id: CommandId) -> Int? {
@@ -47,4 +49,136 @@ pub spec fn has_split(stations: [Station], log: [Transmission]) -> Bool {
   any id: CommandId {
     any time: Int { is_split(stations, log, id, time) }
   }
+}
+
+// The earlier time comes first, and then the command whose last copy was earlier on the bus.
+spec fn Split.is_no_later(self, log: [Transmission], id: CommandId, time: Int) -> Bool {
+  @at < time
+    or (@at == time
+      and last_copy(log, @id) is some(mine)
+      and last_copy(log, id) is some(other)
+      and mine <= other)
+}
+
+pub data Split { at: Micros, id: CommandId }
+
+// Returns the run's first split. It only pairs up the controllers that differ over a command.
+pub fn first_split(stations: [Station], log: [Transmission]) -> Split? {
+  claim (result is not none) == has_split(stations, log)
+  claim if result is some(split) { is_split(stations, log, split.id, split.at) }
+  claim every id: CommandId {
+    every time: Int {
+      if is_split(stations, log, id, time) {
+        result is some(split) and split.is_no_later(log, id, time)
+      }
+    }
+  }
+
+  copies = last_copies(log)
+  discarders = discarders_of(stations, log, copies)
+  var first: Split? = none
+  for address, station in stations {
+    invariant if first is some(split) { is_split(stations, log, split.id, split.at) }
+    invariant every a in 0..address {
+      covers(first, stations, log, a, stations[a].controller.delivered.size)
+    }
+
+    for index, delivery in station.controller.delivered {
+      invariant if first is some(split) { is_split(stations, log, split.id, split.at) }
+      invariant every a in 0..address {
+        covers(first, stations, log, a, stations[a].controller.delivered.size)
+      }
+
+      invariant covers(first, stations, log, address, index)
+
+      id = delivery.arrival.command.id
+      others = discarders.get(id) else continue
+      at = first_clash(stations, Outcome { address, at: delivery.at }, others) else continue
+      if first is not some(best) or (at, copies[id]) < (best.at, copies[best.id]) {
+        first = Split { at, id }
+      }
+    }
+  }
+
+  first
+}
+
+fn last_copies(log: [Transmission]) -> Map<CommandId, Size> {
+  claim every id: CommandId { result.get(id) == last_copy(log, id) }
+
+  var copies = Map<CommandId, Size>()
+  for index, carried in log {
+    invariant every id: CommandId { copies.get(id) == last_copy(log[..index], id) }
+
+    if carried.frame is :command(command) { copies[command.id] = index }
+  }
+
+  copies
+}
+
+// Which controller delivered or discarded a command, and when.
+data Outcome { address: Size, at: Micros }
+
+// Returns who discarded each command for good.
+fn discarders_of(
+  stations: [Station],
+  log: [Transmission],
+  copies: Map<CommandId, Size>,
+) -> Map<CommandId, List<Outcome>> {
+  proved require every id: CommandId { copies.get(id) == last_copy(log, id) }
+  claim has_only_final_discards(result, stations, log)
+  claim every address, station in stations {
+    has_final_discards(result, address, station.controller.discarded, log)
+  }
+
+  var discarders = Map<CommandId, List<Outcome>>()
+  for address, station in stations {
+    invariant has_only_final_discards(discarders, stations, log)
+    invariant every a in 0..address {
+      has_final_discards(discarders, a, stations[a].controller.discarded, log)
+    }
+
+    for done, discard in station.controller.discarded {
+      invariant has_only_final_discards(discarders, stations, log)
+      invariant every a in 0..address {
+        has_final_discards(discarders, a, stations[a].controller.discarded, log)
+      }
+
+      invariant has_final_discards(discarders, address, station.controller.discarded[..done], log)
+
+      if copies.get(discard.id) is some(index) and log[index].end <= discard.at {
+        discarders.get_or_insert(discard.id, []).push(Outcome { address, at: discard.at })
+      }
+    }
+  }
+
+  discarders
+}
+
+// Returns the first time at which this delivery and one of these discards have both happened, at
+// two controllers that are still working.
+fn first_clash(stations: [Station], delivery: Outcome, discards: [Outcome]) -> Micros? {
+  proved require delivery.address < stations.size
+  proved require every discard in discards { discard.address < stations.size }
+  claim if result is some(at) {
+    any discard in discards { clash(stations, delivery, discard, at) }
+  }
+
+  claim every discard in discards {
+    every time: Int {
+      if clash(stations, delivery, discard, time) { result is some(at) and at <= time }
+    }
+  }
+
+  var first: Micros? = none
+  for discard in discards {
+    at = max(delivery.at, discard.at)
+    if discard.address != delivery.address
+        and stations[delivery.address].is_working_after(at)
+        and stations[discard.address].is_working_after(at) {
+      first = frames.earlier(first, at)
+    }
+  }
+
+  first
 }
