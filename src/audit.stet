@@ -1,10 +1,10 @@
 // Checks a finished run against the rules, going only by what was issued, what the bus carried and
-// what was delivered.
+// what was delivered or discarded.
 import ./bus { Station, Transmission, saw_confirmed }
 import ./controller { Delivery }
 import ./frames { Command, CommandId }
 import ./simulation { Issued, Run }
-import ./splits { first_split, has_split }
+import ./splits { Split, first_split, has_split }
 
 pub table Rule | promise: Str {
   agreement    | "working controllers deliver the same commands in the same order"
@@ -63,27 +63,44 @@ spec fn has_no_repeat(deliveries: [Delivery]) -> Bool {
   }
 }
 
-pub fn broken_rules(run: Run) -> List<Rule> {
-  claim every rule: Rule {
-    result.has(rule) == not rule.is_kept(run.bus.stations, run.issued, run.log)
-  }
+pub data Verdict { broken: List<Rule>, split: Split? }
+
+// A verdict names the rules that were broken, and no others. It gives the first split, if any.
+spec fn Verdict.is_right(self, stations: [Station], issued: [Issued], log: [Transmission]) -> Bool {
+  (every rule: Rule { @broken.has(rule) == not rule.is_kept(stations, issued, log) })
+    and if @split is some(split) {
+      split.is_first(stations, log)
+    } else {
+      not has_split(stations, log)
+    }
+}
+
+pub fn verdict(run: Run) -> Verdict {
+  claim result.is_right(run.bus.stations, run.issued, run.log)
 
   judge(run.bus.stations, run.issued, run.log)
 }
 
-fn judge(stations: [Station], issued: [Issued], log: [Transmission]) -> List<Rule> {
-  // A verdict names the rules that were broken, and no others.
-  claim every rule: Rule { result.has(rule) == not rule.is_kept(stations, issued, log) }
+fn judge(stations: [Station], issued: [Issued], log: [Transmission]) -> Verdict {
+  claim result.is_right(stations, issued, log)
 
-  Rule.all.filter(rule => not holds(rule, stations, issued, log))
+  split = first_split(stations, log)
+  Verdict { broken: Rule.all.filter(rule => not holds(rule, stations, issued, log, split)), split }
 }
 
-fn holds(rule: Rule, stations: [Station], issued: [Issued], log: [Transmission]) -> Bool {
+fn holds(
+  rule: Rule,
+  stations: [Station],
+  issued: [Issued],
+  log: [Transmission],
+  split: Split?,
+) -> Bool {
+  proved require (split is not none) == has_split(stations, log)
   claim result == rule.is_kept(stations, issued, log)
 
   match rule {
     :agreement => {
-      if first_split(stations, log) is not none { return false }
+      if split is not none { return false }
       first = (stations.first_where(station => station.is_working()) else return true).commands()
       stations.all(station => not station.is_working() or station.commands() == first)
     }

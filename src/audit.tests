@@ -11,20 +11,20 @@ fn run(fault_limit: FaultLimit, faults: List<Fault>) -> Run {
 
 test "a split over the fault limit is noticed" {
   faults: List<Fault> = [:error(2, LateError { rejected_by: [2] }), :death_after(0, 2)]
-  expect broken_rules(run(1, faults)) == []
-  expect broken_rules(run(0, faults)) == [:agreement]
+  expect verdict(run(1, faults)).broken == []
+  expect verdict(run(0, faults)).broken == [:agreement]
 }
 
 // Left delivers the command at 920, and right discards it at 1560.
 test "a split counts just if both controllers outlive its moment" {
   faults: List<Fault> = [:error(2, LateError { rejected_by: [2] }), :death_after(0, 2)]
   victim = Address(each(1, 2))
-  expect broken_rules(run(0, faults + [:death_at(victim, each(1000, 1560))])) == []
-  expect broken_rules(run(0, faults + [:death_at(victim, 1561)])) == [:agreement]
+  expect verdict(run(0, faults + [:death_at(victim, each(1000, 1560))])).broken == []
+  expect verdict(run(0, faults + [:death_at(victim, 1561)])).broken == [:agreement]
 }
 
 test "no rule is broken when everybody dies" {
-  expect broken_rules(run(1, [:death_after(0, 1), :death_after(1, 1), :death_after(2, 1)])) == []
+  expect verdict(run(1, [:death_after(0, 1), :death_after(1, 1), :death_after(2, 1)])).broken == []
 }
 
 // Controllers don't break the other rules, so these tests falsify the record of a good run.
@@ -32,7 +32,7 @@ test "a delivery with no confirmation is noticed" {
   var result = run(1, [])
   result.log.truncate(2)
   result.log[1].error = LateError { rejected_by: [1, 2] }
-  expect broken_rules(result) == [:confirmed]
+  expect verdict(result).broken == [:confirmed]
 }
 
 test "a lost command is noticed" {
@@ -40,13 +40,13 @@ test "a lost command is noticed" {
   var extra = result.issued[0]
   extra.command.id.sequence = 1
   result.issued.push(extra)
-  expect broken_rules(result) == [:nothing_lost]
+  expect verdict(result).broken == [:nothing_lost]
 }
 
 test "a changed command is noticed" {
   var result = run(1, [])
   result.issued[0].command.payload = "raise"
-  expect broken_rules(result) == [:genuine]
+  expect verdict(result).broken == [:genuine]
 }
 
 test "a second delivery is noticed" {
@@ -81,7 +81,7 @@ fn verdict_on(lists: [List<Command>], dead: [Address] = []) -> List<Rule> {
     stations.push(Station { controller: section, died_at })
   }
 
-  judge(stations, [lower, raise].map(command => Issued { command, at: 0 }), log)
+  judge(stations, [lower, raise].map(command => Issued { command, at: 0 }), log).broken
 }
 
 test "another order, or another command, is noticed in any one working controller" {

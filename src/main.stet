@@ -63,14 +63,14 @@ fn play(take scenario: Scenario, options: RunOptions) -> Answer {
   scenario.faults.extend(added)
 
   run = simulation.simulate(scenario)
-  broken = audit.broken_rules(run)
+  verdict = audit.verdict(run)
   detail = report.Detail { is_summary: options.summary, lists_frames: options.frames }
-  var text = report.describe(run, scenario.members, broken, detail)
+  var text = report.describe(run, scenario.members, verdict, detail)
   if not added.is_empty() and not options.summary {
     text = "Faults added at random:\n{report.fault_lines(added, scenario.members)}\n{text}"
   }
 
-  Answer { text, exit: if broken.is_empty() { :rules_held } else { :rule_broken } }
+  Answer { text, exit: if verdict.broken.is_empty() { :rules_held } else { :rule_broken } }
 }
 
 fn try_all(scenario: Scenario, options: SearchOptions) -> Answer {

@@ -74,9 +74,9 @@ test "working controllers deliver exactly what one of them saw confirmed" (seed:
     expect run.bus.is_within_limit() == is_within_limit(scenario, run)
     if run.bus.is_within_limit() {
       for address in run.working() { expect run.commands_of(address) == expected_commands(run) }
-      expect audit.broken_rules(run) == []
+      expect audit.verdict(run).broken == []
     } else {
-      expect audit.broken_rules(run).all(rule => rule is :agreement | :nothing_lost)
+      expect audit.verdict(run).broken.all(rule => rule is :agreement | :nothing_lost)
     }
   }
 }
@@ -116,10 +116,10 @@ test "no deaths after a run has ended change the verdict on agreement" (seed: u3
   for round in 0..20 {
     var scenario = often_split(Int(seed) * 20 + round)
     run = simulate(scenario)
-    is_broken = audit.broken_rules(run).has(:agreement)
+    is_broken = audit.verdict(run).broken.has(:agreement)
     for address in run.working() {
       scenario.faults.push(:death_at(address, run.bus.now + 1))
-      expect audit.broken_rules(simulate(scenario)).has(:agreement) == is_broken
+      expect audit.verdict(simulate(scenario)).broken.has(:agreement) == is_broken
     }
   }
 }
@@ -161,7 +161,7 @@ test "the generated scenarios reach the hard cases" {
   expect within.count(run => run.bus.stations.any(it => not it.controller.discarded.is_empty()))
     > 20
   expect within.count(needed_a_repeat) > 3
-  expect runs.any(run => audit.broken_rules(run) != [])
+  expect runs.any(run => audit.verdict(run).broken != [])
 }
 
 // True if a command was delivered although its own sender never got a confirmation through.

@@ -1,22 +1,24 @@
 // Describes a finished run or search.
-import ./audit { Rule }
+import ./audit { Verdict }
 import ./bus { Bus }
 import ./deliveries
 import ./guarantees { within_fault_limit }
+import ./layout { milliseconds, names }
 import ./load
 import ./scenario_file
 import ./search { Findings, Tally }
 import ./simulation { Budget, Fault, Member, Run, Scenario }
+import ./splits { Split }
 import ./timeline
 
 pub data Detail { is_summary: Bool = false, lists_frames: Bool = false }
 
-pub fn describe(run: Run, members: [Member], broken: [Rule], detail: Detail) -> Text {
+pub fn describe(run: Run, members: [Member], verdict: Verdict, detail: Detail) -> Text {
   var paragraphs = List<Text>()
   if detail.lists_frames { paragraphs.push(timeline.paragraph(run, members)) }
   paragraphs.append(deliveries.paragraphs(run, members, detail.is_summary))
   paragraphs.push(load.paragraph(run.log))
-  paragraphs.push(fault_summary(run) + verdict(broken))
+  paragraphs.push(fault_summary(run) + verdict_lines(verdict, members))
   paragraphs.join("\n")
 }
 
@@ -35,7 +37,7 @@ pub fn describe_search(findings: Findings, scenario: Scenario, budget: Budget) -
     text.add(fault_lines(example.added, scenario.members))
   }
 
-  text + verdict(example.broken)
+  text + verdict_lines(example.verdict, scenario.members)
 }
 
 fn tally_line(tally: Tally) -> Text {
@@ -60,9 +62,22 @@ fn limit_line(bus: Bus) -> Text {
     + "the worst-hit command had {bus.most_errors.with_noun("error", "errors")} in its confirmations\n"
 }
 
-fn verdict(broken: [Rule]) -> Text {
-  if broken.is_empty() { return "Every rule held\n" }
-  broken.map(rule => "BROKEN: {rule.promise}\n").join("")
+fn verdict_lines(verdict: Verdict, members: [Member]) -> Text {
+  if verdict.broken.is_empty() { return "Every rule held\n" }
+  var text = ""
+  for rule in verdict.broken {
+    text.add("BROKEN: {rule.promise}\n")
+    if rule is :agreement and verdict.split is some(split) { text.add(split_line(split, members)) }
+  }
+
+  text
+}
+
+fn split_line(split: Split, members: [Member]) -> Text {
+  "  first at {milliseconds(split.at)} ms, "
+    + "over {split.command.payload} from {members[split.command.id.sender].name}: "
+    + "delivered by {names(split.delivered_by, members)}; "
+    + "discarded by {names(split.discarded_by, members)}\n"
 }
 
 // Lists faults as lines that can be pasted into a scenario.

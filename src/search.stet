@@ -2,14 +2,14 @@
 //
 // A fault changes nothing before its own frame. So faults are added in the order that they strike,
 // each to a run that already has the earlier ones, and every combination comes up exactly once.
-import ./audit { Rule }
+import ./audit { Verdict }
 import ./bus { LateError }
 import ./frames { Address }
 import ./simulation { Budget, Fault, Run, Scenario, simulate }
 
 pub data Tally { runs: Size = 0, broken: Size = 0 }
 
-pub data Example { added: List<Fault>, broken: List<Rule> }
+pub data Example { added: List<Fault>, verdict: Verdict }
 
 pub data Findings {
   within_limit: Tally = Tally {},
@@ -99,13 +99,13 @@ fn next_subset(subset: [Address], all: [Address]) -> List<Address>? {
 }
 
 fn Findings.record(edit self, run: Run, added: List<Fault>) {
-  broken = audit.broken_rules(run)
+  verdict = audit.verdict(run)
   edit tally = if run.bus.is_within_limit() { @within_limit } else { @over_limit }
   tally.runs += 1
-  if broken.is_empty() { return }
+  if verdict.broken.is_empty() { return }
 
   tally.broken += 1
   if @example is not some(best) or added.size < best.added.size {
-    @example = Example { added, broken }
+    @example = Example { added, verdict }
   }
 }

@@ -61,8 +61,8 @@ test "one error more than the limit can split the controllers" {
 
   example = findings.example else panic("no example was kept")
   expect example.added.count(fault => fault is :error(_, _)) == fault_limit + 1
-  expect audit.broken_rules(simulate(Scenario { ..planter(fault_limit), faults: example.added }))
-    == example.broken
+  expect audit.verdict(simulate(Scenario { ..planter(fault_limit), faults: example.added }))
+    == example.verdict
 }
 
 test "a search makes one of the scenario's own errors worse" {
@@ -154,7 +154,7 @@ fn plain_search(scenario: Scenario, budget: Budget) -> (Tally, Tally, Int?) {
       expect run.log.size <= last_frame
       edit tally = if run.bus.is_within_limit() { within } else { over }
       tally.runs += 1
-      if audit.broken_rules(run) != [] {
+      if audit.verdict(run).broken != [] {
         tally.broken += 1
         sizes.push(added.size)
       }
@@ -222,7 +222,7 @@ test "a search finds a broken rule just when some line that could be added break
   for seed in 0..200 {
     scenario = fragile(seed)
     can_break =
-      sets_of(lines, 1).any(added => audit.broken_rules(with_faults(scenario, added)) != [])
+      sets_of(lines, 1).any(added => audit.verdict(with_faults(scenario, added)).broken != [])
     expect (seed, search(scenario, budget, no_cap).example is not none) == (seed, can_break)
     if can_break { splits += 1 }
   }

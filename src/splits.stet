@@ -4,7 +4,7 @@ part proofs/splits
 
 import ./bus { Station, Transmission }
 import ./controller { Discard }
-import ./frames { CommandId, Micros }
+import ./frames { Address, Command, CommandId, Micros }
 
 // Returns the index in the log of a command's last copy.
 pub spec fn last_copy(log: [Transmission], id: CommandId) -> Int? {
@@ -51,8 +51,11 @@ pub spec fn has_split(stations: [Station], log: [Transmission]) -> Bool {
   }
 }
 
+// When a split began, and over which command.
+data Onset { at: Micros, id: CommandId }
+
 // The earlier time comes first, and then the command whose last copy was earlier on the bus.
-spec fn Split.is_no_later(self, log: [Transmission], id: CommandId, time: Int) -> Bool {
+spec fn Onset.is_no_later(self, log: [Transmission], id: CommandId, time: Int) -> Bool {
   @at < time
     or (@at == time
       and last_copy(log, @id) is some(mine)
@@ -60,31 +63,101 @@ spec fn Split.is_no_later(self, log: [Transmission], id: CommandId, time: Int) -
       and mine <= other)
 }
 
-pub data Split { at: Micros, id: CommandId }
-
-// Returns the run's first split. It only pairs up the controllers that differ over a command.
-pub fn first_split(stations: [Station], log: [Transmission]) -> Split? {
-  claim (result is not none) == has_split(stations, log)
-  claim if result is some(split) { is_split(stations, log, split.id, split.at) }
-  claim every id: CommandId {
+spec fn Onset.is_first(self, stations: [Station], log: [Transmission]) -> Bool {
+  is_split(stations, log, @id, @at) and every id: CommandId {
     every time: Int {
-      if is_split(stations, log, id, time) {
-        result is some(split) and split.is_no_later(log, id, time)
-      }
+      if is_split(stations, log, id, time) { @is_no_later(log, id, time) }
     }
+  }
+}
+
+spec fn is_ascending(addresses: [Address]) -> Bool {
+  every j in 0..addresses.size {
+    every i in 0..j { addresses[i] < addresses[j] }
+  }
+}
+
+pub data Split {
+  at: Micros,
+  command: Command,
+  delivered_by: List<Address>,
+  discarded_by: List<Address>,
+}
+
+// This is the first split, with everybody on either side of it, in the order they were declared.
+pub spec fn Split.is_first(self, stations: [Station], log: [Transmission]) -> Bool {
+  id = @command.id
+  Onset { at: @at, id }.is_first(stations, log)
+    and last_copy(log, id) is some(index)
+    and log[index].frame == :command(@command)
+    and is_ascending(@delivered_by)
+    and is_ascending(@discarded_by)
+    and every address: Address {
+      @delivered_by.has(address)
+          == (address < stations.size and stands_delivered(stations[address], id, @at))
+        and @discarded_by.has(address)
+          == (address < stations.size and stands_discarded(stations[address], log, id, @at))
+    }
+}
+
+pub fn first_split(stations: [Station], log: [Transmission]) -> Split? {
+  claim if result is some(split) {
+    split.is_first(stations, log)
+  } else {
+    not has_split(stations, log)
   }
 
   copies = last_copies(log)
+  Onset { at, id } = try first_onset(stations, log, copies)
+  last = log[copies[id]]
+  :command(command) = last.frame else panic("a copy is a command")
+  delivered = stations.map(
+    station => station.is_working_after(at)
+      and station.controller.delivered.any(it => it.arrival.command.id == id and it.at <= at)
+  )
+  discarded = stations.map(
+    station => station.is_working_after(at)
+      and station.controller.discarded.any(it => it.id == id and last.end <= it.at <= at)
+  )
+  Split {
+    at,
+    command,
+    delivered_by: addresses_of(delivered),
+    discarded_by: addresses_of(discarded),
+  }
+}
+
+fn addresses_of(is_chosen: [Bool]) -> List<Address> {
+  claim is_ascending(result)
+  claim every address: Address { result.has(address) == (is_chosen.get(address) == true) }
+
+  var addresses = List<Address>()
+  for index in 0..is_chosen.size {
+    if is_chosen[index] { addresses.push(Address(index)) }
+  }
+
+  addresses
+}
+
+// Controllers are only paired up over a command that one delivered and another discarded for good.
+fn first_onset(stations: [Station], log: [Transmission], copies: Map<CommandId, Size>) -> Onset? {
+  proved require every id: CommandId { copies.get(id) == last_copy(log, id) }
+  claim if result is some(onset) {
+    onset.is_first(stations, log)
+  } else {
+    not has_split(stations, log)
+  }
+
   discarders = discarders_of(stations, log, copies)
-  var first: Split? = none
+  var first: Onset? = none
   for address, station in stations {
-    invariant if first is some(split) { is_split(stations, log, split.id, split.at) }
+    invariant if first is some(onset) { is_split(stations, log, onset.id, onset.at) }
     invariant every a in 0..address {
       covers(first, stations, log, a, stations[a].controller.delivered.size)
     }
 
     for index, delivery in station.controller.delivered {
-      invariant if first is some(split) { is_split(stations, log, split.id, split.at) }
+      invariant if first is some(onset) { is_split(stations, log, onset.id, onset.at) }
       invariant every a in 0..address {
         covers(first, stations, log, a, stations[a].controller.delivered.size)
       }
@@ -95,7 +168,7 @@ pub fn first_split(stations: [Station], log: [Transmission]) -> Split? {
       others = discarders.get(id) else continue
       at = first_clash(stations, Outcome { address, at: delivery.at }, others) else continue
       if first is not some(best) or (at, copies[id]) < (best.at, copies[best.id]) {
-        first = Split { at, id }
+        first = Onset { at, id }
       }
     }
   }

@@ -42,7 +42,7 @@ spec fn clash(stations: [Station], delivery: Outcome, discard: Outcome, time: In
 
 // No split over this controller's first `count` deliveries comes before `first`.
 spec fn covers(
-  first: Split?,
+  first: Onset?,
   stations: [Station],
   log: [Transmission],
   address: Int,
@@ -58,7 +58,7 @@ spec fn covers(
             and delivery.at <= time
             and not station.is_dead_by(time)
             and stands_discarded(stations[b], log, id, time) {
-          first is some(split) and split.is_no_later(log, id, time)
+          first is some(onset) and onset.is_no_later(log, id, time)
         }
       }
     }
