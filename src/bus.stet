@@ -1,9 +1,12 @@
 // The simulated bus: it picks the most urgent frame, and tells each working controller what that
 // controller would observe. Its caller chooses the traffic and the faults.
-part proofs/bus, proofs/agreement, proofs/urgency, proofs/delay, proofs/progress
+part proofs/bus, proofs/agreement, proofs/discards, proofs/urgency, proofs/delay, proofs/progress
 
-import ./controller { Arrival, Controller, FaultLimit, Observation, Reaction, Tuning, View }
+import ./controller {
+  Arrival, Controller, Discard, FaultLimit, Observation, Reaction, Tuning, View,
+}
 import ./frames { Address, Command, CommandId, Frame, Micros, Payload, Priority }
+import ./splits { is_for_good }
 
 // A controller's place on the bus. Its address is its index.
 pub data Station { controller: Controller, died_at: Micros? = none }
@@ -86,6 +89,8 @@ pub type Bus {
   claim every station in @stations { station.is_prompt(@history.log, @now) }
   claim every station in @stations { station.has_backlog(@history, @now) }
   claim every carried in @history.log { was_fair(carried, @stations, @history) }
+  claim every station in @stations { station.keeps_discards(@history.log, @now) }
+  claim never_split(@stations, @history.log, @tuning)
 
 pub const max_controllers = 256
 
@@ -346,6 +351,7 @@ fn Bus.pass(edit self, event: Event, end: Micros) {
     command_stays_safe(old @stations, @stations, id, @history, @tuning, event, @now, end)
   }
 
+  proof stays_unsplit(old @stations, @stations, @history, @tuning, event, @now, end)
   @history = proof_only(@history.after(event))
   @now = end
 }

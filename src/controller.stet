@@ -96,7 +96,7 @@ pub type Controller {
 
 pub fn Controller.new(address: Address, reaction: Reaction, tuning: Tuning) -> Controller {
   claim result.address == address and result.reaction == reaction and result.tuning == tuning
-  claim result.is_idle() and result.delivered.is_empty()
+  claim result.is_idle() and result.delivered.is_empty() and result.discarded.is_empty()
 
   Controller { address, reaction, tuning }
 }
@@ -170,6 +170,7 @@ pub fn Controller.observe(edit self, observation: Observation, now: Micros) {
   proved require @arrivals_are_before(now)
   claim follows(old self, self, observation, now)
   claim keeps_time(old self, self, observation, now)
+  claim records_discards(old self, self, observation, now)
 
   @react(observation, now)
   @release(now)
@@ -177,7 +178,9 @@ pub fn Controller.observe(edit self, observation: Observation, now: Micros) {
 
 fn Controller.react(edit self, observation: Observation, now: Micros) {
   proved require @arrivals_are_before(now)
-  claim keeps_settings(old self, self) and @delivered == old @delivered
+  claim keeps_settings(old self, self)
+    and @delivered == old @delivered
+    and @discarded == old @discarded
   claim every id: CommandId { @view(id) == (old self).reacted(id, observation, now) }
   claim timers_run(old self, self, observation, now)
 
@@ -246,9 +249,11 @@ fn Controller.count_copy(edit self, id: CommandId) {
 // Delivers or discards from the front of the queue, as far as the first command that has to wait.
 fn Controller.release(edit self, now: Micros) {
   claim is_release(old self, self) and is_release_at(old self, self, now) and @has_nothing_overdue()
+  claim is_release_recorded(old self, self, now)
 
   while @front() is some(held) {
     invariant is_release(old self, self) and is_release_at(old self, self, now)
+    invariant is_release_recorded(old self, self, now)
 
     id = held.arrival.command.id
     if held.is_confirmed {

@@ -1,12 +1,13 @@
 // The rules in NOTES.md, as theorems about every state that a bus can reach. `simulate` claims that
 // a run ends with a settled bus, which had just the scenario's controllers, traffic and faults. The
-// last two theorems put those together, and speak of a scenario.
+// last three theorems put those together, and speak of a scenario.
 part proofs/order
 
 import ./bus { Bus, confirmation_errors, saw_confirmed, time_paused, went_through }
 import ./controller { Delivery }
 import ./frames { Address, CommandId, is_more_urgent }
 import ./simulation { Scenario, Send, simulate }
+import ./splits { has_split }
 
 pub spec fn within_fault_limit(bus: Bus) -> Bool {
   every id: CommandId {
@@ -60,6 +61,12 @@ pub proof fn working_controllers_agree(bus: Bus, a: Address, b: Address) {
   deliveries_never_diverge(bus, a, b)
   catches_up(bus, a, b)
   catches_up(bus, b, a)  // So the lists are as long as each other.
+}
+
+// There has been no moment with a split, even between controllers that have died since.
+pub proof fn nothing_has_split(bus: Bus) {
+  require within_fault_limit(bus)
+  claim not has_split(bus.stations, bus.history.log)
 }
 
 // In the end, every working controller has each command from a sender that's still working.
@@ -134,7 +141,16 @@ spec fn is_spared(scenario: Scenario, address: Address) -> Bool {
   }
 }
 
-// The planter never splits: two controllers that the scenario spares obey the same list.
+// No run within the fault limit has a split, in the very record that its verdict goes by.
+pub proof fn no_run_splits(scenario: Scenario) {
+  claim if simulate(scenario) returns run and within_fault_limit(run.bus) {
+    not has_split(run.bus.stations, run.log)
+  }
+
+  if simulate(scenario) returns run and within_fault_limit(run.bus) { nothing_has_split(run.bus) }
+}
+
+// Two controllers that the scenario spares obey the same list.
 pub proof fn spared_controllers_agree(scenario: Scenario, a: Address, b: Address) {
   require is_spared(scenario, a), is_spared(scenario, b)
   claim if simulate(scenario) returns run and within_fault_limit(run.bus) {

@@ -23,6 +23,12 @@ spec fn Station.leads_to(self, after: Station, event: Event, end: Micros) -> Boo
       event.seen_from(@controller.address),
       end,
     )
+    and controller.records_discards(
+      @controller,
+      after.controller,
+      event.seen_from(@controller.address),
+      end,
+    )
 }
 
 spec fn all_follow(before: [Station], after: [Station], event: Event, end: Micros) -> Bool {

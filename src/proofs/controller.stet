@@ -211,6 +211,33 @@ pub spec fn keeps_time(
     }
 }
 
+spec fn View.is_dropped_in(self, after: View) -> Bool {
+  @hold is :waiting(_, _) and after.hold is :absent
+}
+
+spec fn is_release_recorded(before: Controller, after: Controller, now: Micros) -> Bool {
+  every discard: Discard {
+    after.discarded.has(discard)
+      == (before.discarded.has(discard)
+        or (discard.at == now and before.view(discard.id).is_dropped_in(after.view(discard.id))))
+  }
+}
+
+// `observe` records each command that it drops unconfirmed, and nothing else, as discarded now.
+pub spec fn records_discards(
+  before: Controller,
+  after: Controller,
+  observation: Observation,
+  now: Micros,
+) -> Bool {
+  every discard: Discard {
+    after.discarded.has(discard)
+      == (before.discarded.has(discard)
+        or (discard.at == now
+          and before.reacted(discard.id, observation, now).is_dropped_in(after.view(discard.id))))
+  }
+}
+
 // If the bus stays idle, this command's hold ends at that time, or its confirmation gets ready.
 pub spec fn Controller.is_due_at(self, id: CommandId, time: Int, now: Int) -> Bool {
   (@timer(id) is :running(_, left) and time == now + left)
