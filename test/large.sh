@@ -1,15 +1,20 @@
 #!/bin/sh
-# Runs the built program, $PROGRAM, on the widest bus, the longest series and the longest hold.
+# Runs the built program, $PROGRAM, on the widest bus, the longest series, the longest hold and a
+# long run that splits.
 set -e
 
 # Each run takes a few seconds of processor time. One that needs far more is killed.
 ulimit -t 30
 
-# Plays the file named scenario with the given options, and looks for a line in the summary.
+# Plays the file named scenario, and checks the exit code and a line of the summary. Any further
+# arguments are options.
 expect_line() {
-  line=$1
-  shift
-  "$PROGRAM" run scenario --summary "$@" > out
+  expected_code=$1
+  line=$2
+  shift 2
+  code=0
+  "$PROGRAM" run scenario --summary "$@" > out || code=$?
+  [ "$code" = "$expected_code" ] || { echo "expected exit code $expected_code, got $code"; exit 1; }
   grep -qF -- "$line" out || { echo "expected '$line', but got: $(cat out)"; exit 1; }
 }
 
@@ -17,8 +22,8 @@ for n in $(seq 0 255); do
   echo "controller c$n reacts $((n * 7))us"
   echo "send c$n from$n priority $((n % 8)) at 0s every 500ms times 10"
 done > scenario
-expect_line 'c254, c255 delivered 2,560 commands' --errors 100
-expect_line 'and 3 deaths' --errors 100 --deaths 3
+expect_line 0 'c254, c255 delivered 2,560 commands' --errors 100
+expect_line 0 'and 3 deaths' --errors 100 --deaths 3
 
 # All of these are issued at once, so they pile up at their sender.
 cat > scenario <<END
@@ -26,7 +31,7 @@ controller cab
 controller left
 send cab go priority 3 at 0s every 0s times 1000000
 END
-expect_line 'cab, left delivered 1,000,000 commands'
+expect_line 0 'cab, left delivered 1,000,000 commands'
 
 # A dead sender's command holds up all the others for over four minutes.
 cat > scenario <<END
@@ -38,4 +43,22 @@ send cab lost priority 0 at 0s
 die cab after frame 1
 send right go priority 3 at 0s every 2ms times 300000
 END
-expect_line 'left, right delivered 300,000 commands'
+expect_line 0 'left, right delivered 300,000 commands'
+
+# Judging has to get past 20,000 commands that are discarded and 300,000 that are delivered, to a
+# split over the very last one.
+{
+  echo "limit 0"
+  for name in cab left right; do echo "controller $name"; done
+  for n in $(seq 8); do
+    echo "controller slow$n reacts 1s"
+    echo "send slow$n x priority 0 at 0s every 0s times 2500"
+    echo "die slow$n after frame $((n * 2500))"
+  done
+  echo "send cab go priority 3 at 0s every 0s times 300000"
+  echo "send cab lower priority 4 at 0s"
+  echo "error frame 620002 right"
+  echo "die cab after frame 620002"
+  echo "die right at 1h"
+} > scenario
+expect_line 1 'over lower from cab: delivered by left; discarded by right'
