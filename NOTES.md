@@ -12,17 +12,14 @@
 - **Can a dead controller come back?** Here it can't. "Working" means that it hasn't died. One that
   dies may have delivered a command that the working ones discard. One that restarted would need a
   way to catch up, and would reuse its sequence numbers.
-- **Should the verdict count a controller that dies long after a split?** Here agreement is judged
-  among those that never die. So scenarios/over-limit.txt with `die right at 1h` ends with "Every
-  rule held" and exit code 0, though two sections differed for an hour. It still says "OVER". The
-  alternative is to judge each controller up to its death.
 - **Does an urgent command need a deadline?** Here it only wins the bus from other commands. It waits
   for every confirmation that's ready, and is delivered after the commands in front of it. Under a
   flood at priority 7, a stop at priority 0 took 1.5 ms with reactions of 200us, and 2.1 s with
   reactions of 1s. A deadline would need a limit on how many commands may await confirmation.
 
 ## Rules that must always hold
-1. Within the fault limit, working controllers deliver the same commands in the same order.
+1. Within the fault limit, working controllers deliver the same commands in the same order, and no
+   run has a split, as README.md defines it.
 2. No controller delivers a command twice, however often it's retransmitted.
 3. A command that no working controller saw confirmed is discarded by all of them.
 4. Within the fault limit, a command from a controller that keeps working is never lost.
@@ -31,8 +28,13 @@
 7. A discard holds up another command for less than the hold time and one frame, not counting the
    time that goes to errors and confirmations.
 8. Every run ends, and has just the controllers, traffic and faults that it was given.
+9. The verdict reports a split whenever the run had one, whoever dies afterwards, and never makes
+   one up.
 
 ## Other rules
+- Agreement is also broken if controllers that never die end with different lists. Rules 3 and 4,
+  and the report's lists of deliveries, count only those controllers as working.
+- Judging a run takes time in proportion to its size.
 - Between equal priorities, the controller that's declared first wins, and then its oldest command.
 - A sender delivers its own commands too, when it sees them confirmed.
 - A death that falls inside a frame takes effect when that frame ends. For a frame that's cut short,

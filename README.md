@@ -39,6 +39,20 @@ A scenario is a text file, or `-` for standard input.
 bits and 10 for each byte, and an error adds 20. The load is the share of the time that the bus was
 busy, from 0 to the end of the last frame.
 
+## Splits
+
+A run has a *split* if, at some moment, one working controller has delivered a command and another
+has discarded it for good, which means after the command's last copy on the bus. A controller is
+working until the time of death that the report gives, and not at that time itself. A split breaks
+the rule of agreement, whoever dies afterwards, and a run or a search's example then has this line:
+
+    BROKEN: working controllers deliver the same commands in the same order
+      first at 1.560 ms, over lower from cab: delivered by left; discarded by right
+
+That's the earliest moment of any split. If several commands split then, it's the one whose last
+copy came first. The names are those of all the controllers that are working at that moment and have
+delivered it, or discarded it for good, in the order that they were declared.
+
 ## The protocol
 
 src/controller.stet has the rules that each controller follows. They're a variant of TOTCAN (Rufino
@@ -65,6 +79,7 @@ sender notices every error in its frame. No proof rules out a crash, such as run
 **The protocol** (src/guarantees.stet)
 - Within the fault limit, working controllers end a run having delivered the same commands in the
   same order. Along the way, one may be ahead of another, but they never differ.
+- No run within the limit has a split, even between controllers that die later.
 - Within the limit, those include every command whose sender is still working.
 - Even over the limit, no controller delivers a command twice, or one that wasn't issued, or one that
   it didn't see confirmed. No working controller still holds a command when a run ends, so one that
@@ -85,13 +100,17 @@ sender notices every error in its frame. No proof rules out a crash, such as run
   sender and by age. It's idle only while no working controller has a frame ready.
 
 **The verdict** (src/audit.stet and src/report.stet)
-- Every run's deliveries are checked as it finishes, and that check finds exactly the rules that they
-  break. It covers the first five rules in NOTES.md, and counts a controller as working only if it
-  never dies. Printing its answer and the exit code are only tested.
+- Every run is checked as it finishes, and that check finds exactly the rules that it broke. It covers
+  the first five rules in NOTES.md. Apart from splits, it counts a controller as working only if it
+  never dies.
+- It finds a split if the run had one, and only then. It has the right moment, command and
+  controllers for the first one (src/splits.stet).
 - A run's line about the fault limit begins with "Within" if the run was within it, and with "OVER"
   if it wasn't.
 
 **Only tested**
+- Printing the verdict, and the exit code. The line about a split is compared with a plain look at
+  each moment of generated runs (src/splits.tests).
 - The exact time of each frame, delivery and discard, and that commands with the same time are issued
   in the order of their lines. Generated runs are compared with a second, plain simulator
   (src/timed_model.tests).
@@ -101,7 +120,8 @@ sender notices every error in its frame. No proof rules out a crash, such as run
   three controllers and up to three added faults. For four, its verdict is compared with the results
   of adding one error or death at a time, in any frame or on a grid of times.
 - That the printed deliveries are the ones that happened (src/deliveries.tests).
-- That a command takes about as long to simulate however many are waiting (test/growth.sh).
+- That a command takes about as long to simulate however many are waiting (test/growth.sh), and that a
+  long run with many discards is judged in a few seconds (test/large.sh).
 - Reading scenarios, choosing random faults, the load and the rest of the reports.
 
 A run is kept in memory. A million commands among eight controllers took 5 seconds and 1.7 GB.

@@ -50,7 +50,8 @@ fn Search.explore(edit self, added: List<Fault>, latest: Place, budget: Budget) 
 }
 
 // Tries each controller's death after this frame, or at the start for frame 0. To the others, a
-// death at any other time looks just like one of those.
+// death at any other time looks just like one of those. A split that comes before a death is also
+// there in the run without it.
 fn Search.explore_deaths(
   edit self,
   added: List<Fault>,
