@@ -1,30 +1,20 @@
 # Notes
 
 ## Open questions about the spec
-- **What does the fault limit count?** SPEC.md doesn't state one. Here each scenario states it, as
-  the number of late errors that may hit the confirmations of any one command. Errors on the commands
-  themselves, and deaths, need no limit. So a run with at most that many faults in all is within it.
-- **Does a sender always notice an error?** Here it does: if any controller rejects a frame, its
-  senders know, and retry unless they die first. A real CAN bus can break this, when a second
-  disturbance hides the error flag from the sender. That isn't simulated, and the rules below
-  wouldn't survive it: one such error in a command loses it for good at those who rejected it. The
-  alternative is for receivers to repeat whole commands, which takes more of the bus.
-- **Can a dead controller come back?** Here it can't. "Working" means that it hasn't died. One that
-  dies may have delivered a command that the working ones discard. One that restarted would need a
-  way to catch up, and would reuse its sequence numbers.
-- **Does an urgent command need a deadline?** Here it only wins the bus from other commands. It waits
-  for every confirmation that's ready, and is delivered after the commands in front of it. Under a
-  flood at priority 7, a stop at priority 0 took 1.5 ms with reactions of 200us, and 2.1 s with
-  reactions of 1s. A deadline would need a limit on how many commands may await confirmation.
+None.
 
 ## Rules that must always hold
+The fault limit counts the errors in one command's confirmations. A sender always notices an error,
+and a dead controller stays dead. README.md has to warn that a real bus can hide an error from its
+sender, and to say that priority promises no deadline.
+
 1. Within the fault limit, working controllers deliver the same commands in the same order, and no
    run has a split, as README.md defines it.
 2. No controller delivers a command twice, however often it's retransmitted.
 3. A command that no working controller saw confirmed is discarded by all of them.
 4. Within the fault limit, a command from a controller that keeps working is never lost.
 5. A controller only delivers commands that were issued, and delivers them unchanged.
-6. The most urgent frame wins the bus.
+6. The most urgent frame wins the bus. That is all that priority promises.
 7. A discard holds up another command for less than the hold time and one frame, not counting the
    time that goes to errors and confirmations.
 8. Every run ends, and has just the controllers, traffic and faults that it was given.
@@ -36,6 +26,7 @@
   and the report's lists of deliveries, count only those controllers as working.
 - Judging a run takes time in proportion to its size.
 - Between equal priorities, the controller that's declared first wins, and then its oldest command.
+- A controller that dies may have delivered a command that the working ones go on to discard.
 - A sender delivers its own commands too, when it sees them confirmed.
 - A death that falls inside a frame takes effect when that frame ends. For a frame that's cut short,
   script an error that everybody rejects, and a death after it.

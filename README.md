@@ -71,6 +71,19 @@ and others, 1998).
 number of deaths, and of errors in the commands themselves. Each run says whether it stayed within
 the limit.
 
+## Limits
+
+- **A sender always notices an error here. Warning: a real bus can break this, and working
+  controllers can then lose a command.** On CAN, a second disturbance can hide the error flag from
+  the sender. It then doesn't retry, so those who rejected the command never get it, whatever the
+  fault limit. That isn't simulated, and no proof or verdict covers it.
+- **A dead controller stays dead.** One that restarted would have no way to catch up, and would reuse
+  its sequence numbers.
+- **Priority only wins the bus, and promises no deadline.** An urgent command waits for every
+  confirmation that's ready, and is delivered after the commands in front of it. Under a flood at
+  priority 7, a stop at priority 0 took 1.5 ms with reactions of 200us, and 2.1 s with reactions of
+  1s.
+
 ## What's proved, and what's tested
 
 These are proved of the code that runs, for any scenario on the simulated bus. The bus assumes that a
