@@ -181,8 +181,6 @@ fn last_copies(log: [Transmission]) -> Map<CommandId, Size> {
 
   var copies = Map<CommandId, Size>()
   for index, carried in log {
-    invariant every id: CommandId { copies.get(id) == last_copy(log[..index], id) }
-
     if carried.frame is :command(command) { copies[command.id] = index }
   }
 
@@ -206,13 +204,7 @@ fn discarders_of(
 
   var discarders = Map<CommandId, List<Outcome>>()
   for address, station in stations {
-    invariant has_only_final_discards(discarders, stations, log)
-    invariant every a in 0..address {
-      has_final_discards(discarders, a, stations[a].controller.discarded, log)
-    }
-
     for done, discard in station.controller.discarded {
-      invariant has_only_final_discards(discarders, stations, log)
       invariant every a in 0..address {
         has_final_discards(discarders, a, stations[a].controller.discarded, log)
       }

@@ -104,8 +104,6 @@ proof fn pair_stays_unsplit(
       is_for_good(discard, history.log)
         and confirmation_errors(history.log, discard.id) <= confirmation_errors(log, discard.id)
     }
-  } by {
-    was_for_good(discard, history, event)
   }
 }
 
