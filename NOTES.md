@@ -1,30 +1,44 @@
 # Notes
 
 ## Open questions about the spec
-None.
+- Is it enough that a controller rejoins with just what its welcomer has delivered? Another working
+  controller can be behind at that moment, if it still holds a command that the welcomer has
+  delivered. The welcome doesn't wait for it, since nothing on the bus shows that it's behind.
 
 ## Rules that must always hold
-The fault limit counts the errors in one command's confirmations. A sender always notices an error,
-and a dead controller stays dead. README.md has to warn that a real bus can hide an error from its
-sender, and to say that priority promises no deadline.
+The fault limit counts the errors in one command's confirmations. A sender always notices an error.
+A controller that has restarted is live, but isn't working until it rejoins. README.md has to warn
+that a real bus can hide an error from its sender. It also has to say that priority promises no
+deadline, that nobody rejoins while nobody is working, and that catching up has no bound on its delay.
 
 1. Within the fault limit, working controllers deliver the same commands in the same order, and no
-   run has a split, as README.md defines it.
-2. No controller delivers a command twice, however often it's retransmitted.
-3. A command that no working controller saw confirmed is discarded by all of them.
-4. Within the fault limit, a command from a controller that keeps working is never lost.
+   run has a split, as README.md defines it. That includes controllers that have rejoined.
+2. No controller delivers a command twice, however often it's retransmitted or the controller
+   restarts, and none mistakes a new command for an old one.
+3. A command that no working controller saw confirmed is discarded by all of them. A replay counts as
+   seeing it confirmed.
+4. Within the fault limit, a command is never lost if its sender keeps working from when it falls due.
 5. A controller only delivers commands that were issued, and delivers them unchanged.
 6. The most urgent frame wins the bus. That is all that priority promises.
 7. A discard holds up another command for less than the hold time and one frame, not counting the
    time that goes to errors and confirmations.
-8. Every run ends, and has just the controllers, traffic and faults that it was given.
-9. The verdict reports a split whenever the run had one, whoever dies afterwards, and never makes
-   one up.
+8. Every run ends, and has just the controllers, traffic, faults and restarts that it was given.
+9. The verdict reports a split whenever the run had one, whoever dies afterwards and even if a
+   replay mends it, and never makes one up.
+10. A restarted controller that stays alive is welcomed or refused, if another works from that
+    restart onward.
 
 ## Other rules
-- Agreement is also broken if controllers that never die end with different lists. Rules 3 and 4,
-  and the report's lists of deliveries, count only those controllers as working.
-- Judging a run takes time in proportion to its size.
+- Agreement is also broken if the controllers that are working at the end have different lists. Rules
+  3 and 4, and the report's lists of deliveries and discards, count only those controllers.
+- Judging a run takes time in proportion to its size, and simulating a catch-up in proportion to the
+  commands that were missed.
+- A controller's sequence numbers go on from where they were when it restarts.
+- A command that falls due during its sender's welcome is never sent. One that falls due just as that
+  frame ends is.
+- A controller that's catching up or was refused can reject any frame, and can die.
+- A controller still sends an answer that it owes after the joiner has died, rejoined or been refused.
+- A random death only ends a life that would have lasted to the end of the run.
 - Between equal priorities, the controller that's declared first wins, and then its oldest command.
 - A controller that dies may have delivered a command that the working ones go on to discard.
 - A sender delivers its own commands too, when it sees them confirmed.
