@@ -20,15 +20,15 @@ spec fn Rule.is_kept(self, stations: [Station], issued: [Issued], log: [Transmis
   match self {
     :agreement => not has_split(stations, log) and every a in stations {
       every b in stations {
-        if a.died_at is none and b.died_at is none { commands_in(a) == commands_in(b) }
+        if a.is_working() and b.is_working() { commands_in(a) == commands_in(b) }
       }
     }
     :only_once => every station in stations { has_no_repeat(station.controller.delivered) }
     :confirmed => every station in stations {
       every delivery in station.controller.delivered {
-        if station.died_at is none {
+        if station.is_working() {
           any witness in stations {
-            witness.died_at is none
+            witness.is_working()
               and saw_confirmed(log, witness.controller.address, delivery.arrival.command.id)
           }
         }
@@ -36,9 +36,9 @@ spec fn Rule.is_kept(self, stations: [Station], issued: [Issued], log: [Transmis
     }
     :nothing_lost => every station in stations {
       every entry in issued {
-        if station.died_at is none
+        if station.is_working()
             and stations.get(entry.command.id.sender) is some(sender)
-            and sender.died_at is none {
+            and sender.is_working() {
           station.controller.has_delivered(entry.command.id)
         }
       }
@@ -139,7 +139,7 @@ fn has_duplicate(deliveries: [Delivery]) -> Bool {
 fn seen_confirmed(log: [Transmission], stations: [Station]) -> Set<CommandId> {
   claim every id: CommandId {
     result.has(id) == any station in stations {
-      station.died_at is none and saw_confirmed(log, station.controller.address, id)
+      station.is_working() and saw_confirmed(log, station.controller.address, id)
     }
   }
 

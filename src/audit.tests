@@ -1,6 +1,7 @@
 import ./bus { LateError }
 import ./controller { Controller, FaultLimit, Tuning }
-import ./frames { Address, Frame, Micros, Payload }
+import ./frames { Address, Frame, Payload }
+import ./lives { Lives }
 import ./simulation { Fault, Member, Scenario, Send, simulate }
 
 fn run(fault_limit: FaultLimit, faults: List<Fault>) -> Run {
@@ -77,8 +78,9 @@ fn verdict_on(lists: [List<Command>], dead: [Address] = []) -> List<Rule> {
       log.push(Transmission { frame, start, end: start + 320, senders: [0], error: none })
     }
 
-    died_at: Micros? = if address == 0 or dead.has(address) { 9000 } else { none }
-    stations.push(Station { controller: section, died_at })
+    var lives = Lives()
+    if address == 0 or dead.has(address) { lives.die(9000) }
+    stations.push(Station { controller: section, lives })
   }
 
   judge(stations, [lower, raise].map(command => Issued { command, at: 0 }), log).broken

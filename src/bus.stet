@@ -6,10 +6,11 @@ import ./controller {
   Arrival, Controller, Discard, FaultLimit, Observation, Reaction, Tuning, View,
 }
 import ./frames { Address, Command, CommandId, Frame, Micros, Payload, Priority }
+import ./lives { Life, Lives }
 import ./splits { is_for_good }
 
 // A controller's place on the bus. Its address is its index.
-pub data Station { controller: Controller, died_at: Micros? = none }
+pub data Station { controller: Controller, lives: Lives = Lives() }
 
 // An error so late in a frame that the receivers which aren't listed have already accepted it.
 // Its senders notice the error either way.
@@ -84,7 +85,7 @@ pub type Bus {
   claim every _, count in @error_counts { count <= @most_errors }
   claim @most_errors == 0 or any id: CommandId { @error_counts.get(id) == @most_errors }
   claim every station in @stations { station.controller.arrivals_are_before(@now + 1) }
-  claim every station in @stations { station.is_working() or station.is_dead_by(@now) }
+  claim every station in @stations { station.lives.is_as_of(@now) }
   claim @history.is_before(@now)
   claim every station in @stations { station.is_prompt(@history.log, @now) }
   claim every station in @stations { station.has_backlog(@history, @now) }
@@ -102,7 +103,7 @@ pub fn Bus.new(reactions: [Reaction], fault_limit: FaultLimit) -> Bus {
   claim result.history.log.is_empty() and result.history.issued.is_empty() and result.now == 0
   claim result.stations.size == reactions.size
   claim every address, station in result.stations {
-    station.died_at is none and station.controller.reaction == reactions[address]
+    station.lives == Lives() and station.controller.reaction == reactions[address]
   }
 
   tuning = Tuning { fault_limit, slowest_reaction: reactions.max() else 0 }
@@ -114,22 +115,18 @@ pub fn Bus.new(reactions: [Reaction], fault_limit: FaultLimit) -> Bus {
   Bus { tuning, stations }
 }
 
-pub fn Station.is_working(self) -> Bool { @died_at is none }
+pub fn Station.is_working(self) -> Bool { @lives.is_working() }
 
 pub spec fn Station.is_dead_by(self, time: Int) -> Bool {
-  @died_at is some(death) and death <= time
+  @lives.current.died_at is some(death) and death <= time
 }
 
 // The same controllers are on the bus, and none has died or come back.
 pub spec fn same_members(before: [Station], after: [Station]) -> Bool {
   after.size == before.size and every address, station in after {
-    station.died_at == before[address].died_at
+    station.lives == before[address].lives
       and station.controller.reaction == before[address].controller.reaction
   }
-}
-
-pub fn Station.is_working_after(self, time: Micros) -> Bool {
-  @died_at is not some(death) or time < death
 }
 
 // Returns what its controller delivered, in order.
@@ -171,14 +168,17 @@ pub fn Bus.kill(edit self, victims: [Address]) {
   claim identical(@history, old @history) and @tuning == old @tuning and @now == old @now
   claim @stations.size == old @stations.size and every address, station in @stations {
     was = (old @stations)[address]
-    is_killed = was.died_at is none and victims.any(victim => victim == address)
-    identical(station, Station { ..was, died_at: if is_killed { @now } else { was.died_at } })
+    is_killed = was.lives.is_alive() and victims.any(victim => victim == address)
+    identical(station, Station { ..was, lives: station.lives })
+      and station.lives.past == was.lives.past
+      and station.lives.current
+        == if is_killed { Life { ..was.lives.current, died_at: @now } } else { was.lives.current }
   }
 
   claim every id: CommandId { @work(id) <= (old self).work(id) }
 
   for address in victims {
-    if @stations[address].is_working() { @stations[address].died_at = @now }
+    if @stations[address].lives.is_alive() { @stations[address].lives.die(@now) }
   }
 }
 

@@ -32,7 +32,7 @@ pub fn paragraphs(run: Run, members: [Member], is_summary: Bool) -> List<Text> {
   }
 
   for address, station in run.bus.stations {
-    died_at = station.died_at else continue
+    died_at = station.lives.current.died_at else continue
     commands = run.commands_of(address)
     result.push(
       "{members[address].name} died at {milliseconds(died_at)} ms, having delivered "

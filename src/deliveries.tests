@@ -30,7 +30,7 @@ test "a report gives each working controller's own deliveries, and accounts for 
     // No two generated commands have the same payload.
     var delivered = Map<Text, List<Text>>()
     for address, station in run.bus.stations {
-      if station.died_at is not none { continue }
+      if not station.is_working() { continue }
       delivered[scenario.members[address].name] =
         station.controller.delivered.map(delivery => delivery.arrival.command.payload)
     }

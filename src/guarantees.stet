@@ -16,7 +16,7 @@ pub spec fn within_fault_limit(bus: Bus) -> Bool {
 }
 
 spec fn is_working(bus: Bus, address: Address) -> Bool {
-  address < bus.stations.size and bus.stations[address].died_at is none
+  address < bus.stations.size and bus.stations[address].is_working()
 }
 
 spec fn was_issued_by(bus: Bus, id: CommandId, time: Int) -> Bool {

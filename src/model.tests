@@ -128,7 +128,7 @@ test "no deaths after a run has ended change the verdict on agreement" (seed: u3
 fn waiting(run: Run, at: Int) -> List<CommandId> {
   run.issued.filter_map(issued => {
     id = issued.command.id
-    is_dead = run.bus.stations[id.sender].died_at is some(death) and death <= at
+    is_dead = run.bus.stations[id.sender].lives.current.died_at is some(death) and death <= at
     is_through = run.log.any(sent => {
       sent.frame == :command(issued.command) and sent.error is none and sent.end <= at
     })

@@ -65,7 +65,7 @@ fn Search.explore_deaths(
   for station in run.bus.stations {
     address = station.controller.address
     place = Place { frame, turn: 1 + Int(address) }
-    if latest < place and station.is_working_after(time) {
+    if latest < place and station.lives.life_at(time) is not none {
       death: Fault = if frame == 0 { :death_at(address, 0) } else { :death_after(address, frame) }
       @explore(copy added + [death], place, Budget { ..budget, deaths: budget.deaths - 1 })
     }

@@ -122,7 +122,7 @@ fn makes_a_difference(fault: Fault, others: Run) -> Bool {
 }
 
 fn outlives(run: Run, address: Address, time: Int) -> Bool {
-  run.bus.stations[address].died_at is not some(death) or death > time
+  run.bus.stations[address].lives.current.died_at is not some(death) or death > time
 }
 
 // Returns the tallies within the limit and over it, and the fewest added faults that broke a rule.

@@ -119,7 +119,7 @@ spec fn Fault.has_killed(self, stations: [Station], log: [Transmission]) -> Bool
     :death_after(victim, frame) => frame > log.size
       or (victim < stations.size and stations[victim].is_dead_by(log[frame - 1].end))
     :death_at(victim, due) => victim < stations.size
-      and stations[victim].died_at is some(time)
+      and stations[victim].lives.current.died_at is some(time)
       and is_in_time(time, due, log)
   }
 }
@@ -154,7 +154,7 @@ spec fn Run.has_scripted_errors(self, faults: [Fault]) -> Bool {
 
 spec fn Run.has_only_scripted_deaths(self, faults: [Fault]) -> Bool {
   every address, station in @bus.stations {
-    if station.died_at is some(time) {
+    if station.lives.current.died_at is some(time) {
       any fault in faults { fault.explains_death(address, time, @log) }
     }
   }
@@ -314,7 +314,7 @@ pub fn Run.working(self) -> List<Address> {
 pub fn Run.receivers(self, transmission: Transmission) -> List<Address> {
   @bus.stations.filter_map(station => {
     address = station.controller.address
-    was_working = station.is_working_after(transmission.start)
-    if was_working and not transmission.senders.has(address) { address } else { none }
+    was_alive = station.lives.life_at(transmission.start) is not none
+    if was_alive and not transmission.senders.has(address) { address } else { none }
   })
 }

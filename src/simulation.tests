@@ -29,18 +29,18 @@ test "two errors in one frame are one error with both lists" {
 
 test "a death during a frame comes when that frame ends" {
   result = run([from_cab(0, "a")], [:death_at(0, 100)])
-  expect result.bus.stations[0].died_at == 360
+  expect result.bus.stations[0].lives.current.died_at == 360
   expect result.log.size == 1 and result.payloads(each(0..3)) == []
 }
 
 test "a controller that dies on an idle bus sends nothing more" {
   result = run([from_cab(0, "a"), from_cab(5000, "b")], [:death_at(0, 5000), :death_at(1, 2000)])
-  expect result.bus.stations.map(station => station.died_at) == [5000, 2000, none]
+  expect result.bus.stations.map(station => station.lives.current.died_at) == [5000, 2000, none]
   expect result.payloads(2) == ["a"] and result.issued.size == 2
 }
 
 test "a controller that dies after a frame has still seen that frame" {
   result = run([from_cab(0, "a")], [:death_after(1, 2)])
-  expect result.bus.stations[1].died_at == 680 and result.payloads(1) == ["a"]
+  expect result.bus.stations[1].lives.current.died_at == 680 and result.payloads(1) == ["a"]
   expect result.log[2].senders == [2]
 }

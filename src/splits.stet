@@ -112,11 +112,11 @@ pub fn first_split(stations: [Station], log: [Transmission]) -> Split? {
   last = log[copies[id]]
   :command(command) = last.frame else panic("a copy is a command")
   delivered = stations.map(
-    station => station.is_working_after(at)
+    station => station.lives.is_working_at(at)
       and station.controller.delivered.any(it => it.arrival.command.id == id and it.at <= at)
   )
   discarded = stations.map(
-    station => station.is_working_after(at)
+    station => station.lives.is_working_at(at)
       and station.controller.discarded.any(it => it.id == id and last.end <= it.at <= at)
   )
   Split {
@@ -239,8 +239,8 @@ fn first_clash(stations: [Station], delivery: Outcome, discards: [Outcome]) -> M
   for discard in discards {
     at = max(delivery.at, discard.at)
     if discard.address != delivery.address
-        and stations[delivery.address].is_working_after(at)
-        and stations[discard.address].is_working_after(at) {
+        and stations[delivery.address].lives.is_working_at(at)
+        and stations[discard.address].lives.is_working_at(at) {
       first = frames.earlier(first, at)
     }
   }

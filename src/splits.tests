@@ -23,7 +23,7 @@ fn lines_at(now: Int, run: Run, members: [Member]) -> List<Text> {
   for (command, end) in last_ends(run) {
     var delivered = List<Text>(), discarded = List<Text>()
     for address, station in run.bus.stations {
-      if station.died_at is some(death) and death <= now { continue }
+      if station.lives.current.died_at is some(death) and death <= now { continue }
       for delivery in station.controller.delivered {
         if delivery.arrival.command == command and delivery.at <= now {
           delivered.push(members[address].name)

@@ -177,7 +177,7 @@ fn compare(scenario: Scenario) {
   expect run.log == world.log
   expect run.bus.now == world.now
   for address, station in run.bus.stations {
-    expect station.died_at == world.nodes[address].died_at
+    expect station.lives.current.died_at == world.nodes[address].died_at
     expect station.controller.delivered == world.nodes[address].delivered
     expect station.controller.discarded == world.nodes[address].discarded
   }
