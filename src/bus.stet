@@ -143,9 +143,16 @@ pub spec fn Bus.is_settled(self) -> Bool {
   }
 }
 
-// A dead controller takes the command too, but never sends it.
-pub fn Bus.issue(edit self, sender: Address, priority: Priority, payload: Payload) -> CommandId {
-  require sender < @stations.size
+// Issues a command that fell due now, or during the last frame. It's only ever sent if its sender
+// has been working since then.
+pub fn Bus.issue(
+  edit self,
+  sender: Address,
+  priority: Priority,
+  payload: Payload,
+  due: Micros,
+) -> CommandId {
+  require sender < @stations.size and due <= @now
   claim result.sender == sender and result.priority == priority
   claim every earlier: CommandId {
     if earlier.sender == sender and (old @history).issued.has(earlier) {
@@ -157,7 +164,13 @@ pub fn Bus.issue(edit self, sender: Address, priority: Priority, payload: Payloa
     and @tuning == old @tuning
   claim same_members(old @stations, @stations) and @now == old @now
 
-  id = @stations[sender].controller.issue(priority, payload)
+  edit station = @stations[sender]
+  id = if station.lives.has_worked_since(due) {
+    station.controller.issue(priority, payload)
+  } else {
+    station.controller.new_id(priority)
+  }
+
   @history = proof_only(@history.with_command(id, payload, @now))
   id
 }
@@ -180,6 +193,16 @@ pub fn Bus.kill(edit self, victims: [Address]) {
   for address in victims {
     if @stations[address].lives.is_alive() { @stations[address].lives.die(@now) }
   }
+}
+
+// Revives a dead controller, and does nothing to a live one.
+pub fn Bus.restart(edit self, address: Address) {
+  require address < @stations.size
+
+  edit station = @stations[address]
+  if station.lives.is_alive() { return }
+  station.lives.restart(@now)
+  station.controller.forget()
 }
 
 fn Station.offer(self, now: Micros) -> Frame? {

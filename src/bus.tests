@@ -4,6 +4,10 @@ const right: Address = 2
 
 fn planter(fault_limit: FaultLimit = 1) -> Bus { Bus([0, 0, 0], fault_limit) }
 
+fn Bus.send(edit self, sender: Address, priority: Priority, payload: Payload) -> CommandId {
+  @issue(sender, priority, payload, due: @now)
+}
+
 // Carries one frame, which goes through unless somebody is named.
 fn Bus.carry(edit self, rejected_by: List<Address> = []) -> ignorable Transmission {
   error: LateError? = if rejected_by.is_empty() { none } else { LateError { rejected_by } }
@@ -22,15 +26,15 @@ fn Bus.payloads(self, address: Address) -> List<Text> {
 
 test "the most urgent command wins" {
   var bus = planter()
-  _ = bus.issue(cab, 5, "lower")
-  _ = bus.issue(right, 1, "stop")
+  _ = bus.send(cab, 5, "lower")
+  _ = bus.send(right, 1, "stop")
   bus.settle()
   expect bus.payloads(each(cab, left, right)) == ["stop", "lower"]
 }
 
 test "repeats that are ready together share one frame" {
   var bus = planter()
-  id = bus.issue(cab, 3, "lower")
+  id = bus.send(cab, 3, "lower")
   expect bus.carry().senders == [cab]
   expect bus.carry().senders == [cab]
   expect bus.carry() == Transmission {
@@ -46,16 +50,16 @@ test "repeats that are ready together share one frame" {
 
 test "a command that overtakes a retransmission is delivered first by everybody" {
   var bus = planter()
-  _ = bus.issue(cab, 3, "lower")
+  _ = bus.send(cab, 3, "lower")
   bus.carry(rejected_by: [right])
-  _ = bus.issue(right, 0, "stop")
+  _ = bus.send(right, 0, "stop")
   bus.settle()
   expect bus.payloads(each(cab, left, right)) == ["stop", "lower"]
 }
 
 test "a command whose sender dies before retrying is discarded" {
   var bus = planter()
-  _ = bus.issue(cab, 3, "lower")
+  _ = bus.send(cab, 3, "lower")
   bus.carry(rejected_by: [right])
   bus.kill([cab])
   bus.settle()
@@ -66,7 +70,7 @@ test "a command whose sender dies before retrying is discarded" {
 test "a dead sender's confirmation is repeated, as long as the fault limit covers the error" {
   fault_limit = each(0, 1)
   var bus = planter(FaultLimit(fault_limit))
-  _ = bus.issue(cab, 3, "lower")
+  _ = bus.send(cab, 3, "lower")
   bus.carry()
   bus.carry(rejected_by: [right])
   bus.kill([cab])
@@ -78,13 +82,13 @@ test "a dead sender's confirmation is repeated, as long as the fault limit cover
 
 test "a confirmation that's relayed as late as possible still arrives in time" {
   var bus = Bus([1000, 1000, 1000, 1000], 2)
-  _ = bus.issue(0, 3, "lower")
+  _ = bus.send(0, 3, "lower")
   bus.carry()
   for relay in 0..=2 {
     // The longest command takes the bus just before the confirmation is ready. An error keeps
     // it from being confirmed itself, though the last controller accepts it.
     bus.wait(bus.now + 999)
-    _ = bus.issue(Address(relay), 0, "12345678")
+    _ = bus.send(Address(relay), 0, "12345678")
     bus.carry(rejected_by: [Address(relay)])
     if relay < 2 {
       bus.carry(rejected_by: if relay == 0 { [2, 3] } else { [3] })

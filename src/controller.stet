@@ -111,10 +111,32 @@ pub fn Controller.issue(edit self, priority: Priority, payload: Payload) -> Comm
 
   claim identical(self, Controller { ..old self, outbox: @outbox, next_sequence: @next_sequence })
 
-  id = CommandId { priority, sender: @address, sequence: @next_sequence }
-  @next_sequence += 1
+  id = @new_id(priority)
   _ = @outbox.put(id, payload)
   id
+}
+
+// Names a command without queuing it.
+pub fn Controller.new_id(edit self, priority: Priority) -> CommandId {
+  claim result == CommandId { priority, sender: @address, sequence: old @next_sequence }
+  claim identical(self, Controller { ..old self, next_sequence: old @next_sequence + 1 })
+
+  id = CommandId { priority, sender: @address, sequence: @next_sequence }
+  @next_sequence += 1
+  id
+}
+
+// Drops all that a restart loses. The sequence number has to survive, or the others would mistake
+// this controller's next command for an old one.
+pub fn Controller.forget(edit self) {
+  claim @is_idle() and keeps_settings(old self, self)
+  claim @delivered == old @delivered and @discarded == old @discarded
+
+  @outbox = SortedMap.new()
+  @held = Map()
+  @owed = Map()
+  @by_arrival = SortedMap.new()
+  @by_readiness = SortedMap.new()
 }
 
 // Returns the frame that this controller enters in an arbitration that starts now.

@@ -118,3 +118,17 @@ test "a command whose copy was discarded is still delivered if it's retransmitte
   section.observe(:received(:confirmation(lower.id)), 3660)
   expect section.discarded.size == 1 and section.payloads() == ["lower"]
 }
+
+test "a restart keeps the deliveries and the sequence number, and nothing else" {
+  var section = controller()
+  first = section.issue(3, "raise")
+  section.observe(:received(:command(lower)), 520)
+  section.observe(:received(:confirmation(lower.id)), 840)
+  section.observe(:received(:command(stop)), 1320)
+  section.forget()
+  expect section.offer(9000) is none and section.alarm(1320) is none
+
+  section.observe(:received(:confirmation(stop.id)), 9320)
+  expect section.payloads() == ["lower"] and section.discarded.is_empty()
+  expect section.issue(3, "raise") != first
+}

@@ -1,6 +1,7 @@
 // The part of a report that says who delivered what, and what became of the other commands.
 import ./frames { Address, Command, CommandId }
 import ./layout { milliseconds, names, titled_table }
+import ./lives { Life }
 import ./simulation { Member, Run }
 
 // Working controllers that delivered the same commands in the same order. Within the fault limit,
@@ -32,12 +33,13 @@ pub fn paragraphs(run: Run, members: [Member], is_summary: Bool) -> List<Text> {
   }
 
   for address, station in run.bus.stations {
-    died_at = station.lives.current.died_at else continue
-    commands = run.commands_of(address)
-    result.push(
-      "{members[address].name} died at {milliseconds(died_at)} ms, having delivered "
-        + "{describe_dead(commands, groups, is_summary)}\n"
-    )
+    var lines = describe_deaths(members[address].name, station.lives.all())
+    if not station.is_working() {
+      edit last = lines.last() else panic("a controller works until it dies")
+      last.add(", having delivered {describe_dead(station.commands(), groups, is_summary)}")
+    }
+
+    for line in lines { result.push("{line}\n") }
   }
 
   missing = missing_rows(run, groups, members)
@@ -67,6 +69,29 @@ fn group_rows(group: Group, run: Run, members: [Member]) -> List<List<Text>> {
   }
 
   rows
+}
+
+// Returns a line for each of a controller's deaths, which says what came of any restart.
+fn describe_deaths(name: Str, lives: [Life]) -> List<Text> {
+  var lines = List<Text>()
+  for index, life in lives {
+    died_at = life.died_at else continue
+    sequel = if lives.get(index + 1) is some(next) { describe_restart(next) } else { "" }
+    lines.push("{name} died at {milliseconds(died_at)} ms{sequel}")
+  }
+
+  lines
+}
+
+fn describe_restart(life: Life) -> Text {
+  restarted_at = life.restarted_at else panic("only a first life has no restart")
+  ending = match life.standing {
+    :working(since) => "rejoined at {milliseconds(since)} ms"
+    :refused(at) => "was refused at {milliseconds(at)} ms"
+    :catching_up => "didn't rejoin"
+  }
+
+  ", restarted at {milliseconds(restarted_at)} ms, and {ending}"
 }
 
 // A dead controller's deliveries are usually the start of everybody else's.

@@ -73,3 +73,19 @@ test "a dead controller isn't said to share a command that it didn't deliver" {
   expect report_on(crossed + "die left at 2ms")
     .has("left died at 2.000 ms, having delivered lower\n")
 }
+
+test "each death has a paragraph, and only the last says what was delivered" {
+  scenario = """
+    controller cab
+    controller left
+    die left at 1ms
+    die cab at 2ms
+    restart cab at 3ms
+    die cab at 5ms
+    """
+  expect report_on(scenario) == [
+    "cab died at 2.000 ms, restarted at 3.000 ms, and didn't rejoin\n",
+    "cab died at 5.000 ms, having delivered nothing\n",
+    "left died at 1.000 ms, having delivered nothing\n",
+  ]
+}

@@ -135,7 +135,7 @@ pub proof fn nothing_is_held_up_for_long(bus: Bus, address: Address) {
 spec fn is_spared(scenario: Scenario, address: Address) -> Bool {
   address < scenario.members.size and every fault in scenario.faults {
     match fault {
-      :error(_, _) => true
+      :error(_, _) | :restart(_, _) => true
       :death_after(victim, _) | :death_at(victim, _) => victim != address
     }
   }

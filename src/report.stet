@@ -50,7 +50,8 @@ fn count_faults(errors: Int, deaths: Int) -> Text {
 
 fn fault_summary(run: Run) -> Text {
   errors = run.log.count(transmission => transmission.error is not none)
-  deaths = run.bus.stations.count(station => not station.is_working())
+  deaths =
+    run.bus.stations.sum(station => station.lives.all().count(life => life.died_at is not none))
   "Faults: {count_faults(errors, deaths)}\n{limit_line(run.bus)}"
 }
 

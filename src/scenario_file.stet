@@ -59,6 +59,7 @@ fn Draft.add_line(edit self, line: Str) {
     ["die", name, "after", "frame", number] =>
       @faults.push(:death_after(@address_of(name), parse_frame_number(number)))
     ["die", name, "at", at] => @faults.push(:death_at(@address_of(name), parse_time(at)))
+    ["restart", name, "at", at] => @faults.push(:restart(@address_of(name), parse_time(at)))
     else => fail Problem { message: "expected {form_of(words[0])}" }
   }
 }
@@ -69,7 +70,8 @@ table form_of(keyword: Str) -> Str {
   "send"       => "send NAME COMMAND priority 0-7 at TIME [every TIME times COUNT]"
   "error"      => "error frame NUMBER [NAME ...]"
   "die"        => "die NAME after frame NUMBER, or die NAME at TIME"
-  else         => "a line that starts with limit, controller, send, error or die"
+  "restart"    => "restart NAME at TIME"
+  else         => "a line that starts with limit, controller, send, error, die or restart"
 }
 
 fn expected(what: Str, word: Str) -> Problem {
@@ -141,5 +143,6 @@ pub fn fault_line(fault: Fault, members: [Member]) -> Text {
       "error frame {frame}" + error.rejected_by.map(address => " {members[address].name}").join("")
     :death_after(address, frame) => "die {members[address].name} after frame {frame}"
     :death_at(address, at) => "die {members[address].name} at {at}us"
+    :restart(address, at) => "restart {members[address].name} at {at}us"
   }
 }

@@ -12,6 +12,7 @@ const every_kind_of_line = """
   error frame 3
   die cab after frame 2
   die left at 1m
+  restart left at 2m
   """
 
 test "every kind of line is read" {
@@ -28,6 +29,7 @@ test "every kind of line is read" {
       :error(3, LateError { rejected_by: [] }),
       :death_after(0, 2),
       :death_at(1, 60_000_000),
+      :restart(1, 120_000_000),
     ],
   }
 }
@@ -51,8 +53,9 @@ fn refusal(line: Str) -> Text {
 
 test "a mistake is reported with its line" {
   expect refusal("plant")
-    == "3: expected a line that starts with limit, controller, send, error or die"
+    == "3: expected a line that starts with limit, controller, send, error, die or restart"
   expect refusal("error 2 left") == "3: expected error frame NUMBER [NAME ...]"
+  expect refusal("restart left after frame 2") == "3: expected restart NAME at TIME"
   expect refusal("limit 1\nlimit 1") == "4: the limit is already set"
   expect refusal("controller cab") == "3: there's already a controller named cab"
   expect refusal("controller a\u{1b}b") == "3: the line has a control character"

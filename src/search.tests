@@ -118,6 +118,7 @@ fn makes_a_difference(fault: Fault, others: Run) -> Bool {
     :death_after(address, frame) =>
       others.log.get(frame - 1) is some(carried) and outlives(others, address, carried.end)
     :death_at(address, at) => outlives(others, address, at)
+    :restart(_, _) => panic("a search adds no restart")
   }
 }
 

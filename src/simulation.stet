@@ -16,6 +16,7 @@ pub type Fault =
   | error(FrameNumber, LateError)
   | death_after(Address, FrameNumber)
   | death_at(Address, Micros)  // If the bus is busy then, the death comes when that frame ends.
+  | restart(Address, Micros)   // This waits in the same way, and comes after that moment's deaths.
 
 // How many faults of each kind may be added to a scenario.
 pub data Budget { errors: Size, deaths: Size }
@@ -36,7 +37,10 @@ pub data Run { bus: Bus, issued: List<Issued> = [], log: List<Transmission> = []
 data Schedule {
   errors: Map<FrameNumber, LateError> = Map(),
   deaths_after: Map<FrameNumber, List<Address>> = Map(),
-  deaths_at: List<(Micros, Address)> = [],  // The next one is last.
+
+  // In these, the next one is last.
+  deaths_at: List<(Micros, Address)> = [],
+  restarts: List<(Micros, Address)> = [],
 }
 
 fn Schedule.new(faults: [Fault]) -> Schedule {
@@ -55,10 +59,12 @@ fn Schedule.new(faults: [Fault]) -> Schedule {
       }
       :death_after(address, frame) => schedule.deaths_after.get_or_insert(frame, []).push(address)
       :death_at(address, at) => schedule.deaths_at.push((at, address))
+      :restart(address, at) => schedule.restarts.push((at, address))
     }
   }
 
   schedule.deaths_at.sort_by(((at, _)) => -at)
+  schedule.restarts.sort_by(((at, _)) => -at)
   schedule
 }
 
@@ -106,7 +112,7 @@ spec fn is_scripted(error: LateError?, frame: FrameNumber, faults: [Fault]) -> B
 // This fault is a reason for that controller to have died at that time.
 spec fn Fault.explains_death(self, address: Int, time: Int, log: [Transmission]) -> Bool {
   match self {
-    :error(_, _) => false
+    :error(_, _) | :restart(_, _) => false
     :death_after(victim, frame) => victim == address and log.get(frame - 1)?.end == time
     :death_at(victim, due) => victim == address and due <= time and is_in_time(time, due, log)
   }
@@ -115,7 +121,7 @@ spec fn Fault.explains_death(self, address: Int, time: Int, log: [Transmission])
 // If this fault is a death, its victim didn't outlive it.
 spec fn Fault.has_killed(self, stations: [Station], log: [Transmission]) -> Bool {
   match self {
-    :error(_, _) => true
+    :error(_, _) | :restart(_, _) => true
     :death_after(victim, frame) => frame > log.size
       or (victim < stations.size and stations[victim].is_dead_by(log[frame - 1].end))
     :death_at(victim, due) => victim < stations.size
@@ -226,6 +232,8 @@ fn Player.step(edit self) -> Bool {
 
   if @schedule.deaths_at.last() is some((at, _)) and at <= @run.bus.now {
     @kill_next()
+  } else if @schedule.restarts.last() is some((at, _)) and at <= @run.bus.now {
+    @restart_next()
   } else if @traffic.get(@run.issued.size) is some(send) and send.at <= @run.bus.now {
     @issue_next()
   } else if not @carry_frame() {
@@ -235,12 +243,10 @@ fn Player.step(edit self) -> Bool {
   true
 }
 
-// Returns when the next command or timed death is due.
+// Returns when the next command, timed death or restart is due.
 fn Player.next_event(self) -> Micros? {
-  frames.earlier(
-    @traffic.get(@run.issued.size)?.at,
-    @schedule.deaths_at.last().map(((at, _)) => at),
-  )
+  next_fault = frames.earlier(@schedule.deaths_at.last()?.0, @schedule.restarts.last()?.0)
+  frames.earlier(@traffic.get(@run.issued.size)?.at, next_fault)
 }
 
 fn Player.kill_next(edit self) {
@@ -250,11 +256,18 @@ fn Player.kill_next(edit self) {
   @run.bus.kill([address])
 }
 
+fn Player.restart_next(edit self) {
+  proved require @schedule.restarts.last() is some((at, _)) and at <= @run.bus.now
+
+  (_, address) = @schedule.restarts.pop() else panic("a restart is due")
+  @run.bus.restart(address)
+}
+
 fn Player.issue_next(edit self) {
   proved require @traffic.get(@run.issued.size) is some(send) and send.at <= @run.bus.now
 
   send = @traffic[@run.issued.size]
-  id = @run.bus.issue(send.sender, send.priority, send.payload)
+  id = @run.bus.issue(send.sender, send.priority, send.payload, send.at)
   @run.issued.push(Issued { command: Command { id, payload: send.payload }, at: send.at })
 }
 
@@ -303,7 +316,7 @@ fn Player.carry_frame(edit self) -> Bool {
 
 pub fn Run.commands_of(self, address: Int) -> List<Command> { @bus.stations[address].commands() }
 
-// Returns the controllers that never died.
+// Returns the controllers that are working at the end.
 pub fn Run.working(self) -> List<Address> {
   @bus.stations.filter_map(station => {
     if station.is_working() { station.controller.address } else { none }

@@ -44,3 +44,32 @@ test "a controller that dies after a frame has still seen that frame" {
   expect result.bus.stations[1].lives.current.died_at == 680 and result.payloads(1) == ["a"]
   expect result.log[2].senders == [2]
 }
+
+// Returns when each of a controller's later lives began, and when each life ended.
+fn Run.life_spans(self, address: Int) -> List<(Micros?, Micros?)> {
+  @bus.stations[address].lives.all().map(life => (life.restarted_at, life.died_at))
+}
+
+test "a restart does nothing to a live controller" {
+  expect run([], [:restart(1, 0), :death_at(1, 1)]).life_spans(1) == [(none, 1)]
+  expect run([], [:death_at(1, 0), :restart(1, 5), :restart(1, each(5, 6, 9000))]).life_spans(1)
+    == [(none, 0), (5, none)]
+}
+
+test "a restart during a frame comes when that frame ends, and after any death then" {
+  death: Fault = each(:death_at(1, 50), :death_at(1, 200), :death_at(1, 360), :death_after(1, 1))
+  expect run([from_cab(0, "a")], [:restart(1, 100), death]).life_spans(1)
+    == [(none, 360), (360, none)]
+}
+
+test "a controller can die again before it has rejoined" {
+  faults: List<Fault> = [:death_at(1, 0), :restart(1, 10), :death_after(1, 1), :restart(1, 9000)]
+  expect run([from_cab(10, "a")], faults).life_spans(1) == [(none, 0), (10, 370), (9000, none)]
+}
+
+test "a restart loses what was queued, and what falls due just then" {
+  traffic = [from_cab(0, "a"), from_cab(0, "b"), from_cab(360, "c")]
+  result = run(traffic, [:death_after(0, 1), :restart(0, 1)])
+  expect result.log.count(carried => carried.frame is :command(_)) == 1
+  expect result.payloads(each(0..3)) == []
+}
