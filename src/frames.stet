@@ -27,6 +27,9 @@ pub CommandId is Ordered
 
 pub data Command { id: CommandId, payload: Payload }
 
+// Stands for a list of commands. Only equal lists have the same one.
+pub type Fingerprint = Size
+
 // A confirmation doesn't say who is sending it, so several controllers can send the same one at
 // the same moment, and the bus carries it once.
 pub type Frame = command(Command) | confirmation(CommandId)
