@@ -1,16 +1,16 @@
-// The simulated bus: it picks the most urgent frame, and tells each working controller what that
+// The simulated bus: it picks the most urgent frame, and tells each live controller what that
 // controller would observe. Its caller chooses the traffic and the faults.
 part proofs/bus, proofs/agreement, proofs/discards, proofs/urgency, proofs/delay, proofs/progress
 
-import ./controller {
-  Arrival, Controller, Discard, FaultLimit, Observation, Reaction, Tuning, View,
-}
-import ./frames { Address, Command, CommandId, Frame, Micros, Payload, Priority }
+import ./catch_up { CatchUp }
+import ./controller { Controller, Discard, FaultLimit, Observation, Reaction, Tuning, View }
+import ./fingerprints { Registry }
+import ./frames { Address, Arrival, Command, CommandId, Frame, Micros, Payload, Priority }
 import ./lives { Life, Lives }
 import ./splits { is_for_good }
 
 // A controller's place on the bus. Its address is its index.
-pub data Station { controller: Controller, lives: Lives = Lives() }
+pub data Station { controller: Controller, lives: Lives = Lives(), catch_up: CatchUp = CatchUp() }
 
 // An error so late in a frame that the receivers which aren't listed have already accepted it.
 // Its senders notice the error either way.
@@ -72,6 +72,7 @@ pub type Bus {
   // The most errors that have hit the confirmations of one command.
   pub readonly most_errors: Size = 0,
   error_counts: Map<CommandId, Size> = Map(),
+  registry: Registry = Registry(),
   pub readonly history: ProofOnly<History> = proof_only(History.empty()),
 }
   // The theorems in guarantees.stet rest on these, whose terms are defined in proofs/.
@@ -203,10 +204,27 @@ pub fn Bus.restart(edit self, address: Address) {
   if station.lives.is_alive() { return }
   station.lives.restart(@now)
   station.controller.forget()
+  station.catch_up.restart()
+  station.catch_up.update_prints(station.controller.delivered, edit @registry)
 }
 
 fn Station.offer(self, now: Micros) -> Frame? {
-  if @is_working() { @controller.offer(now) } else { none }
+  if @is_working() {
+    return @controller.offer(now) else @catch_up.offer_answer(@controller)
+  }
+
+  if @lives.is_catching_up() { @catch_up.offer_join(@controller.address) } else { none }
+}
+
+fn Station.observe(edit self, observation: Observation, now: Micros, edit registry: Registry) {
+  if @is_working() {
+    @controller.observe(observation, now)
+    @catch_up.observe_as_helper(observation)
+  } else if @lives.is_catching_up() {
+    @catch_up.observe_as_joiner(edit @controller, edit @lives, observation, now)
+  }
+
+  @catch_up.update_prints(@controller.delivered, edit registry)
 }
 
 // A working controller has this frame ready, and none has a frame ready that beats it.
@@ -218,7 +236,8 @@ spec fn wins(frame: Frame, stations: [Station], now: Int) -> Bool {
   }
 }
 
-// Returns the frame that would win the bus now.
+// Returns the frame that would win the bus now. Of two answers to one joiner, that's the one from
+// the controller that's declared first.
 pub fn Bus.arbitrate(self) -> Frame? {
   claim if result is some(frame) { wins(frame, @stations, @now) } else { @has_nothing_ready() }
   claim if result is not none {
@@ -362,7 +381,7 @@ fn Bus.pass(edit self, event: Event, end: Micros) {
     @most_errors = max(@most_errors, errors)
   }
 
-  broadcast(edit @stations, event, end)
+  broadcast(edit @stations, event, end, edit @registry)
   proof all_still_fit(old @stations, @stations, @history, event, @now, end)
   prove every i in 0..@stations.size { @stations[i].is_prompt(@history.after(event).log, end) } by {
     stays_prompt(old @stations, i, @stations[i], @history, event, @now, end)
@@ -379,7 +398,7 @@ fn Bus.pass(edit self, event: Event, end: Micros) {
   @now = end
 }
 
-fn broadcast(edit stations: List<Station>, event: Event, end: Micros) {
+fn broadcast(edit stations: List<Station>, event: Event, end: Micros, edit registry: Registry) {
   proved require every station in stations { station.controller.arrivals_are_before(end) }
   claim all_follow(old stations, stations, event, end)
 
@@ -388,8 +407,6 @@ fn broadcast(edit stations: List<Station>, event: Event, end: Micros) {
     invariant every i in 0..index { (old stations)[i].leads_to(stations[i], event, end) }
     invariant every i in index..stations.size { identical(stations[i], (old stations)[i]) }
 
-    if station.is_working() {
-      station.controller.observe(event.seen_from(station.controller.address), end)
-    }
+    station.observe(event.seen_from(station.controller.address), end, edit registry)
   }
 }

@@ -10,7 +10,9 @@
 part proofs/controller
 
 import sorted { SortedMap }
-import ./frames { Address, Command, CommandId, Frame, Micros, Payload, Priority, longest_frame }
+import ./frames {
+  Address, Arrival, Command, CommandId, Frame, Micros, Payload, Priority, longest_frame,
+}
 
 // How long a controller takes to get a confirmation ready to send, in microseconds.
 pub type Reaction = Int where 0 <= it <= 1_000_000
@@ -36,9 +38,6 @@ pub type Observation =
   | sent(Frame)      // Its own frame went through, so every working controller accepted it.
   | error            // It rejected a frame, or its own frame was hit by an error.
 
-// A command, and when its latest copy arrived.
-pub data Arrival { command: Command, at: Micros }
-
 pub data Delivery { arrival: Arrival, at: Micros }
 
 pub data Discard { id: CommandId, at: Micros }
@@ -55,9 +54,10 @@ pub type Controller {
   pub readonly tuning: Tuning,
   pub readonly delivered: List<Delivery> = [],
   pub readonly discarded: List<Discard> = [],
+  pub readonly replayed: Map<CommandId, Micros> = Map(),  // The deliveries that came by a replay.
 
-  // A clock that runs only while the bus is idle or carries a command. It stops for errors and
-  // confirmations, since those can keep a confirmation waiting for much longer than one frame.
+  // A clock that stops for errors and confirmations, since those can keep a confirmation waiting
+  // for much longer than one frame.
   quiet_time: Micros = 0,
   pub readonly next_sequence: Size = 0,
   outbox: SortedMap<CommandId, Payload> = SortedMap.new(),
@@ -139,6 +139,15 @@ pub fn Controller.forget(edit self) {
   @by_readiness = SortedMap.new()
 }
 
+// Delivers a command that it missed.
+pub fn Controller.deliver_replay(edit self, arrival: Arrival, now: Micros) {
+  @delivered.push(Delivery { arrival, at: now })
+  @replayed[arrival.command.id] = now
+}
+
+// It holds a command or owes a confirmation.
+pub fn Controller.is_busy(self) -> Bool { not (@held.is_empty() and @owed.is_empty()) }
+
 // Returns the frame that this controller enters in an arbitration that starts now.
 pub fn Controller.offer(self, now: Micros) -> Frame? {
   claim if result is some(frame) { @has_ready(frame, now) }
@@ -209,6 +218,7 @@ fn Controller.react(edit self, observation: Observation, now: Micros) {
   @quiet_time += observation.quiet_time()
   match observation {
     :silence(_) | :error => {}
+    :received(:join(_, _) | :answer(_, _)) | :sent(:join(_, _) | :answer(_, _)) => {}
     :received(:command(command)) => @hold(command, now)
     :received(:confirmation(id)) => {
       if @confirm(id) and not @owed.has(id) { @owe(id, now) }
@@ -229,7 +239,7 @@ fn Controller.react(edit self, observation: Observation, now: Micros) {
 pub fn Observation.quiet_time(self) -> Micros {
   match self {
     :silence(length) => length
-    :received(frame) | :sent(frame) => if frame is :command(_) { frame.duration() } else { 0 }
+    :received(frame) | :sent(frame) => if frame is :confirmation(_) { 0 } else { frame.duration() }
     :error => 0
   }
 }

@@ -112,7 +112,10 @@ fn describe_dead(commands: [Command], groups: [Group], is_summary: Bool) -> Text
 
 fn missing_rows(run: Run, groups: [Group], members: [Member]) -> List<List<Text>> {
   delivered = Set.of(groups.flat_map(group => group.commands.map(command => command.id)))
-  transmitted = Set.of(run.log.map(transmission => transmission.frame.id()))
+  transmitted = Set.of(run.log.filter_map(carried => {
+    if carried.frame is :command(command) { command.id } else { none }
+  }))
+
   var discarded_by = Map<CommandId, List<Address>>()
   for address in run.working() {
     for discard in run.bus.stations[address].controller.discarded {

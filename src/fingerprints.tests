@@ -1,5 +1,4 @@
-import ./controller { Arrival }
-import ./frames { Command }
+import ./frames { Arrival, Command }
 
 // The times differ from list to list, and mustn't matter.
 fn deliveries_of(sequences: [Size], at: Size) -> List<Delivery> {

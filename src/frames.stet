@@ -27,12 +27,24 @@ pub CommandId is Ordered
 
 pub data Command { id: CommandId, payload: Payload }
 
+// A command, and when its latest copy arrived.
+pub data Arrival { command: Command, at: Micros }
+
 // Stands for a list of commands. Only equal lists have the same one.
 pub type Fingerprint = Size
 
-// A confirmation doesn't say who is sending it, so several controllers can send the same one at
-// the same moment, and the bus carries it once.
-pub type Frame = command(Command) | confirmation(CommandId)
+// What a controller has delivered.
+pub data Summary { count: Size, fingerprint: Fingerprint }
+
+pub type Answer = refuse | replay(Arrival) | welcome
+
+// A confirmation or an answer doesn't say who is sending it, so several controllers can send the
+// same one at the same moment, and the bus carries it once.
+pub type Frame =
+  | command(Command)
+  | confirmation(CommandId)
+  | join(joiner: Address, Summary)
+  | answer(joiner: Address, Answer)
 
 const bit_time = 4
 
@@ -45,22 +57,21 @@ pub const longest_frame = (header_bits + 8 * bits_per_byte) * bit_time
 // What an error's flags and delimiter add to the frame that it hits.
 pub const error_time = 20 * bit_time
 
-pub fn Frame.id(self) -> CommandId {
-  match self {
-    :command(command) => command.id
-    :confirmation(id) => id
-  }
-}
-
 pub fn Frame.duration(self) -> Micros {
   claim 0 < result <= longest_frame
 
   // At 250 kbit/s a bit takes 4 microseconds. A frame has 80 of them, and 10 for each byte.
-  claim result == 4 * if self is :command(command) { 80 + 10 * command.payload.size } else { 80 }
+  claim result
+    == 4 * match self {
+      :command(command) => 80 + 10 * command.payload.size
+      :confirmation(_) => 80
+      :join(_, _) | :answer(_, _) => 160
+    }
 
   match self {
     :command(command) => (header_bits + command.payload.size * bits_per_byte) * bit_time
     :confirmation(_) => header_bits * bit_time
+    :join(_, _) | :answer(_, _) => longest_frame
   }
 }
 
@@ -72,13 +83,15 @@ pub spec fn is_more_urgent(a: CommandId, b: CommandId) -> Bool {
   a.sequence < b.sequence
 }
 
-// Every confirmation beats every command, so that no amount of traffic can hold one up.
+// Every confirmation beats every command, so that no amount of traffic can hold one up. Catching up
+// comes after both, and there every join beats every answer.
 pub spec fn beats(a: Frame, b: Frame) -> Bool {
   match (a, b) {
-    (:confirmation(_), :command(_)) => true
-    (:command(_), :confirmation(_)) => false
     (:confirmation(first), :confirmation(second)) => is_more_urgent(first, second)
     (:command(first), :command(second)) => is_more_urgent(first.id, second.id)
+    (:join(first, _), :join(second, _)) | (:answer(first, _), :answer(second, _)) => first < second
+    (:confirmation(_), _) | (_, :answer(_, _)) | (:command(_), :join(_, _)) => true
+    else => false
   }
 }
 
@@ -86,8 +99,16 @@ pub fn Frame.outranks(self, other: Frame) -> Bool {
   claim result == beats(self, other)
 
   match (self, other) {
-    (:confirmation(_), :command(_)) => true
-    (:command(_), :confirmation(_)) => false
-    else => @id() < other.id()
+    (:confirmation(mine), :confirmation(theirs)) => mine < theirs
+    (:command(mine), :command(theirs)) => mine.id < theirs.id
+    (:join(mine, _), :join(theirs, _)) | (:answer(mine, _), :answer(theirs, _)) => mine < theirs
+    else => rank_of_kind(self) < rank_of_kind(other)
   }
+}
+
+table rank_of_kind(frame: Frame) -> Int {
+  :confirmation(_) => 0
+  :command(_)      => 1
+  :join(_, _)      => 2
+  :answer(_, _)    => 3
 }

@@ -8,6 +8,7 @@ table Purpose    | label: Str {
   retransmission | "retransmitted commands"
   confirmation   | "confirmations"
   repeat         | "repeated confirmations"
+  catching_up    | "catching up"
 }
 
 // A frame's time includes that of any error in it.
@@ -21,6 +22,7 @@ fn measure(log: [Transmission]) -> List<Usage> {
     purpose: Purpose = match transmission.frame {
       :command(command) => if commands.add(command.id) { :command } else { :retransmission }
       :confirmation(id) => if confirmations.add(id) { :confirmation } else { :repeat }
+      :join(_, _) | :answer(_, _) => :catching_up
     }
 
     edit usage = usages[Int(purpose)]
@@ -37,7 +39,9 @@ pub fn paragraph(log: [Transmission]) -> Text {
   usages = measure(log)
   var rows: List<List<Text>> = [["use", "frames", "busy ms", "load"]]
   for index, usage in usages {
-    label = Purpose.all[index].label
+    purpose = Purpose.all[index]
+    if purpose is :catching_up and usage.frames == 0 { continue }
+    label = purpose.label
     rows.push([label, "{usage.frames}", milliseconds(usage.time), percent(usage.time, elapsed)])
   }
 

@@ -12,6 +12,7 @@ test "each frame is counted under its purpose, with the time of its error" {
     Usage { frames: 1, time: 520 },
     Usage { frames: 1, time: 320 + 80 },
     Usage { frames: 2, time: 320 + 320 },
+    Usage { frames: 0, time: 0 },
   ]
 }
 

@@ -73,3 +73,17 @@ test "a restart loses what was queued, and what falls due just then" {
   expect result.log.count(carried => carried.frame is :command(_)) == 1
   expect result.payloads(each(0..3)) == []
 }
+
+test "a command is sent if it falls due just as its sender rejoins, and not if it's any sooner" {
+  // The join and the welcome take 640 microseconds each.
+  result = run([from_cab(1279, "a"), from_cab(1280, "b")], [:death_at(0, 0), :restart(0, 0)])
+  expect result.bus.stations[0].lives.current.standing == :working(1280)
+  expect result.payloads(each(0..3)) == ["b"]
+}
+
+test "a restarted controller is replayed what it missed, and nothing that it remembers" {
+  traffic = [from_cab(0, "a"), from_cab(3000, "b"), from_cab(3000, "c")]
+  result = run(traffic, [:death_at(1, 2000), :restart(1, 9000)])
+  expect result.payloads(1) == ["a", "b", "c"] and result.working() == [0, 1, 2]
+  expect result.log.count(carried => carried.frame is :answer(_, :replay(_))) == 2
+}

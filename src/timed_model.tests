@@ -2,8 +2,8 @@
 // the program's logic. The model has no alarms: an idle bus goes on a microsecond at a time. It has
 // to give the same frames, deliveries, discards and deaths, at the same times.
 import ./bus { LateError, Transmission }
-import ./controller { Arrival, Delivery, Discard }
-import ./frames { Address, Command, CommandId, Frame, Micros }
+import ./controller { Delivery, Discard }
+import ./frames { Address, Arrival, Command, CommandId, Frame, Micros }
 import ./model { generated }
 import ./simulation { Scenario, simulate }
 
@@ -28,6 +28,7 @@ fn rank(frame: Frame) -> (Int, Int, Int, Int) {
   match frame {
     :confirmation(id) => (0, id.priority, id.sender, id.sequence)
     :command(command) => (1, command.id.priority, command.id.sender, command.id.sequence)
+    :join(_, _) | :answer(_, _) => panic("the model has no restarts")
   }
 }
 
@@ -125,6 +126,7 @@ fn World.carry(edit self, frame: Frame) {
           node.accept_command(Arrival { command, at: end }, is_own, hold_time)
         }
         :confirmation(id) => node.accept_confirmation(id, is_own, end, limit)
+        :join(_, _) | :answer(_, _) => panic("the model has no restarts")
       }
     }
 

@@ -7,11 +7,19 @@ pub fn paragraph(run: Run, members: [Member]) -> Text {
   payloads = Map.of(run.issued, issued => (issued.command.id, issued.command.payload))
   var rows: List<List<Text>> = [["frame", "start ms", "carries", "sent by", "error"]]
   for index, transmission in run.log {
-    payload = payloads[transmission.frame.id()]
+    carries = match transmission.frame {
+      :command(command) => command.payload
+      :confirmation(id) => "confirm {payloads[id]}"
+      :join(joiner, _) => "join {members[joiner].name}"
+      :answer(joiner, :refuse) => "refuse {members[joiner].name}"
+      :answer(joiner, :replay(next)) => "replay {next.command.payload} to {members[joiner].name}"
+      :answer(joiner, :welcome) => "welcome {members[joiner].name}"
+    }
+
     rows.push([
       "{index + 1}",
       milliseconds(transmission.start),
-      if transmission.frame is :command(_) { payload } else { "confirm {payload}" },
+      carries,
       names(transmission.senders, members),
       describe_error(transmission, run, members),
     ])

@@ -162,6 +162,7 @@ spec fn History.allows(self, event: Event, end: Int) -> Bool {
         carried.senders.has(address) == (address == command.id.sender)
       }
     :confirmation(id) => @through.has(id)
+    :join(_, _) | :answer(_, _) => true
   }
 }
 

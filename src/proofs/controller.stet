@@ -40,6 +40,7 @@ pub spec fn Controller.has_ready(self, frame: Frame, now: Int) -> Bool {
   match frame {
     :command(command) => @queued(command.id) == command.payload
     :confirmation(id) => @owed.get(id) is some(owed) and owed.ready_at <= now
+    :join(_, _) | :answer(_, _) => false
   }
 }
 

@@ -59,7 +59,8 @@ spec fn Event.is_useful(self, stations: [Station], start: Int) -> Bool {
 spec fn Event.helps(self, station: Station, id: CommandId, start: Int) -> Bool {
   station.is_working() and match self {
     :silence(length) => station.controller.is_due_at(id, start + length, start)
-    :frame(carried) => carried.frame.id() == id
+    :frame(carried) => (carried.frame == :confirmation(id)
+        or (carried.frame is :command(sent) and sent.id == id))
       and station.has_ready(carried.frame, start)
       and carried.senders.has(station.controller.address)
   }

@@ -1,0 +1,86 @@
+// The rules by which a restarted controller catches up, and by which the working ones help it.
+//
+// The joiner says what it has delivered, and is sent the next command, until its list matches that
+// of a working controller. That one only answers while it has no command in progress, so a joiner
+// that's welcomed knows just what its welcomer does, and can go on in the same way.
+//
+// An answer doesn't say which join it's for. It needn't, since every join beats every answer. So a
+// joiner's latest join has reached every working controller before any of them can answer.
+import sorted { SortedMap }
+import ./controller { Controller, Delivery, Observation }
+import ./fingerprints { Registry }
+import ./frames { Address, Answer, Fingerprint, Frame, Micros, Summary }
+import ./lives { Lives }
+
+// One controller's part in catching up, whether as a joiner or as a helper.
+pub type CatchUp {
+  pub readonly must_join: Bool = false,
+  owed: SortedMap<Address, Summary> = SortedMap.new(),  // The latest join that it has to answer.
+  prints: List<Fingerprint> = [0],  // For each n, the fingerprint of its first n deliveries.
+}
+  claim @owed.is_valid() and @prints.size > 0
+
+pub fn CatchUp.new() -> CatchUp { CatchUp {} }
+
+pub fn CatchUp.restart(edit self) {
+  @must_join = true
+  @owed = SortedMap.new()
+}
+
+// Fingerprints are only worked out when they're needed, so a run with no restart pays for none.
+pub fn CatchUp.update_prints(edit self, delivered: [Delivery], edit registry: Registry) {
+  if @must_join or not @owed.is_empty() { registry.update(edit @prints, delivered) }
+}
+
+fn CatchUp.summary(self) -> Summary {
+  count = @prints.size - 1
+  Summary { count, fingerprint: @prints[count] }
+}
+
+// Returns the join that a controller enters in an arbitration while it's catching up.
+pub fn CatchUp.offer_join(self, address: Address) -> Frame? {
+  if @must_join { :join(address, @summary()) } else { none }
+}
+
+// Returns the answer that a working controller enters in an arbitration.
+pub fn CatchUp.offer_answer(self, controller: Controller) -> Frame? {
+  if controller.is_busy() { return none }
+  join = try @owed.first()
+  :answer(join.key, @answer_to(join.value, controller.delivered))
+}
+
+fn CatchUp.answer_to(self, join: Summary, delivered: [Delivery]) -> Answer {
+  if @prints.get(join.count) != join.fingerprint { return :refuse }
+  if delivered.get(join.count) is some(next) { :replay(next.arrival) } else { :welcome }
+}
+
+// Takes in what a working controller observed. Another's answer doesn't let it off its own.
+pub fn CatchUp.observe_as_helper(edit self, observation: Observation) {
+  match observation {
+    :received(:join(joiner, summary)) => _ = @owed.put(joiner, summary)
+    :sent(:answer(joiner, _)) => _ = @owed.remove(joiner)
+    else => {}
+  }
+}
+
+// Takes in what a controller observed while it's catching up.
+pub fn CatchUp.observe_as_joiner(
+  edit self,
+  edit controller: Controller,
+  edit lives: Lives,
+  observation: Observation,
+  now: Micros,
+) {
+  match observation {
+    :sent(:join(_, _)) => @must_join = false
+    :received(:answer(joiner, answer)) if joiner == controller.address => match answer {
+      :refuse => lives.stay_out(now)
+      :replay(arrival) => {
+        controller.deliver_replay(arrival, now)
+        @must_join = true
+      }
+      :welcome => lives.rejoin(now)
+    }
+    else => {}
+  }
+}
