@@ -29,7 +29,9 @@ spec fn Rule.is_kept(self, stations: [Station], issued: [Issued], log: [Transmis
         if station.is_working() {
           any witness in stations {
             witness.is_working()
-              and saw_confirmed(log, witness.controller.address, delivery.arrival.command.id)
+              and saw_confirmed(
+                log, witness.controller.address, witness.lives, delivery.arrival.command.id,
+              )
           }
         }
       }
@@ -38,7 +40,7 @@ spec fn Rule.is_kept(self, stations: [Station], issued: [Issued], log: [Transmis
       every entry in issued {
         if station.is_working()
             and stations.get(entry.command.id.sender) is some(sender)
-            and sender.is_working() {
+            and sender.lives.has_worked_since(entry.at) {
           station.controller.has_delivered(entry.command.id)
         }
       }
@@ -110,8 +112,10 @@ fn holds(
       stations.all(station => not station.is_working() or confirmed.has_all(ids_of(station)))
     }
     :nothing_lost => {
-      ids = issued.map(entry => entry.command.id)
-      expected = Set.of(ids.filter(id => stations[id.sender].is_working()))
+      due = issued.filter(
+        entry => stations[entry.command.id.sender].lives.has_worked_since(entry.at)
+      )
+      expected = Set.of(due.map(entry => entry.command.id))
       stations.all(station => not station.is_working() or ids_of(station).has_all(expected))
     }
     :genuine => {
@@ -135,17 +139,22 @@ fn has_duplicate(deliveries: [Delivery]) -> Bool {
   Set.of(deliveries.map(delivery => delivery.arrival.command.id)).size < deliveries.size
 }
 
-// Returns the commands whose confirmation a working controller accepted, or sent with no error.
+// Returns the commands that a controller which is working at the end has seen confirmed.
 fn seen_confirmed(log: [Transmission], stations: [Station]) -> Set<CommandId> {
   claim every id: CommandId {
     result.has(id) == any station in stations {
-      station.is_working() and saw_confirmed(log, station.controller.address, id)
+      station.is_working() and saw_confirmed(log, station.controller.address, station.lives, id)
     }
   }
 
   var seen = Set<CommandId>()
   for transmission in log {
-    :confirmation(id) = transmission.frame else continue
+    id = match transmission.frame {
+      :confirmation(confirmed) => confirmed
+      :answer(_, :replay(next)) => next.command.id
+      else => continue
+    }
+
     if stations.any(station => was_good_for(station, transmission)) { seen.add(id) }
   }
 
@@ -154,7 +163,14 @@ fn seen_confirmed(log: [Transmission], stations: [Station]) -> Set<CommandId> {
 
 fn was_good_for(station: Station, transmission: Transmission) -> Bool {
   if not station.is_working() { return false }
-  error = transmission.error else return true
   address = station.controller.address
+  is_for_it = if transmission.frame is :answer(joiner, _) {
+    joiner == address
+  } else {
+    station.lives.is_working_at(transmission.start)
+  }
+
+  if not is_for_it { return false }
+  error = transmission.error else return true
   not transmission.senders.has(address) and not error.rejected_by.has(address)
 }

@@ -36,6 +36,31 @@ test "a delivery with no confirmation is noticed" {
   expect verdict(result).broken == [:confirmed]
 }
 
+// Left misses the command, and is replayed it in frame 4. Then the others die.
+const replayed: List<Fault> = [
+  :death_at(1, 0),
+  :restart(1, 5000),
+  :death_at(0, 9000),
+  :death_at(2, 9000),
+]
+
+test "a replay counts as seeing a confirmation, but one sent while a controller was dead doesn't" {
+  var result = run(0, replayed)
+  expect result.working() == [1] and verdict(result).broken == []
+
+  result.log[3].error = LateError { rejected_by: [1] }
+  expect verdict(result).broken == [:confirmed]
+}
+
+test "a command is only lost if it fell due since its sender last rejoined" {
+  var result = run(0, replayed)
+  rejoined_at = 5000 + 4 * 640
+  (at, broken) = each<(Int, List<Rule>)>((rejoined_at - 1, []), (rejoined_at, [:nothing_lost]))
+  id = CommandId { priority: 3, sender: 1, sequence: 0 }
+  result.issued.push(Issued { command: Command { id, payload: "ok" }, at })
+  expect verdict(result).broken == broken
+}
+
 test "a lost command is noticed" {
   var result = run(1, [])
   var extra = result.issued[0]

@@ -24,15 +24,28 @@ pub data Transmission {
   error: LateError?,
 }
 
-// The log has a confirmation of this command that the controller accepted, or sent with no error.
-pub spec fn saw_confirmed(log: [Transmission], address: Address, id: CommandId) -> Bool {
-  any carried in log {
-    carried.frame is :confirmation(confirmed)
-      and confirmed == id
-      and if carried.error is some(late) {
-        not carried.senders.has(address) and not late.rejected_by.has(address)
-      }
+// The log has a confirmation of this command from a time when the controller was working, or a
+// replay of it to that controller. The controller accepted that frame, or sent it with no error.
+pub spec fn saw_confirmed(
+  log: [Transmission],
+  address: Address,
+  lives: Lives,
+  id: CommandId,
+) -> Bool {
+  any carried in log { carried.confirms(address, lives, id) }
+}
+
+pub spec fn Transmission.confirms(self, address: Address, lives: Lives, id: CommandId) -> Bool {
+  is_for_it = match @frame {
+    :confirmation(confirmed) => confirmed == id and lives.works_at(@start)
+    :answer(joiner, :replay(next)) => next.command.id == id and joiner == address
+    else => false
   }
+
+  is_for_it
+    and if @error is some(late) {
+      not @senders.has(address) and not late.rejected_by.has(address)
+    }
 }
 
 // The log has a copy of this command that no error hit, and that had ended by that time.

@@ -145,6 +145,10 @@ pub fn Controller.deliver_replay(edit self, arrival: Arrival, now: Micros) {
   @replayed[arrival.command.id] = now
 }
 
+pub fn Controller.has_replay_by(self, id: CommandId, time: Micros) -> Bool {
+  @replayed.get(id) is some(at) and at <= time
+}
+
 // It holds a command or owes a confirmation.
 pub fn Controller.is_busy(self) -> Bool { not (@held.is_empty() and @owed.is_empty()) }
 

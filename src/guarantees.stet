@@ -98,7 +98,12 @@ pub proof fn only_issued_commands_are_delivered(bus: Bus, address: Address) {
 // still holds it either, once the bus has settled.
 pub proof fn delivery_needs_a_confirmation(bus: Bus, address: Address) {
   claim every delivery in deliveries(bus, address) {
-    saw_confirmed(bus.history.log, address, delivery.arrival.command.id)
+    saw_confirmed(
+      bus.history.log,
+      address,
+      bus.stations[address].lives,
+      delivery.arrival.command.id,
+    )
   }
 }
 

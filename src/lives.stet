@@ -118,7 +118,7 @@ pub fn Lives.is_working_at(self, time: Micros) -> Bool {
 }
 
 // Returns the first moment from this time on at which it's working.
-pub fn Lives.first_work_from(self, time: Micros) -> Micros? {
+fn Lives.first_work_from(self, time: Micros) -> Micros? {
   claim if result is some(first) { time <= first and @works_at(first) }
   claim every later: Int {
     if time <= later and @works_at(later) { result is some(first) and first <= later }
@@ -129,4 +129,24 @@ pub fn Lives.first_work_from(self, time: Micros) -> Micros? {
   }
 
   @current.first_work_from(time)
+}
+
+// Returns the first moment from this time on at which both controllers are working.
+pub fn Lives.first_work_with(self, other: Lives, time: Micros) -> Micros? {
+  claim if result is some(first) { time <= first and @works_at(first) and other.works_at(first) }
+  claim every later: Int {
+    if time <= later and @works_at(later) and other.works_at(later) {
+      result is some(first) and first <= later
+    }
+  }
+
+  var earliest = time
+  loop {
+    invariant time <= earliest
+      and every t in time..earliest { not (@works_at(t) and other.works_at(t)) }
+
+    mine = try @first_work_from(earliest)
+    earliest = try other.first_work_from(mine)
+    if earliest == mine { return mine }
+  }
 }

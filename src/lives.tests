@@ -33,3 +33,17 @@ test "the next moment of work is found across the lives that had none" {
   lives.die(70)
   expect lives.first_work_from(60) is none
 }
+
+test "two controllers that work in turns first work together when their turns overlap" {
+  var other = Lives()
+  other.die(5)
+  other.restart(6)
+  other.rejoin(10)
+  other.die(50)
+  expect eventful().first_work_with(other, 4) == 4
+  expect eventful().first_work_with(other, 5) is none
+
+  other.restart(55)
+  other.rejoin(60)
+  expect eventful().first_work_with(other, 5) == 70 and other.first_work_with(eventful(), 5) == 70
+}

@@ -741,6 +741,98 @@ test "with nobody working, nobody rejoins" with scenarios {
   expect_output("run - --summary", input, 0, output)
 }
 
+test "what a restart loses, or what falls due before a rejoin, doesn't count as lost"
+    with scenarios {
+  input = """
+    limit 0
+    controller cab
+    controller left
+    controller right
+    send cab lower priority 3 at 0us
+    send cab raise priority 3 at 2000us
+    send cab fan=on priority 3 at 5000us
+    send cab rate=32 priority 3 at 6000us
+    die cab after frame 3
+    restart cab at 4000us
+    restart right at 4000us
+    """
+  output = """
+    The bus carried 7 frames:
+      frame  start ms  carries          sent by      error
+          1     0.000  lower            cab
+          2     0.520  confirm lower    cab
+          3     2.000  raise            cab
+          4     4.000  join cab         cab
+          5     4.640  welcome cab      left, right
+          6     6.000  rate=32          cab
+          7     6.600  confirm rate=32  cab
+
+    cab, left, right delivered 2 commands:
+      #  command  from  issued ms  first ms  last ms
+      1  lower    cab       0.000     0.840    0.840
+      2  rate=32  cab       6.000     6.920    6.920
+
+    cab died at 2.520 ms, restarted at 4.000 ms, and rejoined at 5.280 ms
+
+    No working controller delivered 2 commands:
+      command  from  issued ms  fate
+      raise    cab       2.000  discarded by left, right
+      fan=on   cab       5.000  never sent
+
+    Bus load was 51.4% over 6.920 ms:
+      use                     frames  busy ms   load
+      commands                     3    1.640  23.7%
+      retransmitted commands       0    0.000   0.0%
+      confirmations                2    0.640   9.2%
+      repeated confirmations       0    0.000   0.0%
+      catching up                  2    1.280  18.5%
+
+    Faults: 0 errors and 1 death
+    Within the fault limit of 0: the worst-hit command had 0 errors in its confirmations
+    Every rule held
+
+    """
+  expect_output("run - --frames", input, 0, output)
+}
+
+test "a split counts even if a replay mends it" with scenarios {
+  input = """
+    limit 0
+    controller cab
+    controller left
+    controller right
+    send cab lower priority 3 at 0us
+    error frame 2 right
+    die cab after frame 2
+    die right at 5000us
+    restart right at 6000us
+    """
+  output = """
+    left, right delivered 1 command:
+      #  command  from  issued ms  first ms  last ms
+      1  lower    cab       0.000     0.920    7.280
+
+    cab died at 0.920 ms, having delivered nothing
+
+    right died at 5.000 ms, restarted at 6.000 ms, and rejoined at 8.560 ms
+
+    Bus load was 40.7% over 8.560 ms:
+      use                     frames  busy ms   load
+      commands                     1    0.520   6.1%
+      retransmitted commands       0    0.000   0.0%
+      confirmations                1    0.400   4.7%
+      repeated confirmations       0    0.000   0.0%
+      catching up                  4    2.560  29.9%
+
+    Faults: 1 error and 2 deaths
+    OVER the fault limit of 0: the worst-hit command had 1 error in its confirmations
+    BROKEN: working controllers deliver the same commands in the same order
+      first at 1.560 ms, over lower from cab: delivered by left; discarded by right
+
+    """
+  expect_output("run -", input, 1, output)
+}
+
 test "the help gives one lower bound for --max-runs" with scenarios {
   with_tool(() => {
     expect run_command("search --help").stdout.contains("this many runs (at least 1) (1000000 by")

@@ -18,21 +18,28 @@ pub spec fn is_for_good(discard: Discard, log: [Transmission]) -> Bool {
 
 // The controller is working at that time, and has delivered the command by then.
 pub spec fn stands_delivered(station: Station, id: CommandId, time: Int) -> Bool {
-  not station.is_dead_by(time) and any delivery in station.controller.delivered {
+  station.lives.works_at(time) and any delivery in station.controller.delivered {
     delivery.arrival.command.id == id and delivery.at <= time
   }
 }
 
-// The controller is working at that time, and has discarded the command for good by then.
+spec fn was_replayed(station: Station, id: CommandId, time: Int) -> Bool {
+  station.controller.replayed.get(id) is some(at) and at <= time
+}
+
+// The controller is working at that time, and has discarded the command for good by then. A replay
+// cancels that.
 pub spec fn stands_discarded(
   station: Station,
   log: [Transmission],
   id: CommandId,
   time: Int,
 ) -> Bool {
-  not station.is_dead_by(time) and any discard in station.controller.discarded {
-    discard.id == id and discard.at <= time and is_for_good(discard, log)
-  }
+  station.lives.works_at(time)
+    and not was_replayed(station, id, time)
+    and any discard in station.controller.discarded {
+      discard.id == id and discard.at <= time and is_for_good(discard, log)
+    }
 }
 
 pub spec fn is_split(stations: [Station], log: [Transmission], id: CommandId, time: Int) -> Bool {
@@ -117,6 +124,7 @@ pub fn first_split(stations: [Station], log: [Transmission]) -> Split? {
   )
   discarded = stations.map(
     station => station.lives.is_working_at(at)
+      and not station.controller.has_replay_by(id, at)
       and station.controller.discarded.any(it => it.id == id and last.end <= it.at <= at)
   )
   Split {
@@ -166,7 +174,7 @@ fn first_onset(stations: [Station], log: [Transmission], copies: Map<CommandId, 
 
       id = delivery.arrival.command.id
       others = discarders.get(id) else continue
-      at = first_clash(stations, Outcome { address, at: delivery.at }, others) else continue
+      at = first_clash(stations, id, Outcome { address, at: delivery.at }, others) else continue
       if first is not some(best) or (at, copies[id]) < (best.at, copies[best.id]) {
         first = Onset { at, id }
       }
@@ -221,28 +229,32 @@ fn discarders_of(
 }
 
 // Returns the first time at which this delivery and one of these discards have both happened, at
-// two controllers that are still working.
-fn first_clash(stations: [Station], delivery: Outcome, discards: [Outcome]) -> Micros? {
+// two controllers that are working, unless a replay has cancelled the discard by then.
+fn first_clash(
+  stations: [Station],
+  id: CommandId,
+  delivery: Outcome,
+  discards: [Outcome],
+) -> Micros? {
   proved require delivery.address < stations.size
   proved require every discard in discards { discard.address < stations.size }
   claim if result is some(at) {
-    any discard in discards { clash(stations, delivery, discard, at) }
+    any discard in discards { clash(stations, id, delivery, discard, at) }
   }
 
   claim every discard in discards {
     every time: Int {
-      if clash(stations, delivery, discard, time) { result is some(at) and at <= time }
+      if clash(stations, id, delivery, discard, time) { result is some(at) and at <= time }
     }
   }
 
   var first: Micros? = none
   for discard in discards {
-    at = max(delivery.at, discard.at)
-    if discard.address != delivery.address
-        and stations[delivery.address].lives.is_working_at(at)
-        and stations[discard.address].lives.is_working_at(at) {
-      first = frames.earlier(first, at)
-    }
+    if discard.address == delivery.address { continue }
+    discarder = stations[discard.address]
+    both_done = max(delivery.at, discard.at)
+    at = stations[delivery.address].lives.first_work_with(discarder.lives, both_done) else continue
+    if not discarder.controller.has_replay_by(id, at) { first = frames.earlier(first, at) }
   }
 
   first

@@ -1,5 +1,6 @@
 // Looks for splits in the plainest way, at each moment in turn, and compares that with the report.
 import ./audit
+import ./lives { Life }
 import ./model { often_split }
 import ./report
 import ./scenario_file
@@ -17,21 +18,28 @@ fn last_ends(run: Run) -> List<(Command, Int)> {
   ends
 }
 
+fn is_at_work(life: Life, now: Int) -> Bool {
+  life.standing is :working(since) and since <= now and now < (life.died_at else now + 1)
+}
+
 // Returns a line for each command that's split at that moment.
 fn lines_at(now: Int, run: Run, members: [Member]) -> List<Text> {
   var lines = List<Text>()
   for (command, end) in last_ends(run) {
     var delivered = List<Text>(), discarded = List<Text>()
     for address, station in run.bus.stations {
-      if station.lives.current.died_at is some(death) and death <= now { continue }
+      if not station.lives.all().any(life => is_at_work(life, now)) { continue }
+      var has_delivered = false
       for delivery in station.controller.delivered {
         if delivery.arrival.command == command and delivery.at <= now {
           delivered.push(members[address].name)
+          has_delivered = true
         }
       }
 
+      // Only a replay can deliver what was discarded for good.
       for discard in station.controller.discarded {
-        if discard.id == command.id and end < discard.at <= now {
+        if discard.id == command.id and end < discard.at <= now and not has_delivered {
           discarded.push(members[address].name)
         }
       }
@@ -52,7 +60,7 @@ fn lines_at(now: Int, run: Run, members: [Member]) -> List<Text> {
 fn first_lines(run: Run, members: [Member]) -> List<Text> {
   moments = run.bus.stations.flat_map(station => {
     station.controller.delivered.map(it => it.at) + station.controller.discarded.map(it => it.at)
-  })
+  }) + run.log.map(carried => carried.end)
 
   for now in Set.of(moments).keys().sorted() {
     lines = lines_at(now, run, members)
@@ -129,4 +137,52 @@ test "of two commands that split at once, the one whose last copy came first is 
   [first, second] = compare(scenario) else panic("there's no tie")
   expect first.ends_with("over a from cab: delivered by right, radar; discarded by left")
   expect second.contains("over b from headland")
+}
+
+// Right discards "lower" at 1.560 ms, but dies just then, and so isn't in a split with left.
+const near_split = """
+  limit 0
+  controller cab
+  controller left
+  controller right
+  send cab lower priority 3 at 0us
+  error frame 2 right
+  die cab after frame 2
+  die right at 1560us
+  restart right at 5ms
+
+  """
+
+test "a replay cancels the joiner's discard" {
+  scenario = scenario_file.parse(near_split)
+  run = simulate(scenario)
+  expect run.working() == [1, 2] and run.bus.stations[2].controller.discarded.size == 1
+  expect compare(scenario) == []
+}
+
+// Right discards "lower", welcomes the spare and dies, just as left delivers it from behind the
+// radar's command. Later the spare, which never held "lower", welcomes right back.
+test "a split can begin when a controller rejoins" {
+  scenario = scenario_file.parse("""
+    limit 0
+    controller cab
+    controller radar
+    controller spare reacts 1ms
+    controller left
+    controller right
+    die spare at 0us
+    send radar x priority 0 at 0us
+    error frame 1 right
+    die radar after frame 1
+    send cab lower priority 3 at 0us
+    error frame 3 right
+    die cab after frame 3
+    restart spare at 1ms
+    error frame 4 left
+    error frame 5 left
+    die right after frame 7
+    restart right at 5ms
+    """)
+  expect compare(scenario)
+    == ["  first at 6.280 ms, over lower from cab: delivered by left; discarded by right"]
 }

@@ -97,7 +97,7 @@ spec fn Station.knows_truly(self, id: CommandId, history: History) -> Bool {
     and (view.hold is :absent or history.issued.has(id))
     and (if view.debt is :owed(_, _) { through is not none })
     and (if view.is_confirmed() {
-      through is not none and saw_confirmed(history.log, @controller.address, id)
+      through is not none and saw_confirmed(history.log, @controller.address, @lives, id)
     })
     and (if @is_working() { holds_truly and (view.queued is none or through is none) })
 }

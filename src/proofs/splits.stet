@@ -31,13 +31,20 @@ spec fn has_final_discards(
 }
 
 spec fn Outcome.stands(self, stations: [Station], time: Int) -> Bool {
-  @at <= time and @address < stations.size and not stations[@address].is_dead_by(time)
+  @at <= time and @address < stations.size and stations[@address].lives.works_at(time)
 }
 
-spec fn clash(stations: [Station], delivery: Outcome, discard: Outcome, time: Int) -> Bool {
+spec fn clash(
+  stations: [Station],
+  id: CommandId,
+  delivery: Outcome,
+  discard: Outcome,
+  time: Int,
+) -> Bool {
   delivery.address != discard.address
     and delivery.stands(stations, time)
     and discard.stands(stations, time)
+    and not was_replayed(stations[discard.address], id, time)
 }
 
 // No split over this controller's first `count` deliveries comes before `first`.
@@ -56,7 +63,7 @@ spec fn covers(
         if index < count
             and b != address
             and delivery.at <= time
-            and not station.is_dead_by(time)
+            and station.lives.works_at(time)
             and stands_discarded(stations[b], log, id, time) {
           first is some(onset) and onset.is_no_later(log, id, time)
         }
