@@ -1,7 +1,8 @@
 // Chooses faults for a scenario at random. The same seed always gives the same ones.
 import random { Rng }
 import ./bus { LateError }
-import ./frames { Address }
+import ./frames { Address, Micros }
+import ./lives { Lives }
 import ./simulation { Budget, Fault, FrameNumber, Run, Scenario, simulate }
 
 // Returns faults to add to the scenario's own. There are fewer than the budget allows if the frames
@@ -12,10 +13,15 @@ pub fn choose(scenario: Scenario, budget: Budget, seed: Int) -> List<Fault> {
     faulty.faults.append(errors(simulate(faulty), budget.errors, edit rng))
   }
 
-  var victims = List<Address>()
+  // A controller can be picked once, and once more for each of its restarts.
+  var deaths_left = List.filled(scenario.members.size, 1)
+  for fault in scenario.faults {
+    if fault is :restart(address, _) { deaths_left[address] += 1 }
+  }
+
   for _ in 0..budget.deaths {
-    (victim, frame) = death(simulate(faulty), victims, edit rng) else break
-    victims.push(victim)
+    (victim, frame) = death(simulate(faulty), deaths_left, edit rng) else break
+    deaths_left[victim] -= 1
     faulty.faults.push(:death_after(victim, frame))
   }
 
@@ -36,14 +42,21 @@ fn errors(run: Run, count: Size, edit rng: Rng) -> List<Fault> {
 
 // Picks a sender to die when it hurts most, which is before it can retry. If no error is left to
 // follow, any frame will do.
-fn death(run: Run, victims: [Address], edit rng: Rng) -> (Address, FrameNumber)? {
-  spared = run.working().filter(address => not victims.has(address))
+fn death(run: Run, deaths_left: [Int], edit rng: Rng) -> (Address, FrameNumber)? {
   var after_errors = List<(Address, FrameNumber)>(), others = List<(Address, FrameNumber)>()
   for index, transmission in run.log {
-    sender = transmission.senders.first_where(address => spared.has(address)) else continue
+    sender = transmission.senders.first_where(address => {
+      deaths_left[address] > 0 and lives_on(run.bus.stations[address].lives, transmission.start)
+    }) else continue
+
     edit candidates = if transmission.error is none { others } else { after_errors }
     candidates.push((sender, index + 1))
   }
 
   rng.choice(if after_errors.is_empty() { others } else { after_errors })
+}
+
+// It's alive from that time to the end of the run, so a death wouldn't just bring another forward.
+fn lives_on(lives: Lives, time: Micros) -> Bool {
+  lives.is_alive() and (lives.current.restarted_at else 0) <= time
 }

@@ -33,3 +33,13 @@ test "a huge budget stops when the frames and the controllers run out" (seed: In
 test "a scenario with no traffic gets no faults" {
   expect choose(Scenario { ..busy(), traffic: [] }, Budget { errors: 3, deaths: 3 }, 1) == []
 }
+
+test "a controller that's catching up can be hit, and can die after each restart" (seed: Int) {
+  scenario = scenario_file.parse("controller left\ndie left at 0s\nrestart left at 1ms")
+  expect choose(scenario, Budget { errors: 1, deaths: 0 }, seed) is [:error(1, _)]
+  expect choose(scenario, Budget { errors: 0, deaths: 1 << 40 }, seed) == [Fault.death_after(0, 1)]
+
+  twice = Scenario { ..scenario, faults: scenario.faults + [:restart(0, 5000)] }
+  expect choose(twice, Budget { errors: 0, deaths: 1 << 40 }, seed)
+    == [Fault.death_after(0, 1), :death_after(0, 2)]
+}

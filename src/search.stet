@@ -50,8 +50,8 @@ fn Search.explore(edit self, added: List<Fault>, latest: Place, budget: Budget) 
 }
 
 // Tries each controller's death after this frame, or at the start for frame 0. To the others, a
-// death at any other time looks just like one of those. A split that comes before a death is also
-// there in the run without it.
+// death at any other time looks just like one of those, unless the controller has a restart. A
+// split that comes before a death is also there in the run without it.
 fn Search.explore_deaths(
   edit self,
   added: List<Fault>,
@@ -65,7 +65,10 @@ fn Search.explore_deaths(
   for station in run.bus.stations {
     address = station.controller.address
     place = Place { frame, turn: 1 + Int(address) }
-    if latest < place and station.lives.life_at(time) is not none {
+
+    // A death would come before a restart at the same moment, and so do nothing.
+    can_die = station.lives.life_at(time) is some(life) and life.restarted_at != time
+    if latest < place and can_die {
       death: Fault = if frame == 0 { :death_at(address, 0) } else { :death_after(address, frame) }
       @explore(copy added + [death], place, Budget { ..budget, deaths: budget.deaths - 1 })
     }

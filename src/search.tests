@@ -54,6 +54,19 @@ test "no two errors and two deaths break a rule of two crossing commands" {
   expect findings.within_limit.runs > 10_000 and findings.over_limit.runs == 0
 }
 
+test "no error and two deaths break a rule while two controllers catch up" {
+  scenario = planter(1, """
+    send right stop priority 0 at 3ms
+    die left at 0s
+    restart left at 0.6ms
+    restart cab at 1ms
+    restart right at 5ms
+    """)
+  findings = search(scenario, Budget { errors: 1, deaths: 2 }, no_cap)
+  expect findings.is_complete and findings.example is none
+  expect findings.within_limit.runs > 10_000 and findings.over_limit.runs == 0
+}
+
 test "one error more than the limit can split the controllers" {
   fault_limit = each(0..=2)
   findings = search(planter(fault_limit), Budget { errors: fault_limit + 1, deaths: 2 }, no_cap)
@@ -112,7 +125,7 @@ fn makes_a_difference(fault: Fault, others: Run) -> Bool {
     :error(frame, error) => others.log.get(frame - 1) is some(carried)
       and (carried.error is none or not error.rejected_by.is_empty())
       and error.rejected_by.all(address => {
-        outlives(others, address, carried.start)
+        hears(others, address, carried.start)
           and not (carried.senders + (carried.error?.rejected_by else [])).has(address)
       })
     :death_after(address, frame) =>
@@ -122,8 +135,16 @@ fn makes_a_difference(fault: Fault, others: Run) -> Bool {
   }
 }
 
+fn hears(run: Run, address: Address, time: Int) -> Bool {
+  run.bus.stations[address].lives.all().any(life => {
+    (life.restarted_at else 0) <= time < (life.died_at else time + 1)
+  })
+}
+
 fn outlives(run: Run, address: Address, time: Int) -> Bool {
-  run.bus.stations[address].lives.current.died_at is not some(death) or death > time
+  run.bus.stations[address].lives.all().any(life => {
+    (life.restarted_at else -1) < time < (life.died_at else time + 1)
+  })
 }
 
 // Returns the tallies within the limit and over it, and the fewest added faults that broke a rule.
@@ -174,6 +195,9 @@ test "several faults are tried in every combination, each once" {
     (planter(0, "send right stop priority 0 at 0.1ms"), 1, 1),
     (planter(1, "error frame 2 right\ndie left at 2ms"), 1, 2),
     (planter(0, "die right after frame 2"), 1, 2),
+    (planter(0, "die left at 0s\nrestart left at 2ms"), 1, 2),
+    (planter(0, "die right after frame 2\nrestart right at 0.6ms"), 1, 1),
+    (planter(0, "restart cab at 0s\nrestart left at 0.1ms"), 0, 2),
   )
   budget = Budget { errors, deaths }
   findings = search(scenario, budget, no_cap)
