@@ -1,5 +1,5 @@
 // Reads the reports of generated runs back, and compares them with what the controllers did.
-import ./model { generated }
+import ./model { generated, restarting }
 import ./scenario_file
 import ./simulation { simulate }
 
@@ -12,8 +12,9 @@ fn rows_of(paragraph: Str) -> List<List<Text>> {
 test "a report gives each working controller's own deliveries, and accounts for the rest" (
   seed: u32,
 ) {
-  for round in 0..100 {
-    scenario = generated(Int(seed) * 100 + round)
+  for round in 0..120 {
+    number = Int(seed) * 120 + round
+    scenario = if round < 100 { generated(number) } else { restarting(number) }
     run = simulate(scenario)
     var listed = Map<Text, List<Text>>(), missing = List<Text>()
     for paragraph in paragraphs(run, scenario.members, false) {
@@ -88,4 +89,17 @@ test "each death has a paragraph, and only the last says what was delivered" {
     "cab died at 5.000 ms, having delivered nothing\n",
     "left died at 1.000 ms, having delivered nothing\n",
   ]
+}
+
+test "a list that differs is refused, even if it's as long and ends the same way" {
+  more = """
+    send left go priority 3 at 10ms
+    die left at 15ms
+    restart left at 20ms
+    restart left at 25ms
+    """
+  expect report_on(crossed + more).has(
+    "left died at 15.000 ms, restarted at 20.000 ms, and was refused at 21.280 ms, "
+      + "having delivered lower, go\n"
+  )
 }

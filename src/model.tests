@@ -5,6 +5,8 @@ import ./audit
 import ./bus { LateError, Transmission }
 import ./controller { FaultLimit, Reaction }
 import ./frames { Address, Command, CommandId, Priority }
+import ./lives { Life }
+import ./scenario_file
 import ./simulation { Fault, Member, Run, Scenario, Send, simulate }
 
 // Makes a crowded, noisy scenario, in which deaths often come just after errors.
@@ -170,4 +172,109 @@ fn needed_a_repeat(run: Run) -> Bool {
     confirmations(run, command.id)
       .all(sent => sent.error is not none or not sent.senders.has(command.id.sender))
   })
+}
+
+// Makes a scenario in which controllers often die and restart, in the thick of the traffic or just
+// after a frame. Half of these start from one that often splits, and so have lists that differ.
+pub fn restarting(seed: Int) -> Scenario {
+  var rng = random.new(seed + 1)
+  var scenario = if rng.chance(0.5) { generated(seed) } else { often_split(seed) }
+  for _ in 0..1 + rng.below(6) {
+    run = simulate(scenario)
+    address = Address(rng.below(scenario.members.size))
+    ends = run.log.map(carried => carried.end)
+    moment = if rng.chance(0.5) and rng.choice(ends) is some(end) { end } else { rng.below(30_000) }
+    died_at = run.bus.stations[address].lives.current.died_at else moment
+    scenario.faults.push(:death_at(address, died_at))
+    if rng.chance(0.9) {
+      scenario.faults.push(:restart(address, died_at + [0, 1, 700, 4000, 20_000][rng.below(5)]))
+    }
+  }
+
+  scenario
+}
+
+test "restarts break no rule within the limit, and never cause a second delivery" (seed: u32) {
+  for round in 0..10 {
+    run = simulate(restarting(Int(seed) * 10 + round))
+    expect audit.verdict(run).broken.all(rule => {
+      not run.bus.is_within_limit() and rule is :agreement | :nothing_lost
+    })
+  }
+}
+
+fn delivered_by(run: Run, address: Int, time: Int) -> List<Command> {
+  deliveries = run.bus.stations[address].controller.delivered
+  deliveries.filter(it => it.at <= time).map(it => it.arrival.command)
+}
+
+// Returns how many working controllers were behind one that rejoined then.
+fn check_rejoin(run: Run, joiner: Int, time: Int) -> Int {
+  list = delivered_by(run, joiner, time)
+  var level = 0, behind = 0
+  for address, station in run.bus.stations {
+    if not station.lives.is_working_at(time - 1) { continue }
+    other = delivered_by(run, address, time - 1)
+    expect other == list.first_items(other.size)
+    if other == list { level += 1 } else { behind += 1 }
+  }
+
+  expect level > 0
+  behind
+}
+
+test "a controller rejoins level with a working one, and behind none" (seed: u32) {
+  for round in 0..10 {
+    run = simulate(restarting(Int(seed) * 10 + round))
+    for address, station in run.bus.stations {
+      for life in station.lives.all()[1..] {
+        if run.bus.is_within_limit() and life.standing is :working(since) {
+          _ = check_rejoin(run, address, since)
+        }
+      }
+    }
+  }
+}
+
+// This is the case in NOTES.md. Only left holds the radar's command, and so it's slow to deliver.
+test "a working controller can be behind one that rejoins, and then catches up by itself" {
+  run = simulate(scenario_file.parse("""
+    controller spare reacts 10ms
+    controller cab
+    controller radar
+    controller left
+    die spare at 0s
+    send radar x priority 0 at 0s
+    error frame 1 cab
+    die radar after frame 1
+    send cab lower priority 3 at 0s
+    restart spare at 5ms
+    """))
+  expect run.bus.stations[0].lives.current.standing == :working(7560)
+  expect check_rejoin(run, 0, 7560) == 1
+  expect run.working() == [0, 1, 3] and audit.verdict(run).broken == []
+}
+
+test "a restarted controller gets its answer, if another works from then on" (seed: u32) {
+  for round in 0..10 {
+    stations = simulate(restarting(Int(seed) * 10 + round)).bus.stations
+    for station in stations {
+      if station.lives.current
+          is Life { restarted_at: some(at), standing: :catching_up, died_at: none } {
+        expect not stations.any(other => other.lives.has_worked_since(at))
+      }
+    }
+  }
+}
+
+test "the scenarios with restarts reach the hard cases" {
+  runs = List.filled_by(500, seed => simulate(restarting(seed)))
+  within = runs.filter(run => run.bus.is_within_limit())
+  lives = runs.flat_map(run => run.bus.stations.flat_map(it => copy it.lives.all()[1..]))
+  expect within.size > 150
+  expect lives.count(life => life.standing is :working(_)) > 500
+  expect lives.count(life => life.standing is :refused(_)) > 10
+  expect lives.count(life => life.standing is :catching_up and life.died_at is none) > 50
+  expect lives.count(life => life.standing is :catching_up and life.died_at is not none) > 20
+  expect within.count(run => run.log.any(it => it.frame is :answer(_, :replay(_)))) > 50
 }

@@ -1,7 +1,7 @@
 // Looks for splits in the plainest way, at each moment in turn, and compares that with the report.
 import ./audit
 import ./lives { Life }
-import ./model { often_split }
+import ./model { often_split, restarting }
 import ./report
 import ./scenario_file
 import ./simulation { Member, Run, Scenario, simulate }
@@ -86,6 +86,10 @@ fn compare(scenario: Scenario) -> ignorable List<Text> {
 
 test "a report gives the split that a plain look finds first" (seed: u32) {
   for round in 0..10 { compare(often_split(Int(seed) * 10 + round)) }
+}
+
+test "it does so with restarts too" (seed: u32) {
+  for round in 0..10 { compare(restarting(Int(seed) * 10 + round)) }
 }
 
 test "the generated scenarios have splits, some of which the survivors don't show" {

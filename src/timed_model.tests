@@ -1,10 +1,11 @@
 // Plays generated scenarios a second time, by README.md's account of the protocol and with none of
 // the program's logic. The model has no alarms: an idle bus goes on a microsecond at a time. It has
-// to give the same frames, deliveries, discards and deaths, at the same times.
+// to give the same frames, deliveries, discards and lives, at the same times.
 import ./bus { LateError, Transmission }
 import ./controller { Delivery, Discard }
-import ./frames { Address, Arrival, Command, CommandId, Frame, Micros }
-import ./model { generated }
+import ./frames { Address, Arrival, Command, CommandId, Frame, Micros, Summary }
+import ./lives { Life }
+import ./model { generated, restarting }
 import ./simulation { Scenario, simulate }
 
 data Kept { arrival: Arrival, time_left: Int, is_confirmed: Bool = false }
@@ -13,13 +14,16 @@ data Promise { id: CommandId, ready_at: Int, copies_heard: Int = 0 }
 
 data Node {
   reaction: Int,
-  died_at: Micros? = none,
+  life: Life = Life { standing: :working(0) },
+  past_lives: List<Life> = [],
   issued: Size = 0,
   unsent: List<Command> = [],
   queue: List<Kept> = [],
   promises: List<Promise> = [],
   delivered: List<Delivery> = [],
   discarded: List<Discard> = [],
+  has_join: Bool = false,
+  joins_heard: Map<Address, List<Command>> = Map(),
 }
 
 data World { scenario: Scenario, nodes: List<Node>, now: Micros = 0, log: List<Transmission> = [] }
@@ -28,14 +32,43 @@ fn rank(frame: Frame) -> (Int, Int, Int, Int) {
   match frame {
     :confirmation(id) => (0, id.priority, id.sender, id.sequence)
     :command(command) => (1, command.id.priority, command.id.sender, command.id.sequence)
-    :join(_, _) | :answer(_, _) => panic("the model has no restarts")
+    :join(joiner, _) => (2, joiner, 0, 0)
+    :answer(joiner, _) => (3, joiner, 0, 0)
   }
 }
 
-fn Node.ready(self, now: Int) -> List<Frame> {
-  if @died_at is not none { return [] }
+fn Node.is_working(self) -> Bool { @life.died_at is none and @life.standing is :working(_) }
+
+fn Node.is_joining(self) -> Bool { @life.died_at is none and @life.standing is :catching_up }
+
+fn Node.commands(self) -> List<Command> { @delivered.map(it => it.arrival.command) }
+
+// The model has no fingerprints, and its receivers copy the joiner's whole list.
+fn join(joiner: Address, count: Size) -> Frame { :join(joiner, Summary { count, fingerprint: 0 }) }
+
+fn Node.answers(self) -> List<Frame> {
+  if not @queue.is_empty() or not @promises.is_empty() { return [] }
+  @joins_heard.map(
+    (joiner, list) => Frame.answer(
+      joiner,
+      if list == @commands() {
+        :welcome
+      } else if list == @commands().first_items(list.size) {
+        :replay(@delivered[list.size].arrival)
+      } else {
+        :refuse
+      },
+    )
+  )
+}
+
+fn Node.ready(self, address: Address, now: Int) -> List<Frame> {
+  if @is_joining() and @has_join { return [join(address, @delivered.size)] }
+  if not @is_working() { return [] }
   due = @promises.filter(promise => promise.ready_at <= now)
-  due.map(promise => Frame.confirmation(promise.id)) + @unsent.map(it => Frame.command(it))
+  due.map(promise => Frame.confirmation(promise.id))
+    + @unsent.map(it => Frame.command(it))
+    + @answers()
 }
 
 fn Node.age(edit self, time: Int) {
@@ -80,21 +113,57 @@ fn Node.release(edit self, now: Micros) {
   }
 }
 
+fn Node.catch_up(edit self, address: Address, frame: Frame, now: Micros) {
+  match frame {
+    :join(joiner, _) if joiner == address => @has_join = false
+    :answer(joiner, :refuse) if joiner == address => @life.standing = :refused(now)
+    :answer(joiner, :welcome) if joiner == address => @life.standing = :working(now)
+    :answer(joiner, :replay(arrival)) if joiner == address => {
+      @delivered.push(Delivery { arrival, at: now })
+      @has_join = true
+    }
+    else => {}
+  }
+}
+
+fn Node.restart(edit self, now: Micros) {
+  if @life.died_at is none { return }
+  self = Node {
+    reaction: @reaction,
+    life: Life { restarted_at: now, standing: :catching_up },
+    past_lives: @past_lives + [@life],
+    issued: @issued,
+    delivered: @delivered,
+    discarded: @discarded,
+    has_join: true,
+  }
+}
+
 // Plays what the scenario has for one microsecond, which is now or was during the last frame.
-fn World.play_events(edit self, time: Int) {
+// Returns the controllers that are to restart.
+fn World.play_events(edit self, time: Int) -> List<Address> {
   for send in @scenario.traffic {
     if send.at != time { continue }
     edit node = @nodes[send.sender]
     id = CommandId { priority: send.priority, sender: send.sender, sequence: node.issued }
-    node.unsent.push(Command { id, payload: send.payload })
+    if node.life.standing is :working(since) and since <= time {
+      node.unsent.push(Command { id, payload: send.payload })
+    }
+
     node.issued += 1
   }
 
   for fault in @scenario.faults {
     if fault is :death_at(address, at) and at == time {
-      @nodes[address].died_at = @nodes[address].died_at else @now
+      @nodes[address].life.died_at = @nodes[address].life.died_at else @now
     }
   }
+
+  @scenario.faults.filter_map(it => if it is :restart(address, at) and at == time {
+    address
+  } else {
+    none
+  })
 }
 
 fn World.carry(edit self, frame: Frame) {
@@ -107,65 +176,91 @@ fn World.carry(edit self, frame: Frame) {
   }
 
   everybody = List.filled_by(@nodes.size, index => Address(index))
-  senders = everybody.filter(address => @nodes[address].ready(@now).has(frame))
-  length = 4 * if frame is :command(command) { 80 + 10 * command.payload.size } else { 80 }
+  senders = everybody.filter(address => @nodes[address].ready(address, @now).has(frame))
+  length = 4 * match frame {
+    :command(command) => 80 + 10 * command.payload.size
+    :confirmation(_) => 80
+    :join(_, _) | :answer(_, _) => 160
+  }
+
   end = @now + length + if error is none { 0 } else { 4 * 20 }
   @log.push(Transmission { frame, start: @now, end, senders, error })
   @now = end
 
   limit = Int(@scenario.fault_limit)
   hold_time = (limit + 1) * ((@nodes.map(node => node.reaction).max() else 0) + 640)
+  joiners_list = if frame is :join(joiner, _) { @nodes[joiner].commands() } else { [] }
   for address in everybody {
     edit node = @nodes[address]
-    if node.died_at is not none { continue }
+    if node.life.died_at is not none { continue }
     is_own = senders.has(address)
-    if error is not some(late) or not (is_own or late.rejected_by.has(address)) {
+    is_accepted = error is not some(late) or not (is_own or late.rejected_by.has(address))
+    if is_accepted and node.is_joining() {
+      node.catch_up(address, frame, end)
+    } else if is_accepted and node.is_working() {
       match frame {
         :command(command) => {
           node.age(length)
           node.accept_command(Arrival { command, at: end }, is_own, hold_time)
         }
         :confirmation(id) => node.accept_confirmation(id, is_own, end, limit)
-        :join(_, _) | :answer(_, _) => panic("the model has no restarts")
+        :join(joiner, _) => {
+          node.age(length)
+          node.joins_heard[joiner] = joiners_list
+        }
+        :answer(joiner, _) => {
+          node.age(length)
+          if is_own { node.joins_heard.swap_remove(joiner) }
+        }
       }
     }
 
     node.release(end)
-    if @scenario.faults.has(:death_after(address, number)) { node.died_at = end }
+    if @scenario.faults.has(:death_after(address, number)) { node.life.died_at = end }
   }
 }
 
 fn World.stay_idle(edit self) {
   @now += 1
   for edit node in @nodes {
-    if node.died_at is none {
+    if node.is_working() {
       node.age(1)
       node.release(@now)
     }
   }
 }
 
-fn Node.is_done(self) -> Bool {
-  @died_at is not none or (@unsent.is_empty() and @queue.is_empty() and @promises.is_empty())
+fn Node.is_done(self, now: Int) -> Bool {
+  not @wants_bus(now) and (not @is_working() or (@queue.is_empty() and @promises.is_empty()))
 }
 
 fn Node.wants_bus(self, now: Int) -> Bool {
-  @died_at is none and (not @unsent.is_empty() or @promises.any(it => it.ready_at <= now))
+  if not @is_working() { return @is_joining() and @has_join }
+  not @unsent.is_empty()
+    or @promises.any(it => it.ready_at <= now)
+    or (not @joins_heard.is_empty() and @queue.is_empty() and @promises.is_empty())
 }
 
 fn play(scenario: Scenario) -> World {
-  deaths = scenario.faults.filter_map(fault => if fault is :death_at(_, at) { at } else { none })
-  var times = Set.of(scenario.traffic.map(send => send.at) + deaths).keys().sorted().reversed()
+  timed = scenario.faults.filter_map(fault => {
+    if fault is :death_at(_, at) | :restart(_, at) { at } else { none }
+  })
+
+  var times = Set.of(scenario.traffic.map(send => send.at) + timed).keys().sorted().reversed()
   var world = World { scenario, nodes: scenario.members.map(it => Node { reaction: it.reaction }) }
   loop {
+    var restarts = List<Address>()
     while times.last() is some(time) and time <= world.now {
-      world.play_events(time)
+      restarts.append(world.play_events(time))
       _ = times.pop()
     }
 
-    if times.is_empty() and world.nodes.all(node => node.is_done()) { return world }
+    for address in restarts { world.nodes[address].restart(world.now) }
+    if times.is_empty() and world.nodes.all(node => node.is_done(world.now)) { return world }
     if world.nodes.any(node => node.wants_bus(world.now)) {
-      ready = world.nodes.flat_map(node => node.ready(world.now))
+      // Of equals, the first in this list wins.
+      var ready = List<Frame>()
+      for address, node in world.nodes { ready.append(node.ready(Address(address), world.now)) }
       world.carry(ready.min_by(frame => rank(frame)) else panic("somebody wants the bus"))
     } else {
       world.stay_idle()
@@ -176,10 +271,15 @@ fn play(scenario: Scenario) -> World {
 fn compare(scenario: Scenario) {
   run = simulate(scenario)
   world = play(scenario)
-  expect run.log == world.log
+  log = run.log.map(carried => {
+    :join(joiner, summary) = carried.frame else return carried
+    Transmission { ..carried, frame: join(joiner, summary.count) }
+  })
+
+  expect log == world.log
   expect run.bus.now == world.now
   for address, station in run.bus.stations {
-    expect station.lives.current.died_at == world.nodes[address].died_at
+    expect station.lives.all() == world.nodes[address].past_lives + [world.nodes[address].life]
     expect station.controller.delivered == world.nodes[address].delivered
     expect station.controller.discarded == world.nodes[address].discarded
   }
@@ -193,9 +293,16 @@ test "everything happens when the model says, in the first 500 scenarios" {
   for seed in 0..500 { compare(generated(seed)) }
 }
 
+test "restarts go as the model says" (seed: u32) { compare(restarting(Int(seed))) }
+
+test "restarts go as the model says, in the first 500 scenarios" {
+  set_time_limit(120s)
+  for seed in 0..500 { compare(restarting(seed)) }
+}
+
 // On a coarse grid, sends and deaths often fall just as a frame, a reaction or a hold ends.
 test "ties go as the model says" (seed: u32) {
-  var scenario = generated(Int(seed))
+  var scenario = if each(false, true) { restarting(Int(seed)) } else { generated(Int(seed)) }
   for edit member in scenario.members { member.reaction -= member.reaction % 320 }
   for edit send in scenario.traffic {
     send.at -= send.at % 320
@@ -204,6 +311,7 @@ test "ties go as the model says" (seed: u32) {
 
   for edit fault in scenario.faults {
     if fault is :death_at(address, at) { fault = :death_at(address, at - at % 320) }
+    if fault is :restart(address, at) { fault = :restart(address, at - at % 320) }
   }
 
   compare(scenario)
