@@ -1,6 +1,6 @@
 #!/bin/sh
-# Runs the built program, $PROGRAM, on the widest bus, the longest series, the longest hold and a
-# long run that splits.
+# Runs the built program, $PROGRAM, on the widest bus, the longest series, the longest hold, a long
+# run that splits, and long and frequent catch-ups.
 set -e
 
 # Each run takes a few seconds of processor time. One that needs far more is killed.
@@ -62,3 +62,32 @@ expect_line 0 'left, right delivered 300,000 commands'
   echo "die right at 1h"
 } > scenario
 expect_line 1 'over lower from cab: delivered by left; discarded by right'
+
+# A joiner that sent or compared its whole list for each replay would take hours over this.
+cat > scenario <<END
+controller cab
+controller left
+die left at 0s
+send cab go priority 3 at 0s every 0s times 1000000
+restart left at 1h
+END
+expect_line 0 'cab, left delivered 1,000,000 commands'
+
+# So would one that did so once for each restart, or a verdict that went through every life for each
+# frame. Left misses one command in each of 100,000 outages, after delivering 300,000.
+{
+  echo "controller left"
+  echo "controller cab"
+  echo "send cab go priority 3 at 0s every 0s times 300000"
+  echo "send cab go priority 3 at 1000s every 10ms times 100000"
+  seq 1000000 10 1999990 | awk '{ print "die left at " $1 "ms\nrestart left at " $1 + 3 "ms" }'
+} > scenario
+expect_line 0 'left, cab delivered 400,000 commands'
+
+# All but one of the widest bus catch up at once.
+{
+  for n in $(seq 0 255); do echo "controller c$n"; done
+  echo "send c0 go priority 3 at 0s every 10ms times 5000"
+  for n in $(seq 255); do echo "die c$n at 49.5s"; echo "restart c$n at 1m"; done
+} > scenario
+expect_line 0 'c254, c255 delivered 5,000 commands'
