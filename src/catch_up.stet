@@ -6,9 +6,11 @@
 //
 // An answer doesn't say which join it's for. It needn't, since every join beats every answer. So a
 // joiner's latest join has reached every working controller before any of them can answer.
+part proofs/catch_up
+
 import sorted { SortedMap }
 import ./controller { Controller, Delivery, Observation }
-import ./fingerprints { Registry }
+import ./fingerprints { Registry, fingerprints_are_exact, start_alike }
 import ./frames { Address, Answer, Fingerprint, Frame, Micros, Summary }
 import ./lives { Lives }
 
@@ -20,15 +22,33 @@ pub type CatchUp {
 }
   claim @owed.is_valid() and @prints.size > 0
 
+// The answer is the right one for a joiner with the first list, from a helper with the second.
+pub spec fn is_right(answer: Answer, joiner: [Delivery], helper: [Delivery]) -> Bool {
+  is_start = start_alike(joiner, helper, joiner.size)
+  match answer {
+    :refuse => not is_start
+    :replay(next) => is_start and joiner.size < helper.size and helper[joiner.size].arrival == next
+    :welcome => is_start and joiner.size == helper.size
+  }
+}
+
 pub fn CatchUp.new() -> CatchUp { CatchUp {} }
 
 pub fn CatchUp.restart(edit self) {
+  claim @must_join and @owes_nothing() and @prints == old @prints
+
   @must_join = true
   @owed = SortedMap.new()
 }
 
 // Fingerprints are only worked out when they're needed, so a run with no restart pays for none.
 pub fn CatchUp.update_prints(edit self, delivered: [Delivery], edit registry: Registry) {
+  proved require @is_registered(delivered, registry)
+  claim @is_registered(delivered, registry) and (old registry).is_kept_in(registry)
+  claim if @must_join or not @owes_nothing() { @is_up_to_date(delivered) }
+  claim if (old self).is_up_to_date(delivered) { @prints == old @prints }
+  claim identical(self, CatchUp { ..old self, prints: @prints })
+
   if @must_join or not @owed.is_empty() { registry.update(edit @prints, delivered) }
 }
 
@@ -44,6 +64,13 @@ pub fn CatchUp.offer_join(self, address: Address) -> Frame? {
 
 // Returns the answer that a working controller enters in an arbitration.
 pub fn CatchUp.offer_answer(self, controller: Controller) -> Frame? {
+  claim if result is some(frame) { @has_answer(frame, controller) }
+  claim every frame: Frame {
+    if @has_answer(frame, controller) { result is some(best) and not frames.beats(frame, best) }
+  }
+
+  claim (result is none) == (controller.is_busy() or @owes_nothing())
+
   if controller.is_busy() { return none }
   join = try @owed.first()
   :answer(join.key, @answer_to(join.value, controller.delivered))
@@ -56,6 +83,8 @@ fn CatchUp.answer_to(self, join: Summary, delivered: [Delivery]) -> Answer {
 
 // Takes in what a working controller observed. Another's answer doesn't let it off its own.
 pub fn CatchUp.observe_as_helper(edit self, observation: Observation) {
+  claim helps(old self, self, observation) and @prints == old @prints
+
   match observation {
     :received(:join(joiner, summary)) => _ = @owed.put(joiner, summary)
     :sent(:answer(joiner, _)) => _ = @owed.remove(joiner)
@@ -71,6 +100,11 @@ pub fn CatchUp.observe_as_joiner(
   observation: Observation,
   now: Micros,
 ) {
+  proved require lives.is_catching_up() and lives.is_as_of(now)
+  proved require can_heed(controller, observation)
+  claim heeds(old controller, controller, old lives, lives, observation, now)
+  claim joins(old self, self, old controller.address, observation) and @prints == old @prints
+
   match observation {
     :sent(:join(_, _)) => @must_join = false
     :received(:answer(joiner, answer)) if joiner == controller.address => match answer {

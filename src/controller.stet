@@ -141,6 +141,9 @@ pub fn Controller.forget(edit self) {
 
 // Delivers a command that it missed.
 pub fn Controller.deliver_replay(edit self, arrival: Arrival, now: Micros) {
+  proved require @is_idle() and @arrivals_are_before(arrival.at)
+  claim takes_replay(old self, self, arrival, now)
+
   @delivered.push(Delivery { arrival, at: now })
   @replayed[arrival.command.id] = now
 }
@@ -150,7 +153,11 @@ pub fn Controller.has_replay_by(self, id: CommandId, time: Micros) -> Bool {
 }
 
 // It holds a command or owes a confirmation.
-pub fn Controller.is_busy(self) -> Bool { not (@held.is_empty() and @owed.is_empty()) }
+pub fn Controller.is_busy(self) -> Bool {
+  claim result == any id: CommandId { @held.has(id) or @owed.has(id) }
+
+  not (@held.is_empty() and @owed.is_empty())
+}
 
 // Returns the frame that this controller enters in an arbitration that starts now.
 pub fn Controller.offer(self, now: Micros) -> Frame? {
@@ -206,6 +213,7 @@ pub fn Controller.observe(edit self, observation: Observation, now: Micros) {
   claim follows(old self, self, observation, now)
   claim keeps_time(old self, self, observation, now)
   claim records_discards(old self, self, observation, now)
+  claim (old @delivered).is_prefix_of(@delivered)
 
   @react(observation, now)
   @release(now)
@@ -285,11 +293,11 @@ fn Controller.count_copy(edit self, id: CommandId) {
 // Delivers or discards from the front of the queue, as far as the first command that has to wait.
 fn Controller.release(edit self, now: Micros) {
   claim is_release(old self, self) and is_release_at(old self, self, now) and @has_nothing_overdue()
-  claim is_release_recorded(old self, self, now)
+  claim is_release_recorded(old self, self, now) and (old @delivered).is_prefix_of(@delivered)
 
   while @front() is some(held) {
     invariant is_release(old self, self) and is_release_at(old self, self, now)
-    invariant is_release_recorded(old self, self, now)
+    invariant is_release_recorded(old self, self, now) and (old @delivered).is_prefix_of(@delivered)
 
     id = held.arrival.command.id
     if held.is_confirmed {

@@ -20,7 +20,7 @@ fn Life.first_work_from(self, time: Micros) -> Micros? {
   if @has_ended_by(first) { none } else { first }
 }
 
-spec fn Life.began_at(self) -> Int { @restarted_at else 0 }
+pub spec fn Life.began_at(self) -> Int { @restarted_at else 0 }
 
 spec fn Life.stood_at(self) -> Int {
   match @standing {
@@ -74,26 +74,46 @@ pub spec fn Lives.works_at(self, time: Int) -> Bool { @works_through(time, time)
 // Nothing is recorded for any later time.
 pub spec fn Lives.is_as_of(self, now: Int) -> Bool { @current.changed_at() <= now }
 
+// A change that's made now says nothing new about any earlier time.
+pub spec fn Lives.leads_to(self, later: Lives, now: Int) -> Bool {
+  later.is_as_of(now) and every from: Int {
+    every to: Int {
+      if to < now { later.works_through(from, to) == @works_through(from, to) }
+    }
+  }
+}
+
+pub spec fn Lives.comes_to_stand(self, later: Lives, standing: Standing) -> Bool {
+  later.past == @past and later.current == Life { ..@current, standing }
+}
+
 pub fn Lives.die(edit self, now: Micros) {
   proved require @is_alive() and @is_as_of(now)
+  claim @past == old @past and @current == Life { ..old @current, died_at: now }
+  claim (old self).leads_to(self, now)
 
   @current.died_at = now
 }
 
 pub fn Lives.restart(edit self, now: Micros) {
   proved require not @is_alive() and @is_as_of(now)
+  claim @past == old @past + [old @current]
+  claim @current == Life { restarted_at: now, standing: :catching_up }
+  claim (old self).leads_to(self, now)
 
   @past.push(replace(edit @current, Life { restarted_at: now, standing: :catching_up }))
 }
 
 pub fn Lives.rejoin(edit self, now: Micros) {
   proved require @is_catching_up() and @is_as_of(now)
+  claim (old self).comes_to_stand(self, :working(now)) and (old self).leads_to(self, now)
 
   @current.standing = :working(now)
 }
 
 pub fn Lives.stay_out(edit self, now: Micros) {
   proved require @is_catching_up() and @is_as_of(now)
+  claim (old self).comes_to_stand(self, :refused(now)) and (old self).leads_to(self, now)
 
   @current.standing = :refused(now)
 }

@@ -61,6 +61,26 @@ pub spec fn keeps_settings(before: Controller, after: Controller) -> Bool {
     and after.reaction == before.reaction
     and after.tuning == before.tuning
     and after.next_sequence == before.next_sequence
+    and identical(after.replayed, before.replayed)
+}
+
+// Everything that `deliver_replay` does.
+pub spec fn takes_replay(
+  before: Controller,
+  after: Controller,
+  arrival: Arrival,
+  now: Micros,
+) -> Bool {
+  after.address == before.address
+    and after.reaction == before.reaction
+    and after.tuning == before.tuning
+    and after.next_sequence == before.next_sequence
+    and after.is_idle()
+    and after.discarded == before.discarded
+    and after.delivered == before.delivered + [Delivery { arrival, at: now }]
+    and every id: CommandId {
+      after.replayed.get(id) == if id == arrival.command.id { now } else { before.replayed.get(id) }
+    }
 }
 
 // What a controller knows about a command after an observation, and before it releases anything.
