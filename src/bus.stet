@@ -1,11 +1,12 @@
 // The simulated bus: it picks the most urgent frame, and tells each live controller what that
 // controller would observe. Its caller chooses the traffic and the faults.
 part proofs/bus, proofs/agreement, proofs/discards, proofs/urgency, proofs/delay, proofs/progress
+part proofs/rejoining
 
 import ./catch_up { CatchUp }
 import ./controller { Controller, Discard, FaultLimit, Observation, Reaction, Tuning, View }
 import ./fingerprints { Registry }
-import ./frames { Address, Arrival, Command, CommandId, Frame, Micros, Payload, Priority }
+import ./frames { Address, Answer, Arrival, Command, CommandId, Frame, Micros, Payload, Priority }
 import ./lives { Life, Lives }
 import ./splits { is_for_good }
 
@@ -46,6 +47,16 @@ pub spec fn Transmission.confirms(self, address: Address, lives: Lives, id: Comm
     and if @error is some(late) {
       not @senders.has(address) and not late.rejected_by.has(address)
     }
+}
+
+// The log has a replay of this command to that controller, which ended at that time.
+pub spec fn has_replay(log: [Transmission], address: Address, id: CommandId, time: Int) -> Bool {
+  any carried in log {
+    carried.frame is :answer(joiner, :replay(next))
+      and joiner == address
+      and next.command.id == id
+      and carried.end == time
+  }
 }
 
 // The log has a copy of this command that no error hit, and that had ended by that time.
@@ -104,8 +115,11 @@ pub type Bus {
   claim every station in @stations { station.is_prompt(@history.log, @now) }
   claim every station in @stations { station.has_backlog(@history, @now) }
   claim every carried in @history.log { was_fair(carried, @stations, @history) }
-  claim every station in @stations { station.keeps_discards(@history.log, @now) }
+  claim every station in @stations { station.has_discarded_by(@now) }
   claim never_split(@stations, @history.log, @tuning)
+  claim every station in @stations { station.records_replays(@history.log) }
+  claim every station in @stations { station.is_in_step(@registry) }
+  claim all_are_heard(@stations)
 
 pub const max_controllers = 256
 
@@ -131,15 +145,24 @@ pub fn Bus.new(reactions: [Reaction], fault_limit: FaultLimit) -> Bus {
 
 pub fn Station.is_working(self) -> Bool { @lives.is_working() }
 
-pub spec fn Station.is_dead_by(self, time: Int) -> Bool {
-  @lives.current.died_at is some(death) and death <= time
+// The command's sender works all the time from when it falls due until then.
+pub spec fn sender_works_on(
+  id: CommandId,
+  time: Int,
+  stations: [Station],
+  history: History,
+) -> Bool {
+  id.sender < stations.size
+    and history.due_at.get(id) is some(due)
+    and stations[id.sender].lives.works_through(due, time)
 }
 
-// The same controllers are on the bus, and none has died or come back.
+// The same controllers are on the bus, and none has died or restarted.
 pub spec fn same_members(before: [Station], after: [Station]) -> Bool {
   after.size == before.size and every address, station in after {
-    station.lives == before[address].lives
-      and station.controller.reaction == before[address].controller.reaction
+    was = before[address]
+    was.lives.comes_to_stand(station.lives, station.lives.current.standing)
+      and station.controller.reaction == was.controller.reaction
   }
 }
 
@@ -150,10 +173,12 @@ pub fn Station.commands(self) -> List<Command> {
 
 pub fn Bus.is_within_limit(self) -> Bool { @most_errors <= @tuning.fault_limit }
 
-// No working controller has anything left to send, to deliver or to discard.
+// No live controller has anything left to send, to deliver or to discard.
 pub spec fn Bus.is_settled(self) -> Bool {
   every station in @stations {
-    if station.is_working() { station.controller.is_idle() }
+    (if station.is_working() {
+      station.controller.is_idle() and station.catch_up.owes_nothing()
+    }) and not station.has_join()
   }
 }
 
@@ -174,7 +199,7 @@ pub fn Bus.issue(
     }
   }
 
-  claim identical(@history, (old @history).with_command(result, payload, @now))
+  claim identical(@history, (old @history).with_command(result, payload, due, @now))
     and @tuning == old @tuning
   claim same_members(old @stations, @stations) and @now == old @now
 
@@ -185,7 +210,7 @@ pub fn Bus.issue(
     station.controller.new_id(priority)
   }
 
-  @history = proof_only(@history.with_command(id, payload, @now))
+  @history = proof_only(@history.with_command(id, payload, due, @now))
   id
 }
 
@@ -202,16 +227,32 @@ pub fn Bus.kill(edit self, victims: [Address]) {
         == if is_killed { Life { ..was.lives.current, died_at: @now } } else { was.lives.current }
   }
 
-  claim every id: CommandId { @work(id) <= (old self).work(id) }
+  claim has_no_more_work(old self, self) and has_same_catching_up(old self, self)
 
   for address in victims {
     if @stations[address].lives.is_alive() { @stations[address].lives.die(@now) }
   }
+
+  prove every i in 0..@stations.size { (old @stations)[i].lives.leads_to(@stations[i].lives, @now) }
+  proof losses_are_safe(old @stations, @stations, @history, @tuning, @now)
 }
 
 // Revives a dead controller, and does nothing to a live one.
 pub fn Bus.restart(edit self, address: Address) {
   require address < @stations.size
+  claim identical(@history, old @history) and @tuning == old @tuning and @now == old @now
+  claim @stations.size == old @stations.size and every index, station in @stations {
+    was = (old @stations)[index]
+    if index != address or was.lives.is_alive() {
+      identical(station, was)
+    } else {
+      station.lives.past == was.lives.past + [was.lives.current]
+        and station.lives.current == Life { restarted_at: @now, standing: :catching_up }
+        and station.controller.is_idle()
+        and station.controller.delivered == was.controller.delivered
+        and station.controller.reaction == was.controller.reaction
+    }
+  }
 
   edit station = @stations[address]
   if station.lives.is_alive() { return }
@@ -219,9 +260,25 @@ pub fn Bus.restart(edit self, address: Address) {
   station.controller.forget()
   station.catch_up.restart()
   station.catch_up.update_prints(station.controller.delivered, edit @registry)
+
+  prove every i in 0..@stations.size {
+    if i != address { @stations[i].is_in_step(@registry) }
+  } by {
+    spec delivered = @stations[i].controller.delivered
+    prove (old @stations)[i].is_in_step(old @registry)
+    catch_up.stays_registered(@stations[i].catch_up, delivered, delivered, old @registry, @registry)
+  }
+
+  prove every i in 0..@stations.size { (old @stations)[i].lives.leads_to(@stations[i].lives, @now) }
+  proof losses_are_safe(old @stations, @stations, @history, @tuning, @now)
 }
 
 fn Station.offer(self, now: Micros) -> Frame? {
+  claim if result is some(frame) { @has_ready(frame, now) } else { @has_nothing_ready(now) }
+  claim every frame: Frame {
+    if @has_ready(frame, now) { result is some(best) and not frames.beats(frame, best) }
+  }
+
   if @is_working() {
     return @controller.offer(now) else @catch_up.offer_answer(@controller)
   }
@@ -230,6 +287,10 @@ fn Station.offer(self, now: Micros) -> Frame? {
 }
 
 fn Station.observe(edit self, observation: Observation, now: Micros, edit registry: Registry) {
+  proved require @can_observe(observation, now) and @is_in_step(registry)
+  claim (old self).reacts(self, observation, now) and (old self).keeps_up(self, observation)
+  claim @is_in_step(registry) and (old registry).is_kept_in(registry)
+
   if @is_working() {
     @controller.observe(observation, now)
     @catch_up.observe_as_helper(observation)
@@ -240,7 +301,7 @@ fn Station.observe(edit self, observation: Observation, now: Micros, edit regist
   @catch_up.update_prints(@controller.delivered, edit registry)
 }
 
-// A working controller has this frame ready, and none has a frame ready that beats it.
+// A controller has this frame ready, and none has a frame ready that beats it.
 spec fn wins(frame: Frame, stations: [Station], now: Int) -> Bool {
   (any station in stations { station.has_ready(frame, now) }) and every station in stations {
     every other: Frame {
@@ -279,9 +340,11 @@ pub fn Bus.transmit(edit self, error: LateError?) -> Transmission? {
 
   claim identical(@history.issued, (old @history).issued) and @tuning == old @tuning
   claim identical(@history.issued_at, (old @history).issued_at)
+  claim identical(@history.due_at, (old @history).due_at)
   claim same_members(old @stations, @stations)
   claim if result is not none and error is none {
-    has_no_more_work(old self, self) and has_progressed(old self, self)
+    has_no_more_work(old self, self)
+      and (has_progressed(old self, self) or has_caught_up_some(old self, self))
   }
 
   frame = try @arbitrate()
@@ -342,7 +405,9 @@ pub fn Bus.wait(edit self, until: Micros?) -> ignorable Bool {
   claim identical(@history, old @history) and @tuning == old @tuning
   claim same_members(old @stations, @stations) and old @now <= @now <= (until else @now)
   claim if result {
-    has_no_more_work(old self, self) and (until == @now or has_progressed(old self, self))
+    has_no_more_work(old self, self)
+      and has_same_catching_up(old self, self)
+      and (until == @now or has_progressed(old self, self))
   } else {
     until is none and @is_settled()
   }
@@ -387,7 +452,13 @@ fn Bus.pass(edit self, event: Event, end: Micros) {
   claim all_follow(old @stations, @stations, event, end) and @now == end
   claim if event.is_clean() { has_no_more_work(old self, self) }
   claim if event.is_useful(old @stations, old @now) { has_progressed(old self, self) }
+  claim if event is :silence(_) { has_same_catching_up(old self, self) }
+  claim if event.is_clean_catching_up() and not event.is_useful(old @stations, old @now) {
+    has_caught_up_some(old self, self)
+  }
 
+  proof history_allows(@stations, @history, event, @now, end)
+  proof answers_are_right(@stations, @history, @registry, event, @now, end)
   if event is :frame(carried) and carried.error is not none and carried.frame is :confirmation(id) {
     errors = (@error_counts.get(id) else 0) + 1
     @error_counts[id] = errors
@@ -396,6 +467,7 @@ fn Bus.pass(edit self, event: Event, end: Micros) {
 
   broadcast(edit @stations, event, end, edit @registry)
   proof all_still_fit(old @stations, @stations, @history, event, @now, end)
+  proof joiners_have_twins(old @stations, @stations, event, end)
   prove every i in 0..@stations.size { @stations[i].is_prompt(@history.after(event).log, end) } by {
     stays_prompt(old @stations, i, @stations[i], @history, event, @now, end)
   }
@@ -407,17 +479,36 @@ fn Bus.pass(edit self, event: Event, end: Micros) {
   }
 
   proof stays_unsplit(old @stations, @stations, @history, @tuning, event, @now, end)
+  prove every i in 0..@stations.size {
+    @stations[i].records_replays(@history.after(event).log)
+  } by {
+    still_records_replays(old @stations[i], @stations[i], @history, event, end)
+  }
+
+  proof all_stay_heard(old @stations, @stations, old @registry, @tuning, event, @now, end)
+  proof catching_up_goes_down(old @stations, @stations, event, @now, end)
   @history = proof_only(@history.after(event))
   @now = end
 }
 
 fn broadcast(edit stations: List<Station>, event: Event, end: Micros, edit registry: Registry) {
-  proved require every station in stations { station.controller.arrivals_are_before(end) }
+  proved require every station in stations {
+    station.can_observe(event.seen_from(station.controller.address), end)
+      and station.is_in_step(registry)
+  }
+
   claim all_follow(old stations, stations, event, end)
+    and all_keep_up(old stations, stations, event)
+  claim every station in stations { station.is_in_step(registry) }
 
   for index, edit station in stations {
     // The stations so far have taken in the event, and the rest are untouched.
     invariant every i in 0..index { (old stations)[i].leads_to(stations[i], event, end) }
+    invariant every i in 0..index {
+      (old stations)[i].keeps_up(stations[i], event.seen_from((old stations)[i].controller.address))
+    }
+
+    invariant every i in 0..stations.size { stations[i].is_in_step(registry) }
     invariant every i in index..stations.size { identical(stations[i], (old stations)[i]) }
 
     station.observe(event.seen_from(station.controller.address), end, edit registry)

@@ -52,7 +52,8 @@ pub fn CatchUp.update_prints(edit self, delivered: [Delivery], edit registry: Re
   if @must_join or not @owed.is_empty() { registry.update(edit @prints, delivered) }
 }
 
-fn CatchUp.summary(self) -> Summary {
+// Returns what its join says.
+pub fn CatchUp.summary(self) -> Summary {
   count = @prints.size - 1
   Summary { count, fingerprint: @prints[count] }
 }

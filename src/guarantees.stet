@@ -3,9 +3,12 @@
 // last three theorems put those together, and speak of a scenario.
 part proofs/order
 
-import ./bus { Bus, confirmation_errors, saw_confirmed, time_paused, went_through }
+import ./bus {
+  Bus, confirmation_errors, has_replay, saw_confirmed, sender_works_on, time_paused, went_through,
+}
+import ./catch_up { is_right }
 import ./controller { Delivery }
-import ./frames { Address, CommandId, is_more_urgent }
+import ./frames { Address, Answer, CommandId, is_more_urgent }
 import ./simulation { Scenario, Send, simulate }
 import ./splits { has_split }
 
@@ -17,6 +20,14 @@ pub spec fn within_fault_limit(bus: Bus) -> Bool {
 
 spec fn is_working(bus: Bus, address: Address) -> Bool {
   address < bus.stations.size and bus.stations[address].is_working()
+}
+
+spec fn is_catching_up(bus: Bus, address: Address) -> Bool {
+  address < bus.stations.size and bus.stations[address].lives.is_catching_up()
+}
+
+spec fn has_restarted(bus: Bus, address: Address) -> Bool {
+  address < bus.stations.size and bus.stations[address].lives.current.restarted_at is not none
 }
 
 spec fn was_issued_by(bus: Bus, id: CommandId, time: Int) -> Bool {
@@ -69,10 +80,10 @@ pub proof fn nothing_has_split(bus: Bus) {
   claim not has_split(bus.stations, bus.history.log)
 }
 
-// In the end, every working controller has each command from a sender that's still working.
+// In the end, every working controller has each command whose sender has worked since it fell due.
 pub proof fn nothing_is_lost(bus: Bus, id: CommandId, address: Address) {
   require within_fault_limit(bus), bus.is_settled(), is_working(bus, address)
-  require bus.history.issued.has(id), is_working(bus, id.sender)
+  require sender_works_on(id, bus.now, bus.stations, bus.history)
   claim any delivery in deliveries(bus, address) { delivery.arrival.command.id == id }
 
   // The sender went on until it saw the command confirmed, and it holds nothing now.
@@ -107,8 +118,8 @@ pub proof fn delivery_needs_a_confirmation(bus: Bus, address: Address) {
   }
 }
 
-// No command takes the bus before it's issued, or while a more urgent one is waiting at a working
-// controller.
+// No command takes the bus before it's issued, or while a more urgent one is waiting at a
+// controller that has worked since it fell due.
 pub proof fn no_command_is_passed_over(bus: Bus, index: Size, urgent: CommandId) {
   require index < bus.history.log.size, urgent.sender < bus.stations.size
 
@@ -117,22 +128,87 @@ pub proof fn no_command_is_passed_over(bus: Bus, index: Size, urgent: CommandId)
     was_issued_by(bus, command.id, carried.start)
       and if is_more_urgent(urgent, command.id) {
         not was_issued_by(bus, urgent, carried.start)
-          or bus.stations[urgent.sender].is_dead_by(carried.start)
+          or not sender_works_on(urgent, carried.start, bus.stations, bus.history)
           or went_through(bus.history.log, urgent, carried.start)
       }
   }
 }
 
+// A command is never sent unless its sender has been working ever since it fell due.
+pub proof fn nothing_stale_is_sent(bus: Bus) {
+  claim every carried in bus.history.log {
+    if carried.frame is :command(command) {
+      sender_works_on(command.id, carried.start, bus.stations, bus.history)
+    }
+  }
+}
+
 // Whatever is in front of a command, such as one that has to be discarded, it's delivered within
 // the hold time and one more frame of going through. Time that goes to errors and confirmations is
-// extra.
+// extra, and a replay can come at any time.
 pub proof fn nothing_is_held_up_for_long(bus: Bus, address: Address) {
   spec hold_time = (bus.tuning.fault_limit + 1) * (bus.tuning.slowest_reaction + 640)
   claim every delivery in deliveries(bus, address) {
     arrived_at = delivery.arrival.at
     bus.history.through.get(delivery.arrival.command.id) == delivery.arrival
-      and delivery.at - arrived_at
-        < hold_time + 640 + time_paused(bus.history.log, arrived_at, delivery.at)
+      and (bus.stations[address].controller.replayed.has(delivery.arrival.command.id)
+        or delivery.at - arrived_at
+          < hold_time + 640 + time_paused(bus.history.log, arrived_at, delivery.at))
+  }
+}
+
+// A controller only has a command down as replayed if it was, and after a restart.
+pub proof fn replays_are_real(bus: Bus, address: Address) {
+  require address < bus.stations.size
+  claim every id, at in bus.stations[address].controller.replayed {
+    has_restarted(bus, address) and has_replay(bus.history.log, address, id, at)
+  }
+}
+
+// An answer that wins the bus is the right one for all that the joiner has delivered by now, going
+// by the deliveries of a working controller that has no command in progress.
+pub proof fn every_answer_is_right(bus: Bus, joiner: Address, answer: Answer) {
+  require is_catching_up(bus, joiner), bus.arbitrate() == :answer(joiner, answer)
+  claim any helper in bus.stations {
+    helper.is_working()
+      and not helper.controller.is_busy()
+      and is_right(answer, deliveries(bus, joiner), helper.controller.delivered)
+  }
+
+  bus.winner_is_right(joiner, answer)
+}
+
+// Within the fault limit, a joiner that's about to be welcomed lacks nothing that a working
+// controller has delivered. It's level with its welcomer, by the last theorem.
+pub proof fn nobody_rejoins_behind(bus: Bus, joiner: Address, other: Address) {
+  require within_fault_limit(bus), is_working(bus, other)
+  require is_catching_up(bus, joiner), bus.arbitrate() == :answer(joiner, :welcome)
+  claim deliveries(bus, other).size <= deliveries(bus, joiner).size
+  claim every i, delivery in deliveries(bus, other) {
+    deliveries(bus, joiner)[i].arrival.command == delivery.arrival.command
+  }
+
+  every_answer_is_right(bus, joiner, :welcome)
+  prove every helper: Address {
+    if is_working(bus, helper) and not bus.stations[helper].controller.is_busy() {
+      deliveries(bus, other).size <= deliveries(bus, helper).size
+        and every i, delivery in deliveries(bus, other) {
+          deliveries(bus, helper)[i].arrival.command == delivery.arrival.command
+        }
+    }
+  } by {
+    catches_up(bus, other, helper)
+    deliveries_never_diverge(bus, other, helper)
+  }
+}
+
+// Whatever the faults, a live controller isn't left catching up if another has worked since its
+// restart.
+pub proof fn every_joiner_is_answered(bus: Bus, joiner: Address, helper: Address) {
+  require bus.is_settled(), joiner < bus.stations.size, helper < bus.stations.size
+  claim if bus.stations[joiner].lives.current.restarted_at is some(restart)
+      and bus.stations[helper].lives.works_through(restart, bus.now) {
+    not is_catching_up(bus, joiner)
   }
 }
 
@@ -185,6 +261,8 @@ pub proof fn spared_controllers_obey(scenario: Scenario, send: Send, address: Ad
   if simulate(scenario) returns run and within_fault_limit(run.bus) {
     prove any entry in run.issued { entry.is_for(send) }
     if run.issued.first_where(entry => entry.is_for(send)) is some(entry) {
+      prove run.bus.stations[send.sender].lives.past.is_empty()
+      prove run.bus.stations[address].lives.past.is_empty()
       nothing_is_lost(run.bus, entry.command.id, address)
     }
   }

@@ -49,6 +49,7 @@ pub type Lives {
     every i in 0..j { @past[i].comes_before(@past[j]) }
   }
   claim @current.restarted_at is not none or @current.standing == :working(0)
+  claim @current.restarted_at is none or not @past.is_empty()
 
 // A controller works from the start of a run.
 pub fn Lives.new() -> Lives { Lives {} }

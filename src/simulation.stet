@@ -4,6 +4,7 @@ part proofs/simulation
 import ./bus { Bus, LateError, Station, Transmission }
 import ./controller { FaultLimit, Reaction }
 import ./frames { Address, Command, CommandId, Micros, Payload, Priority }
+import ./lives { Life, Lives }
 
 pub data Member { name: Text, reaction: Reaction = 0 }
 
@@ -45,12 +46,16 @@ data Schedule {
 
 fn Schedule.new(faults: [Fault]) -> Schedule {
   claim result.is_for(faults) and result.is_in_order()
-  claim every fault in faults { fault is not :death_at(_, _) or result.awaits(fault) }
+  claim every fault in faults {
+    fault is not (:death_at(_, _) | :restart(_, _)) or result.awaits(fault)
+  }
 
   var schedule = Schedule {}
   for index, fault in faults {
     invariant schedule.is_for(faults[..index])
-    invariant every done in faults[..index] { done is not :death_at(_, _) or schedule.awaits(done) }
+    invariant every done in faults[..index] {
+      done is not (:death_at(_, _) | :restart(_, _)) or schedule.awaits(done)
+    }
 
     match fault {
       :error(frame, error) => {
@@ -118,15 +123,51 @@ spec fn Fault.explains_death(self, address: Int, time: Int, log: [Transmission])
   }
 }
 
-// If this fault is a death, its victim didn't outlive it.
-spec fn Fault.has_killed(self, stations: [Station], log: [Transmission]) -> Bool {
+spec fn Fault.explains_restart(self, address: Int, time: Int, log: [Transmission]) -> Bool {
+  self is :restart(revived, due)
+    and revived == address
+    and due <= time
+    and is_in_time(time, due, log)
+}
+
+spec fn is_explained(life: Life, address: Int, faults: [Fault], log: [Transmission]) -> Bool {
+  (if life.died_at is some(time) {
+    any fault in faults { fault.explains_death(address, time, log) }
+  })
+    and if life.restarted_at is some(time) {
+      any fault in faults { fault.explains_restart(address, time, log) }
+    }
+}
+
+// Unless it began later, the life was over in time for a death that was due then.
+spec fn yields_to(life: Life, due: Int, log: [Transmission]) -> Bool {
+  (life.restarted_at is some(restart) and due <= restart)
+    or (life.died_at is some(time) and is_in_time(time, due, log))
+}
+
+spec fn is_killed(lives: Lives, due: Int, log: [Transmission]) -> Bool {
+  yields_to(lives.current, due, log) and every life in lives.past { yields_to(life, due, log) }
+}
+
+// The life began in time for a restart that was due then, and no death up to then ended it.
+spec fn satisfies(life: Life, due: Micros, log: [Transmission]) -> Bool {
+  is_in_time(life.began_at(), due, log) and not life.has_ended_by(due)
+}
+
+spec fn is_revived(lives: Lives, due: Micros, log: [Transmission]) -> Bool {
+  satisfies(lives.current, due, log) or any life in lives.past { satisfies(life, due, log) }
+}
+
+// If this fault is a death, its victim didn't outlive it. If it's a restart, it left a live
+// controller.
+spec fn Fault.has_struck(self, stations: [Station], log: [Transmission]) -> Bool {
   match self {
-    :error(_, _) | :restart(_, _) => true
+    :error(_, _) => true
     :death_after(victim, frame) => frame > log.size
-      or (victim < stations.size and stations[victim].is_dead_by(log[frame - 1].end))
-    :death_at(victim, due) => victim < stations.size
-      and stations[victim].lives.current.died_at is some(time)
-      and is_in_time(time, due, log)
+      or (victim < stations.size and is_killed(stations[victim].lives, log[frame - 1].end, []))
+    :death_at(victim, due) => victim < stations.size and is_killed(stations[victim].lives, due, log)
+    :restart(revived, due) =>
+      revived < stations.size and is_revived(stations[revived].lives, due, log)
   }
 }
 
@@ -143,6 +184,7 @@ spec fn Run.has_members(self, members: [Member]) -> Bool {
 spec fn Run.has_issued_in_time(self) -> Bool {
   (every entry in @issued {
     @bus.history.issued_at.get(entry.command.id) is some(time)
+      and @bus.history.due_at.get(entry.command.id) == entry.at
       and entry.at <= time
       and is_in_time(time, entry.at, @log)
   })
@@ -158,11 +200,10 @@ spec fn Run.has_scripted_errors(self, faults: [Fault]) -> Bool {
   every index, carried in @log { is_scripted(carried.error, index + 1, faults) }
 }
 
-spec fn Run.has_only_scripted_deaths(self, faults: [Fault]) -> Bool {
+spec fn Run.has_only_scripted_lives(self, faults: [Fault]) -> Bool {
   every address, station in @bus.stations {
-    if station.lives.current.died_at is some(time) {
-      any fault in faults { fault.explains_death(address, time, @log) }
-    }
+    is_explained(station.lives.current, address, faults, @log)
+      and every life in station.lives.past { is_explained(life, address, faults, @log) }
   }
 }
 
@@ -178,12 +219,19 @@ pub fn simulate(scenario: Scenario) -> Run {
 
   // The scenario's faults strike when it says, and no others do.
   claim result.has_scripted_errors(scenario.faults)
-  claim result.has_only_scripted_deaths(scenario.faults)
-  claim every fault in scenario.faults { fault.has_killed(result.bus.stations, result.log) }
+  claim result.has_only_scripted_lives(scenario.faults)
+  claim every fault in scenario.faults { fault.has_struck(result.bus.stations, result.log) }
 
   var player = Player(scenario)
   loop {
-    decreases (player.events_left(), player.errors_left(), player.work(), player.waits_left())
+    decreases (
+      player.events_left(),
+      player.errors_left(),
+      player.work(),
+      player.joins_left(),
+      player.answers_left(),
+      player.waits_left(),
+    )
 
     if not player.step() { return player.run }
   }
@@ -207,11 +255,13 @@ type Player { run: Run, traffic: List<Send>, schedule: Schedule, scenario: Proof
   }
   claim @schedule.is_for(@scenario.faults) and @schedule.is_in_order()
   claim @run.has_scripted_errors(@scenario.faults)
-  claim @run.has_only_scripted_deaths(@scenario.faults)
+  claim @run.has_only_scripted_lives(@scenario.faults)
   claim every fault in @scenario.faults {
-    fault.has_killed(@run.bus.stations, @run.log) or @schedule.awaits(fault)
+    (fault.has_struck(@run.bus.stations, @run.log) and @schedule.is_past(fault, @run.bus.now))
+      or @schedule.awaits(fault)
   }
   claim every (at, _) in @schedule.deaths_at { is_in_time(@run.bus.now, at, @run.log) }
+  claim every (at, _) in @schedule.restarts { is_in_time(@run.bus.now, at, @run.log) }
 
 fn Player.new(scenario: Scenario) -> Player {
   claim result.traffic == in_time_order(scenario.traffic) and identical(result.scenario, scenario)
@@ -258,6 +308,7 @@ fn Player.kill_next(edit self) {
 
 fn Player.restart_next(edit self) {
   proved require @schedule.restarts.last() is some((at, _)) and at <= @run.bus.now
+  proved require @schedule.deaths_at.last() is not some((death, _)) or @run.bus.now < death
 
   (_, address) = @schedule.restarts.pop() else panic("a restart is due")
   @run.bus.restart(address)
@@ -292,22 +343,41 @@ fn Player.carry_frame(edit self) -> Bool {
   number = @run.log.size + 1
   @run.log.push(@run.bus.transmit(@schedule.errors.get(number)) else return false)
   proof if not @schedule.errors.has(number) { work_adds_up(@run.issued, old @run.bus, @run.bus) }
+  proof lives_stay_explained(old @run, @run, @scenario.faults)
   proof errors_run_out(@scenario.faults, number)
   if @schedule.deaths_after.get(number) is some(victims) {
     spec before = @run.bus
     @run.bus.kill(victims)
     proof work_adds_up(@run.issued, before, @run.bus)
+    prove every address, station in @run.bus.stations {
+      is_explained(station.lives.current, address, @scenario.faults, @run.log)
+    } by {
+      prove is_explained(
+        before.stations[address].lives.current,
+        address,
+        @scenario.faults,
+        @run.log,
+      )
+      prove every victim in victims {
+        fault = Fault.death_after(victim, number)
+        @scenario.faults.has(fault) and fault.explains_death(victim, @run.bus.now, @run.log)
+      }
+    }
+
+    prove @run.has_only_scripted_lives(@scenario.faults)
   }
 
   prove every fault in @scenario.faults {
     if fault is :death_after(victim, frame) and frame == number {
-      victim < @run.bus.stations.size and @run.bus.stations[victim].is_dead_by(@run.bus.now)
+      victim < @run.bus.stations.size
+        and is_killed(@run.bus.stations[victim].lives, @run.bus.now, [])
     }
   }
 
   prove every fault in @scenario.faults {
-    if fault.has_killed(old @run.bus.stations, old @run.log) {
-      fault.has_killed(@run.bus.stations, @run.log)
+    if fault.has_struck(old @run.bus.stations, old @run.log)
+        and @schedule.is_past(fault, old @run.bus.now) {
+      fault.has_struck(@run.bus.stations, @run.log)
     }
   }
 

@@ -40,6 +40,13 @@ spec fn all_look_after(
   }
 }
 
+// It's the command's sender, and has been working since the command fell due.
+pub spec fn Station.answers_for(self, id: CommandId, history: History) -> Bool {
+  @controller.address == id.sender
+    and history.due_at.get(id) is some(due)
+    and @lives.has_worked_since(due)
+}
+
 // A sender goes on with its command until it has seen it confirmed.
 spec fn is_pursued(view: View) -> Bool {
   view.queued is not none or view.debt is :owed(_, _) or view.is_confirmed()
@@ -54,10 +61,7 @@ spec fn is_safe(
 ) -> Bool {
   errors = confirmation_errors(history.log, id)
   all_look_after(stations, id, errors, tuning, now) and every station in stations {
-    if errors <= tuning.fault_limit
-        and history.issued.has(id)
-        and station.is_working()
-        and station.controller.address == id.sender {
+    if errors <= tuning.fault_limit and station.answers_for(id, history) {
       is_pursued(station.controller.view(id))
     }
   }
@@ -130,13 +134,14 @@ proof fn command_stays_safe(
   require is_wired(before, tuning), history.allows(event, end)
   require every station in before { station.fits(history) }
   require is_safe(before, id, history, tuning, start)
+  require history.is_before(start), have_twins(before, after)
   claim is_safe(after, id, history.after(event), tuning, end)
 
   spec errors = confirmation_errors(history.log, id) + event.errors_for(id)
   prove confirmation_errors(history.after(event).log, id) == errors
   prove every speaker in 0..after.size {
     every listener in 0..after.size {
-      if after[speaker].is_working() and after[listener].is_working() {
+      if before[speaker].is_working() and before[listener].is_working() {
         looks_after(
           after[speaker].controller.view(id),
           after[listener].controller.view(id),
@@ -149,4 +154,6 @@ proof fn command_stays_safe(
   } by {
     pair_stays_safe(before, after, speaker, listener, id, history, tuning, event, start, end)
   }
+
+  prove all_look_after(after, id, errors, tuning, end)
 }

@@ -28,8 +28,9 @@ spec fn Station.timers_are_true(self, log: [Transmission], now: Int) -> Bool {
 
 spec fn Station.is_prompt(self, log: [Transmission], now: Int) -> Bool {
   @timers_are_true(log, now) and every delivery in @controller.delivered {
-    unpaused(log, delivery.arrival.at, delivery.at)
-      < @controller.tuning.hold_time() + frames.longest_frame
+    @controller.replayed.has(delivery.arrival.command.id)
+      or unpaused(log, delivery.arrival.at, delivery.at)
+        < @controller.tuning.hold_time() + frames.longest_frame
   }
 }
 
@@ -37,7 +38,7 @@ spec fn Station.is_prompt(self, log: [Transmission], now: Int) -> Bool {
 spec fn Event.quiet_time(self) -> Int {
   match self {
     :silence(length) => length
-    :frame(carried) => if carried.frame is :command(_) and carried.error is none {
+    :frame(carried) => if carried.frame is not :confirmation(_) and carried.error is none {
       carried.frame.duration()
     } else {
       0
@@ -81,7 +82,7 @@ proof fn stays_prompt(
   // A controller counts all of the quiet time, and more if it accepts a frame that an error hits.
   prove event.seen_from(before.address).quiet_time() >= event.quiet_time()
   prove every id: CommandId {
-    if after.is_working() and before.timer(id) is :running(since, left) {
+    if stations[index].is_working() and before.timer(id) is :running(since, left) {
       left + unpaused(log, since, end) <= before.tuning.hold_time() + event.quiet_time()
         and unpaused(log, since, end) < before.tuning.hold_time() + frames.longest_frame
     }

@@ -1,35 +1,45 @@
 // Why there's no split within the fault limit, whoever dies later.
 //
-// A controller that has discarded a command for good neither holds it nor has delivered it. By
-// agreement.stet, no working controller has then seen it confirmed. So if one did deliver it, one
-// of the two had died by the time that both things had happened.
+// A controller that discards a command for good neither holds it nor has delivered it. By
+// agreement.stet, no working controller has then seen it confirmed, or owes its confirmation. So
+// none ever will, and a controller that did deliver it can't be welcomed back.
 part of bus
 
-// What it has discarded for good stays gone.
-spec fn Station.keeps_discards(self, log: [Transmission], now: Int) -> Bool {
-  every discard in @controller.discarded {
-    view = @controller.view(discard.id)
-    discard.at <= now
-      and if is_for_good(discard, log) { view.hold is :absent and not view.is_delivered }
-  }
+spec fn Station.has_discarded_by(self, now: Int) -> Bool {
+  every discard in @controller.discarded { discard.at <= now }
 }
 
-spec fn never_differed(a: Station, b: Station, log: [Transmission], tuning: Tuning) -> Bool {
-  every delivery in a.controller.delivered {
-    every discard in b.controller.discarded {
-      if delivery.arrival.command.id == discard.id
-          and is_for_good(discard, log)
-          and confirmation_errors(log, discard.id) <= tuning.fault_limit {
-        both_done = max(delivery.at, discard.at)
-        a.is_dead_by(both_done) or b.is_dead_by(both_done)
+spec fn is_binding(discard: Discard, log: [Transmission], tuning: Tuning) -> Bool {
+  is_for_good(discard, log) and confirmation_errors(log, discard.id) <= tuning.fault_limit
+}
+
+spec fn Station.does_without(self, id: CommandId) -> Bool {
+  view = @controller.view(id)
+  if @is_working() { view.debt is :nothing and not view.is_confirmed() }
+}
+
+// If it has delivered the command, it hasn't worked since both that and the discard happened.
+spec fn Station.never_defied(self, discard: Discard) -> Bool {
+  every delivery in @controller.delivered {
+    every time: Int {
+      if delivery.arrival.command.id == discard.id and delivery.at <= time and discard.at <= time {
+        not @lives.works_at(time)
       }
     }
   }
 }
 
+spec fn is_respected(discard: Discard, stations: [Station]) -> Bool {
+  every station in stations {
+    station.does_without(discard.id) and station.never_defied(discard)
+  }
+}
+
 spec fn never_split(stations: [Station], log: [Transmission], tuning: Tuning) -> Bool {
-  every a in stations {
-    every b in stations { never_differed(a, b, log, tuning) }
+  every station in stations {
+    every discard in station.controller.discarded {
+      if is_binding(discard, log, tuning) { is_respected(discard, stations) }
+    }
   }
 }
 
@@ -44,66 +54,76 @@ proof fn was_for_good(discard: Discard, history: History, event: Event) {
   }
 }
 
-proof fn still_keeps_discards(
+proof fn still_never_defied(
   before: Station,
   after: Station,
-  history: History,
+  discard: Discard,
   event: Event,
-  start: Micros,
   end: Micros,
 ) {
-  require before.leads_to(after, event, end), history.allows(event, end), start < end
-  require before.fits(history), before.keeps_discards(history.log, start)
-  claim after.keeps_discards(history.after(event).log, end)
+  require before.leads_to(after, event, end), after.does_without(discard.id)
+  require discard.at == end or before.never_defied(discard)
+  claim after.never_defied(discard)
 
-  prove every discard in before.controller.discarded {
-    if is_for_good(discard, history.after(event).log) {
-      view = after.controller.view(discard.id)
-      view.hold is :absent and not view.is_delivered
-    }
-  } by {
-    was_for_good(discard, history, event)
+  prove every time: Int {
+    if end <= time and after.lives.works_at(time) { after.is_working() }
+  }
+
+  prove every delivery in after.controller.delivered {
+    delivery.at == end or before.controller.delivered.has(delivery)
   }
 }
 
-proof fn pair_stays_unsplit(
-  a: Station,
-  b: Station,
-  next_a: Station,
-  next_b: Station,
-  history: History,
-  tuning: Tuning,
+proof fn old_discard_is_respected(
+  discard: Discard,
+  before: [Station],
+  after: [Station],
   event: Event,
   start: Micros,
   end: Micros,
 ) {
-  require a.leads_to(next_a, event, end), b.leads_to(next_b, event, end)
-  require history.allows(event, end), start < end
-  require a.is_working() or a.is_dead_by(start), b.is_working() or b.is_dead_by(start)
-  require never_differed(a, b, history.log, tuning), b.keeps_discards(history.log, start)
+  require all_follow(before, after, event, end), event.is_possible(before, start, end)
+  require have_twins(before, after), is_respected(discard, before)
+  require not (event is :frame(carried)
+    and carried.frame is :command(command)
+    and command.id == discard.id)
+  claim is_respected(discard, after)
 
-  spec log = history.after(event).log
-
-  require next_b.keeps_discards(log, end)
-  require every id: CommandId {
-    if next_a.is_working() and next_b.is_working() {
-      looks_after(
-        next_a.controller.view(id),
-        next_b.controller.view(id),
-        confirmation_errors(log, id),
-        tuning,
-        end,
-      )
-    }
+  prove not (event is :frame(carried) and carried.frame == :confirmation(discard.id))
+  prove every i in 0..after.size {
+    if before[i].is_working() { after[i].does_without(discard.id) }
   }
 
-  claim never_differed(next_a, next_b, log, tuning)
+  prove every i in 0..after.size { after[i].does_without(discard.id) }
+  prove every i in 0..after.size { after[i].never_defied(discard) } by {
+    still_never_defied(before[i], after[i], discard, event, end)
+  }
+}
 
-  prove every discard in b.controller.discarded {
-    if is_for_good(discard, log) {
-      is_for_good(discard, history.log)
-        and confirmation_errors(history.log, discard.id) <= confirmation_errors(log, discard.id)
-    }
+proof fn new_discard_is_respected(
+  discard: Discard,
+  index: Size,
+  before: [Station],
+  after: [Station],
+  history: History,
+  tuning: Tuning,
+  event: Event,
+  end: Micros,
+) {
+  require all_follow(before, after, event, end), history.allows(event, end)
+  require index < before.size, before[index].fits(history)
+  require after[index].controller.discarded.has(discard)
+  require not before[index].controller.discarded.has(discard)
+  require is_safe(after, discard.id, history.after(event), tuning, end)
+  require confirmation_errors(history.after(event).log, discard.id) <= tuning.fault_limit
+  claim is_respected(discard, after)
+
+  spec view = after[index].controller.view(discard.id)
+  prove after[index].is_working() and discard.at == end
+  prove view.hold is :absent and not view.is_delivered
+  prove every i in 0..after.size { after[i].does_without(discard.id) }
+  prove every i in 0..after.size { after[i].never_defied(discard) } by {
+    still_never_defied(before[i], after[i], discard, event, end)
   }
 }
 
@@ -116,27 +136,27 @@ proof fn stays_unsplit(
   start: Micros,
   end: Micros,
 ) {
-  require all_follow(before, after, event, end), history.allows(event, end), start < end
-  require every station in before {
-    station.fits(history)
-      and station.keeps_discards(history.log, start)
-      and (station.is_working() or station.is_dead_by(start))
-  }
-
+  require all_follow(before, after, event, end), event.is_possible(before, start, end)
+  require history.allows(event, end), have_twins(before, after)
+  require every station in before { station.fits(history) and station.has_discarded_by(start) }
   require never_split(before, history.log, tuning)
   require every id: CommandId { is_safe(after, id, history.after(event), tuning, end) }
 
   spec log = history.after(event).log
-  claim every station in after { station.keeps_discards(log, end) }
+  claim every station in after { station.has_discarded_by(end) }
   claim never_split(after, log, tuning)
 
-  prove every i in 0..after.size { after[i].keeps_discards(log, end) } by {
-    still_keeps_discards(before[i], after[i], history, event, start, end)
-  }
-
-  prove every a in 0..after.size {
-    every b in 0..after.size { never_differed(after[a], after[b], log, tuning) }
+  prove every i in 0..after.size {
+    every discard in after[i].controller.discarded {
+      if is_binding(discard, log, tuning) { is_respected(discard, after) }
+    }
   } by {
-    pair_stays_unsplit(before[a], before[b], after[a], after[b], history, tuning, event, start, end)
+    if before[i].controller.discarded.has(discard) {
+      was_for_good(discard, history, event)
+      prove is_binding(discard, history.log, tuning)
+      old_discard_is_respected(discard, before, after, event, start, end)
+    } else {
+      new_discard_is_respected(discard, i, before, after, history, tuning, event, end)
+    }
   }
 }

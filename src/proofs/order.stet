@@ -45,7 +45,8 @@ proof fn same_start(first: [Delivery], second: [Delivery], count: Size) {
 }
 
 proof fn catches_up(bus: Bus, a: Address, b: Address) {
-  require within_fault_limit(bus), is_working(bus, a), is_working(bus, b), bus.is_settled()
+  require within_fault_limit(bus), is_working(bus, a), is_working(bus, b)
+  require not bus.stations[b].controller.is_busy()
   claim deliveries(bus, a).size <= deliveries(bus, b).size
 
   spec count = deliveries(bus, b).size

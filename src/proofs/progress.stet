@@ -1,5 +1,6 @@
 // Why a bus settles: each command has only so much work left in it. Without errors that never
-// grows, and every frame and every alarm does some of it.
+// grows, and every alarm does some of it. So does every frame, but for a join or an answer that
+// delivers nothing. rejoining.stet counts those.
 part of bus
 
 // Each stage of a command counts for more than all that it can lead to.
@@ -19,7 +20,8 @@ spec fn Station.work(self, id: CommandId, history: History, now: Int) -> Int {
     :nothing => 0
   }
 
-  sending + holding + confirming
+  delivering = if view.is_delivered { 0 } else { 1 }
+  sending + holding + confirming + delivering
 }
 
 spec fn work_of(stations: [Station], id: CommandId, history: History, now: Int) -> Int {
@@ -52,11 +54,14 @@ spec fn Event.is_useful(self, stations: [Station], start: Int) -> Bool {
   match self {
     :silence(length) => has_alarm_at(stations, start + length, start)
     :frame(carried) => carried.error is none
+      and (carried.frame is :command(_) | :confirmation(_)
+        or any station in stations { station.answer_in(self) is some(:replay(_)) })
   }
 }
 
 // This event does some of that controller's work on that command.
 spec fn Event.helps(self, station: Station, id: CommandId, start: Int) -> Bool {
+  if station.answer_in(self) is some(:replay(next)) { return next.command.id == id }
   station.is_working() and match self {
     :silence(length) => station.controller.is_due_at(id, start + length, start)
     :frame(carried) => (carried.frame == :confirmation(id)
@@ -80,9 +85,7 @@ proof fn station_works(
     event.is_clean(),
     start < end
   require if event is :silence(length) { end == start + length }
-  require before.knows_truly(id, history),
-    history.is_genuine(),
-    before.controller.arrivals_are_before(end)
+  require before.fits(history), history.is_genuine(), before.controller.arrivals_are_before(end)
   claim after.work(id, history.after(event), end) <= before.work(id, history, start)
   claim if event.helps(before, id, start) {
     history.issued.has(id)

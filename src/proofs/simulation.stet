@@ -11,23 +11,41 @@ spec fn Schedule.is_for(self, faults: [Fault]) -> Bool {
     and (every frame, victims in @deaths_after {
       every address in victims { faults.has(:death_after(address, frame)) }
     })
-    and every (at, address) in @deaths_at { faults.has(:death_at(address, at)) }
+    and (every (at, address) in @deaths_at { faults.has(:death_at(address, at)) })
+    and every (at, address) in @restarts { faults.has(:restart(address, at)) }
 }
 
-spec fn Schedule.is_in_order(self) -> Bool {
-  every j in 0..@deaths_at.size {
-    every i in 0..j { @deaths_at[i].0 >= @deaths_at[j].0 }
+spec fn is_descending(events: [(Micros, Address)]) -> Bool {
+  every j in 0..events.size {
+    every i in 0..j { events[i].0 >= events[j].0 }
   }
 }
 
+spec fn Schedule.is_in_order(self) -> Bool {
+  is_descending(@deaths_at) and is_descending(@restarts)
+}
+
 spec fn Schedule.awaits(self, fault: Fault) -> Bool {
-  fault is :death_at(address, at) and @deaths_at.has((at, address))
+  match fault {
+    :death_at(address, at) => @deaths_at.has((at, address))
+    :restart(address, at) => @restarts.has((at, address))
+    :error(_, _) | :death_after(_, _) => false
+  }
+}
+
+// A timed fault's time has come, and no death that should come before a restart is left.
+spec fn Schedule.is_past(self, fault: Fault, now: Int) -> Bool {
+  match fault {
+    :death_at(_, due) => due <= now
+    :restart(_, due) => due <= now and every (at, _) in @deaths_at { due < at }
+    :error(_, _) | :death_after(_, _) => true
+  }
 }
 
 spec fn Player.has_event_due(self) -> Bool { @next_event() is some(at) and at <= @run.bus.now }
 
 spec fn Player.events_left(self) -> Int {
-  @traffic.size - @run.issued.size + @schedule.deaths_at.size
+  @traffic.size - @run.issued.size + @schedule.deaths_at.size + @schedule.restarts.size
 }
 
 spec fn Fault.is_error_after(self, frame: Int) -> Bool {
@@ -48,12 +66,16 @@ spec fn total_work(issued: [Issued], bus: Bus) -> Int {
 
 spec fn Player.work(self) -> Int { total_work(@run.issued, @run.bus) }
 
+spec fn Player.joins_left(self) -> Int { @run.bus.joins_left() }
+
+spec fn Player.answers_left(self) -> Int { @run.bus.answers_left() }
+
 spec fn Player.waits_left(self) -> Int {
   if @has_event_due() { 0 } else { 1 }
 }
 
-// A step plays an event, or uses up an error, or does some of the bus's work, or waits for an
-// event.
+// A step plays an event, or uses up an error, or does some of the bus's work, or sends a join or an
+// answer, or waits for an event.
 spec fn is_nearer_the_end(before: Player, after: Player) -> Bool {
   if after.events_left() != before.events_left() {
     return after.events_left() < before.events_left()
@@ -64,6 +86,11 @@ spec fn is_nearer_the_end(before: Player, after: Player) -> Bool {
   }
 
   if after.work() != before.work() { return after.work() < before.work() }
+  if after.joins_left() != before.joins_left() { return after.joins_left() < before.joins_left() }
+  if after.answers_left() != before.answers_left() {
+    return after.answers_left() < before.answers_left()
+  }
+
   after.waits_left() < before.waits_left()
 }
 
@@ -85,5 +112,17 @@ proof fn work_adds_up(issued: [Issued], before: Bus, after: Bus) {
   claim total_work(issued, after) <= total_work(issued, before)
   claim if bus.has_progressed(before, after) {
     total_work(issued, after) < total_work(issued, before)
+  }
+}
+
+// A frame may change a controller's standing, but not when it died or restarted.
+proof fn lives_stay_explained(before: Run, after: Run, faults: [Fault]) {
+  require before.has_only_scripted_lives(faults), before.log.is_prefix_of(after.log)
+  require bus.same_members(before.bus.stations, after.bus.stations)
+  claim after.has_only_scripted_lives(faults)
+
+  prove every address, station in before.bus.stations {
+    is_explained(station.lives.current, address, faults, after.log)
+      and every life in station.lives.past { is_explained(life, address, faults, after.log) }
   }
 }

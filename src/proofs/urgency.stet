@@ -3,15 +3,19 @@
 part of bus
 
 spec fn History.is_before(self, now: Int) -> Bool {
-  (every carried in @log { carried.start < now }) and every id: CommandId {
-    @issued_at.has(id) == @issued.has(id) and (@issued_at.get(id) else 0) <= now
+  (every carried in @log { carried.start < carried.end <= now }) and every id: CommandId {
+    @issued_at.has(id) == @issued.has(id)
+      and @due_at.has(id) == @issued.has(id)
+      and (@due_at.get(id) else 0) <= (@issued_at.get(id) else 0) <= now
   }
 }
 
 spec fn Station.has_backlog(self, history: History, now: Int) -> Bool {
   every id: CommandId {
-    if @is_working() and id.sender == @controller.address and history.issued.has(id) {
-      @controller.queued(id) is not none or went_through(history.log, id, now)
+    if @is_working() and @controller.queued(id) is not none {
+      @answers_for(id, history)
+    } else {
+      not @answers_for(id, history) or went_through(history.log, id, now)
     }
   }
 }
@@ -20,11 +24,11 @@ spec fn was_fair(carried: Transmission, stations: [Station], history: History) -
   :command(command) = carried.frame else return true
   history.issued_at.get(command.id) is some(time)
     and time <= carried.start
+    and sender_works_on(command.id, carried.start, stations, history)
     and every id: CommandId {
       if history.issued_at.get(id) is some(issued_at)
           and issued_at <= carried.start
-          and id.sender < stations.size
-          and not stations[id.sender].is_dead_by(carried.start)
+          and sender_works_on(id, carried.start, stations, history)
           and frames.is_more_urgent(id, command.id) {
         went_through(history.log, id, carried.start)
       }
@@ -37,7 +41,7 @@ proof fn winner_is_fair(carried: Transmission, stations: [Station], history: His
     station.controller.address == address
       and station.fits(history)
       and station.has_backlog(history, carried.start)
-      and (station.is_working() or station.is_dead_by(carried.start))
+      and station.lives.is_as_of(carried.start)
   }
 
   claim was_fair(carried, stations, history)
@@ -63,7 +67,7 @@ proof fn stays_fair(
     station.controller.address == address
       and station.fits(history)
       and station.has_backlog(history, start)
-      and (station.is_working() or station.is_dead_by(start))
+      and station.lives.is_as_of(start)
   }
 
   require every carried in history.log { was_fair(carried, before, history) }
