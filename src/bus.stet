@@ -233,7 +233,6 @@ pub fn Bus.kill(edit self, victims: [Address]) {
     if @stations[address].lives.is_alive() { @stations[address].lives.die(@now) }
   }
 
-  prove every i in 0..@stations.size { (old @stations)[i].lives.leads_to(@stations[i].lives, @now) }
   proof losses_are_safe(old @stations, @stations, @history, @tuning, @now)
 }
 
@@ -265,11 +264,9 @@ pub fn Bus.restart(edit self, address: Address) {
     if i != address { @stations[i].is_in_step(@registry) }
   } by {
     spec delivered = @stations[i].controller.delivered
-    prove (old @stations)[i].is_in_step(old @registry)
     catch_up.stays_registered(@stations[i].catch_up, delivered, delivered, old @registry, @registry)
   }
 
-  prove every i in 0..@stations.size { (old @stations)[i].lives.leads_to(@stations[i].lives, @now) }
   proof losses_are_safe(old @stations, @stations, @history, @tuning, @now)
 }
 

@@ -32,9 +32,6 @@ pub fn Registry.update(edit self, edit prints: List<Fingerprint>, deliveries: [D
   claim (old prints).is_prefix_of(prints) and (old self).is_kept_in(self)
 
   while prints.size <= deliveries.size {
-    invariant @gave(prints, deliveries)
-    invariant (old prints).is_prefix_of(prints) and (old self).is_kept_in(self)
-
     done = prints.size - 1
     key = (prints[done], deliveries[done].arrival.command.id)
     unused = @numbers.size + 1

@@ -163,6 +163,7 @@ pub fn Lives.first_work_with(self, other: Lives, time: Micros) -> Micros? {
 
   var earliest = time
   loop {
+    // They don't work together at any moment that has been skipped.
     invariant time <= earliest
       and every t in time..earliest { not (@works_at(t) and other.works_at(t)) }
 

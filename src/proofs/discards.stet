@@ -43,17 +43,6 @@ spec fn never_split(stations: [Station], log: [Transmission], tuning: Tuning) ->
   }
 }
 
-// An event can't make an earlier discard final, and another copy shows that it wasn't.
-proof fn was_for_good(discard: Discard, history: History, event: Event) {
-  require if event is :frame(carried) { discard.at < carried.end }
-  claim if is_for_good(discard, history.after(event).log) {
-    is_for_good(discard, history.log)
-      and not (event is :frame(carried)
-        and carried.frame is :command(command)
-        and command.id == discard.id)
-  }
-}
-
 proof fn still_never_defied(
   before: Station,
   after: Station,
@@ -64,14 +53,6 @@ proof fn still_never_defied(
   require before.leads_to(after, event, end), after.does_without(discard.id)
   require discard.at == end or before.never_defied(discard)
   claim after.never_defied(discard)
-
-  prove every time: Int {
-    if end <= time and after.lives.works_at(time) { after.is_working() }
-  }
-
-  prove every delivery in after.controller.delivered {
-    delivery.at == end or before.controller.delivered.has(delivery)
-  }
 }
 
 proof fn old_discard_is_respected(
@@ -121,10 +102,6 @@ proof fn new_discard_is_respected(
   spec view = after[index].controller.view(discard.id)
   prove after[index].is_working() and discard.at == end
   prove view.hold is :absent and not view.is_delivered
-  prove every i in 0..after.size { after[i].does_without(discard.id) }
-  prove every i in 0..after.size { after[i].never_defied(discard) } by {
-    still_never_defied(before[i], after[i], discard, event, end)
-  }
 }
 
 proof fn stays_unsplit(
@@ -152,7 +129,6 @@ proof fn stays_unsplit(
     }
   } by {
     if before[i].controller.discarded.has(discard) {
-      was_for_good(discard, history, event)
       prove is_binding(discard, history.log, tuning)
       old_discard_is_respected(discard, before, after, event, start, end)
     } else {

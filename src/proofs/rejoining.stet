@@ -177,10 +177,6 @@ proof fn replay_comes_last(joiner: Station, helper: Station, next: Arrival, hist
   require joiner.fits(history), helper.fits(history), joiner.controller.is_idle()
   require helper.is_free_to_give(:replay(next), joiner)
   claim joiner.controller.arrivals_are_before(next.at)
-
-  prove every i in 0..joiner.controller.delivered.size {
-    joiner.controller.delivered[i].arrival == helper.controller.delivered[i].arrival
-  }
 }
 
 proof fn answers_are_right(
