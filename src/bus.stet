@@ -270,7 +270,7 @@ pub fn Bus.restart(edit self, address: Address) {
   proof losses_are_safe(old @stations, @stations, @history, @tuning, @now)
 }
 
-fn Station.offer(self, now: Micros) -> Frame? {
+inline fn Station.offer(self, now: Micros) -> Frame? {
   claim if result is some(frame) { @has_ready(frame, now) } else { @has_nothing_ready(now) }
   claim every frame: Frame {
     if @has_ready(frame, now) { result is some(best) and not frames.beats(frame, best) }

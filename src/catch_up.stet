@@ -42,7 +42,7 @@ pub fn CatchUp.restart(edit self) {
 }
 
 // Fingerprints are only worked out when they're needed, so a run with no restart pays for none.
-pub fn CatchUp.update_prints(edit self, delivered: [Delivery], edit registry: Registry) {
+pub inline fn CatchUp.update_prints(edit self, delivered: [Delivery], edit registry: Registry) {
   proved require @is_registered(delivered, registry)
   claim @is_registered(delivered, registry) and (old registry).is_kept_in(registry)
   claim if @must_join or not @owes_nothing() { @is_up_to_date(delivered) }
