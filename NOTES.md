@@ -33,7 +33,6 @@ deadline, that nobody rejoins while nobody is working, and that catching up has 
   3 and 4, and the report's lists of deliveries and discards, count only those controllers.
 - Judging a run takes time in proportion to its size, and simulating a catch-up in proportion to the
   commands that were missed.
-- A controller's sequence numbers go on from where they were when it restarts.
 - A command that falls due during its sender's welcome is never sent. One that falls due just as that
   frame ends is.
 - A controller that's catching up or was refused can reject any frame, and can die.
@@ -49,8 +48,8 @@ deadline, that nobody rejoins while nobody is working, and that catching up has 
   bounds, and a report counts the faults that struck.
 - Random and searched faults are added to the scenario's own, and aren't kept within the fault limit.
   A search exits with 1 if any run breaks a rule, even one that's over the limit.
-- A search adds deaths at the start and just after frames. Adding receivers to one of the scenario's
-  own errors uses up one of its `--errors`.
+- A search adds deaths at the start and just after frames, and never adds a restart. Adding receivers
+  to one of the scenario's own errors uses up one of its `--errors`.
 - A controller has to be declared before a line names it, and `#` always starts a comment.
 - Times are rounded down to a microsecond, and go up to 100 years. One `send` line makes at most a
   million commands.

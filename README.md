@@ -2,13 +2,14 @@
 
 `sections` simulates the controllers on a planter's shared bus. The most urgent frame wins, a late
 error can leave a frame with only some receivers, and a sender can die before it retries. Even so,
-the working controllers obey the same commands in the same order. Give it traffic and faults, and it
-prints the deliveries and the bus load.
+the working controllers obey the same commands in the same order, and one that restarts can catch up
+and rejoin. Give it traffic and faults, and it prints the deliveries and the bus load.
 
     stet build                    # writes tmp/main
     alias sections=tmp/main
 
     sections run scenarios/planter.txt --frames                       # scripted faults, frame by frame
+    sections run scenarios/restart.txt --frames                       # a section catches up
     sections run scenarios/field.txt --errors 200 --deaths 1 --summary  # random faults; also --seed N
     sections search scenarios/crossing.txt --errors 1 --deaths 3      # every placement of these faults
     sections search scenarios/crossing.txt --errors 2                 # one error too many splits it
@@ -34,17 +35,23 @@ A scenario is a text file, or `-` for standard input.
     error frame 2 right            # a late error in the second frame, which right rejects
     die cab after frame 2
     die left at 1.5s
+    restart left at 2s             # this does nothing to a live controller
 
-`--frames` shows the frames' numbers. The bus is timed like ISOBUS, at 250 kbit/s: a frame takes 80
-bits and 10 for each byte, and an error adds 20. The load is the share of the time that the bus was
-busy, from 0 to the end of the last frame.
+A death or a restart waits for the frame that's on the bus to end, and the deaths at that moment come
+first. `--frames` shows the frames' numbers.
+
+The bus is timed like ISOBUS, at 250 kbit/s: a frame takes 80 bits and 10 for each byte, and an error
+adds 20. The load is the share of the time that the bus was busy, from 0 to the end of the last frame.
 
 ## Splits
 
 A run has a *split* if, at some moment, one working controller has delivered a command and another
 has discarded it for good, which means after the command's last copy on the bus. A controller is
-working until the time of death that the report gives, and not at that time itself. A split breaks
-the rule of agreement, whoever dies afterwards, and a run or a search's example then has this line:
+working from the start, or from when it rejoins, until the time of death that the report gives, and
+not at that time itself. A replay of a command cancels the joiner's discard of it from then on.
+
+A split breaks the rule of agreement, whoever dies afterwards and even if a replay mends it. A run or
+a search's example then has this line:
 
     BROKEN: working controllers deliver the same commands in the same order
       first at 1.560 ms, over lower from cab: delivered by left; discarded by right
@@ -71,14 +78,43 @@ and others, 1998).
 number of deaths, and of errors in the commands themselves. Each run says whether it stayed within
 the limit.
 
+## Catching up
+
+A restarted controller remembers what it delivered, and its next sequence number. It forgets all that
+it had queued, held or owed. It isn't working until it rejoins: it heeds only answers to itself, and
+the commands that fall due from it are never sent. src/catch_up.stet has these rules.
+
+1. It sends `join NAME`, which says what it has delivered.
+2. Each working controller that hears this owes one answer, to the latest join from that joiner. It
+   offers that only while it holds no command and owes no confirmation, going by its own deliveries:
+   - `refuse NAME`, if the joiner's list isn't the start of its own. The joiner stays out until it
+     dies and restarts.
+   - `replay COMMAND to NAME`, with the first command that the joiner lacks. The joiner delivers it
+     and sends another join.
+   - `welcome NAME`, if the lists match. The joiner is working from the end of that frame.
+
+A controller that isn't catching up ignores answers. These frames take 160 bits, need no reaction
+time, and run the hold timer as commands do. They're retried after errors, which don't count toward
+the fault limit. They lose to every command. Among them joins go first, then the first-declared
+joiner, then the first-declared sender. Identical answers share a frame.
+
+The report has a line for each death, which says what came of any restart:
+
+    left died at 2.000 ms, restarted at 10.000 ms, and rejoined at 13.840 ms
+
 ## Limits
 
 - **A sender always notices an error here. Warning: a real bus can break this, and working
   controllers can then lose a command.** On CAN, a second disturbance can hide the error flag from
   the sender. It then doesn't retry, so those who rejected the command never get it, whatever the
   fault limit. That isn't simulated, and no proof or verdict covers it.
-- **A dead controller stays dead.** One that restarted would have no way to catch up, and would reuse
-  its sequence numbers.
+- **With nobody working, nobody rejoins.** Only a controller that was working when a join went by can
+  answer it, and a join isn't sent again. If all of those die, the joiner stays out until it dies and
+  restarts.
+- **Catching up has no bound on its delay,** since busy controllers don't answer. Steady traffic can
+  keep them busy for as long as it lasts.
+- **A join says exactly what its sender has delivered.** A real frame has room only for a count and a
+  hash, and two lists could share a hash. That isn't simulated.
 - **Priority only wins the bus, and promises no deadline.** An urgent command waits for every
   confirmation that's ready, and is delivered after the commands in front of it. Under a flood at
   priority 7, a stop at priority 0 took 1.5 ms with reactions of 200us, and 2.1 s with reactions of
@@ -91,31 +127,42 @@ sender notices every error in its frame. No proof rules out a crash, such as run
 
 **The protocol** (src/guarantees.stet)
 - Within the fault limit, working controllers end a run having delivered the same commands in the
-  same order. Along the way, one may be ahead of another, but they never differ.
-- No run within the limit has a split, even between controllers that die later.
-- Within the limit, those include every command whose sender is still working.
-- Even over the limit, no controller delivers a command twice, or one that wasn't issued, or one that
-  it didn't see confirmed. No working controller still holds a command when a run ends, so one that
-  none of them saw confirmed has been discarded by all of them.
+  same order. Along the way, one may be ahead of another, but they never differ. That includes
+  controllers that have rejoined.
+- Within the limit, those commands include each one whose sender has worked ever since it fell due.
+- No run within the limit has a split, whoever dies or restarts.
+- Even over the limit, and across all its restarts, no controller delivers a command twice, or one
+  that wasn't issued, or one that it neither saw confirmed nor was replayed. No two commands have the
+  same identifier. No working controller still holds a command when a run ends, so one that none of
+  them saw confirmed has been discarded by all of them, or forgotten in a restart.
 - A discard can't hold up other commands for long. Each delivery comes less than the time in step 4,
   plus one longest frame, after its command went through. Time that the bus spends on confirmations
-  and on frames with errors is extra, and no bound on that is proved.
-- No command takes the bus while a more urgent one is waiting at a working controller.
+  and on frames with errors is extra, and no bound on that is proved. Replays are left out.
+- No command takes the bus while a more urgent one is waiting at a working controller. None is sent
+  unless its sender has worked ever since it fell due.
+
+**Catching up** (src/guarantees.stet)
+- Even over the limit, each answer that a joiner heeds is the right one for its whole list, going by
+  the list of a working controller that holds no command and owes no confirmation. So a joiner is
+  welcomed only with just what its welcomer has delivered, in the same order.
+- Within the limit, no working controller is then ahead of it. One may be behind for a while.
+- No run ends with a live controller still catching up, if another has worked since its restart.
 
 **The simulation** (`simulate` in src/simulation.stet, and src/bus.stet)
 - Every run ends.
 - The bus has just the declared controllers, with their reaction times and the scenario's limit.
 - Each command is issued once, with its sender and its priority. That happens at its time, or by the
   end of the frame that's on the bus then.
-- A controller dies if and when the scenario says so, and not otherwise. Errors hit just the frames
-  that it names, and in those just the senders and the receivers that it names.
-- The bus carries the most urgent frame that's ready: confirmations first, then by priority, by
-  sender and by age. It's idle only while no working controller has a frame ready.
+- A controller dies and restarts if and when the scenario says so, and not otherwise. Errors hit just
+  the frames that it names, and in those just the senders and the receivers that it names.
+- The bus carries the most urgent frame that's ready. Confirmations come first and then commands, each
+  by priority, by sender and by age. Then come joins and then answers, each by joiner. It's idle only
+  while no live controller has a frame ready.
 
 **The verdict** (src/audit.stet and src/report.stet)
 - Every run is checked as it finishes, and that check finds exactly the rules that it broke. It covers
-  the first five rules in NOTES.md. Apart from splits, it counts a controller as working only if it
-  never dies.
+  the first five rules in NOTES.md. Apart from splits, it counts the controllers that are working at
+  the end.
 - It finds a split if the run had one, and only then. It has the right moment, command and
   controllers for the first one (src/splits.stet).
 - A run's line about the fault limit begins with "Within" if the run was within it, and with "OVER"
@@ -125,17 +172,20 @@ sender notices every error in its frame. No proof rules out a crash, such as run
 - Printing the verdict, and the exit code. The line about a split is compared with a plain look at
   each moment of generated runs (src/splits.tests).
 - The exact time of each frame, delivery and discard, and that commands with the same time are issued
-  in the order of their lines. Generated runs are compared with a second, plain simulator
-  (src/timed_model.tests).
+  in the order of their lines. So too that a death comes before a restart that waited for the same
+  frame, and that the first-declared sender's answer wins. Generated runs are compared with a second,
+  plain simulator (src/timed_model.tests).
 - That working controllers deliver every command that one of them saw confirmed, even if its sender
-  died (src/model.tests).
+  died, in runs with no restart (src/model.tests).
 - That a search tries every combination once. Its counts are compared with a plain search's, for
   three controllers and up to three added faults. For four, its verdict is compared with the results
   of adding one error or death at a time, in any frame or on a grid of times.
 - That the printed deliveries are the ones that happened (src/deliveries.tests).
 - That a command takes about as long to simulate however many are waiting (test/growth.sh), and that a
-  long run with many discards is judged in a few seconds (test/large.sh).
+  long run with many discards is judged in a few seconds. So is a catch-up of a million commands, or
+  100,000 short ones after a long history (test/large.sh).
 - Reading scenarios, choosing random faults, the load and the rest of the reports.
 
 A run is kept in memory. A million commands among eight controllers took 5 seconds and 1.7 GB.
 That grows with the commands times the controllers: 50,000 among 256 took 6 seconds and 1.3 GB.
+Replaying all of those to one controller added about 1.5 seconds in either case.
