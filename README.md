@@ -145,7 +145,8 @@ sender notices every error in its frame. No proof rules out a crash, such as run
 - Even over the limit, each answer that a joiner heeds is the right one for its whole list, going by
   the list of a working controller that holds no command and owes no confirmation. So a joiner is
   welcomed only with just what its welcomer has delivered, in the same order.
-- Within the limit, no working controller is then ahead of it. One may be behind for a while.
+- Within the limit, no working controller is ahead of a joiner as its welcome begins. One may be
+  behind for a while.
 - No run ends with a live controller still catching up, if another has worked since its restart.
 
 **The simulation** (`simulate` in src/simulation.stet, and src/bus.stet)
@@ -182,8 +183,8 @@ sender notices every error in its frame. No proof rules out a crash, such as run
   of adding one error or death at a time, in any frame or on a grid of times.
 - That the printed deliveries are the ones that happened (src/deliveries.tests).
 - That a command takes about as long to simulate however many are waiting (test/growth.sh), and that a
-  long run with many discards is judged in a few seconds. So is a catch-up of a million commands, or
-  100,000 short ones after a long history (test/large.sh).
+  long run with many discards is judged in a few seconds. A catch-up of a million commands, or
+  100,000 short ones after a long history, is as quick (test/large.sh).
 - Reading scenarios, choosing random faults, the load and the rest of the reports.
 
 A run is kept in memory. A million commands among eight controllers took 5 seconds and 1.7 GB.
