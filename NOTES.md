@@ -29,8 +29,9 @@ deadline, that nobody rejoins while nobody is working, and that catching up has 
     restart onward.
 
 ## Other rules
-- Agreement is also broken if the controllers that are working at the end have different lists. Rules
-  3 and 4, and the report's lists of deliveries and discards, count only those controllers.
+- Agreement is also broken if the controllers that are working at the end have different lists. After
+  a restart over the limit, that can happen with no split, and so with no "first at" line. Rules 3 and
+  4, and the report's lists of deliveries and discards, count only those controllers.
 - Judging a run takes time in proportion to its size, and simulating a catch-up in proportion to the
   commands that were missed.
 - A command that falls due during its sender's welcome is never sent. One that falls due just as that

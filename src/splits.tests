@@ -77,7 +77,15 @@ fn compare(scenario: Scenario) -> ignorable List<Text> {
   run = simulate(scenario)
   lines = first_lines(run, scenario.members)
   printed = report.describe(run, scenario.members, audit.verdict(run), report.Detail {}).lines()
-  ending = if lines is [first, ..] { [broken_line, first].join("\n") } else { "Every rule held" }
+  ending = if lines is [first, ..] {
+    [broken_line, first].join("\n")
+  } else if Set.of(run.working().map(address => run.commands_of(address))).size > 1 {
+    expect run.bus.stations.any(station => not station.lives.past.is_empty())
+    broken_line
+  } else {
+    "Every rule held"
+  }
+
   expect printed.last_items(ending.lines().size).join("\n") == ending
   expect printed.count(line => line == broken_line) <= 1
   expect lines.is_empty() or not run.bus.is_within_limit()
@@ -165,28 +173,34 @@ test "a replay cancels the joiner's discard" {
 }
 
 // Right discards "lower", welcomes the spare and dies, just as left delivers it from behind the
-// radar's command. Later the spare, which never held "lower", welcomes right back.
+// radar's command. The spare never held "lower", and so never discards it.
+const handed_over = """
+  limit 0
+  controller cab
+  controller radar
+  controller spare reacts 1ms
+  controller left
+  controller right
+  die spare at 0us
+  send radar x priority 0 at 0us
+  error frame 1 right
+  die radar after frame 1
+  send cab lower priority 3 at 0us
+  error frame 3 right
+  die cab after frame 3
+  restart spare at 1ms
+  error frame 4 left
+  error frame 5 left
+  die right after frame 7
+
+  """
+
+test "over the limit, a controller that rejoins can end with another list, and no split" {
+  scenario = scenario_file.parse(handed_over)
+  expect compare(scenario) == [] and audit.verdict(simulate(scenario)).broken == [:agreement]
+}
+
 test "a split can begin when a controller rejoins" {
-  scenario = scenario_file.parse("""
-    limit 0
-    controller cab
-    controller radar
-    controller spare reacts 1ms
-    controller left
-    controller right
-    die spare at 0us
-    send radar x priority 0 at 0us
-    error frame 1 right
-    die radar after frame 1
-    send cab lower priority 3 at 0us
-    error frame 3 right
-    die cab after frame 3
-    restart spare at 1ms
-    error frame 4 left
-    error frame 5 left
-    die right after frame 7
-    restart right at 5ms
-    """)
-  expect compare(scenario)
+  expect compare(scenario_file.parse(handed_over + "restart right at 5ms"))
     == ["  first at 6.280 ms, over lower from cab: delivered by left; discarded by right"]
 }
