@@ -1,32 +1,38 @@
 # Notes
 
 ## Open questions about the spec
-- Is it enough that a controller rejoins with just what its welcomer has delivered? Another working
-  controller can be behind at that moment, if it still holds a command that the welcomer has
-  delivered. The welcome doesn't wait for it, since nothing on the bus shows that it's behind.
+- Does a confirmation that an error hits count as confirming a command by its deadline? Here it does,
+  even if every receiver rejected it. The sender can't tell whether one of them accepted it and has
+  delivered the command, so giving up could break rule 1, 4 or 11. It goes on confirming, however
+  late that gets.
 
 ## Rules that must always hold
 The fault limit counts the errors in one command's confirmations. A sender always notices an error.
 A controller that has restarted is live, but isn't working until it rejoins. README.md has to warn
 that a real bus can hide an error from its sender. It also has to say that priority promises no
-deadline, that nobody rejoins while nobody is working, and that catching up has no bound on its delay.
+deadline, that nobody rejoins while nobody is working, that catching up has no bound on its delay, and
+what a deadline promises.
 
 1. Within the fault limit, working controllers deliver the same commands in the same order, and no
-   run has a split, as README.md defines it. That includes controllers that have rejoined.
+   run has a split, as README.md defines it. That includes controllers that have rejoined. A
+   controller rejoins with just what its welcomer has delivered, and another may be behind then.
 2. No controller delivers a command twice, however often it's retransmitted or the controller
    restarts, and none mistakes a new command for an old one.
 3. A command that no working controller saw confirmed is discarded by all of them. A replay counts as
    seeing it confirmed.
 4. Within the fault limit, a command is never lost if its sender keeps working from when it falls due.
+   One that expired doesn't count as lost.
 5. A controller only delivers commands that were issued, and delivers them unchanged.
 6. The most urgent frame wins the bus. That is all that priority promises.
 7. A discard holds up another command for less than the hold time and one frame, not counting the
-   time that goes to errors and confirmations.
+   time that goes to errors and confirmations. The same goes for a command that expired.
 8. Every run ends, and has just the controllers, traffic, faults and restarts that it was given.
 9. The verdict reports a split whenever the run had one, whoever dies afterwards and even if a
    replay mends it, and never makes one up.
 10. A restarted controller that stays alive is welcomed or refused, if another works from that
     restart onward.
+11. No controller delivers a command that expired, and nothing more is sent for it.
+12. No command expires before its deadline, or without one.
 
 ## Other rules
 - Agreement is also broken if the controllers that are working at the end have different lists. After
@@ -39,6 +45,7 @@ deadline, that nobody rejoins while nobody is working, and that catching up has 
 - A controller that's catching up or was refused can reject any frame, and can die.
 - A controller still sends an answer that it owes after the joiner has died, rejoined or been refused.
 - A random death only ends a life that would have lasted to the end of the run.
+- A sender that has sent a command holds its own copy after it expires, for as long as the others do.
 - Between equal priorities, the controller that's declared first wins, and then its oldest command.
 - A controller that dies may have delivered a command that the working ones go on to discard.
 - A sender delivers its own commands too, when it sees them confirmed.

@@ -236,7 +236,7 @@ test "a controller rejoins level with a working one, and behind none" (seed: u32
   }
 }
 
-// This is the case in NOTES.md. Only left holds the radar's command, and so it's slow to deliver.
+// Rule 1 in NOTES.md allows this. Only left holds the radar's command, and so it's slow to deliver.
 test "a working controller can be behind one that rejoins, and then catches up by itself" {
   run = simulate(scenario_file.parse("""
     controller spare reacts 10ms
