@@ -369,7 +369,7 @@ pub fn Bus.alarm(self) -> Micros? {
   claim if result is none and @has_nothing_ready() { @is_settled() }
   claim every station in @stations {
     every id: CommandId {
-      if station.is_working() and station.controller.view(id).debt is :owed(ready_at, _) {
+      if station.is_working() and station.controller.view(id).debt is :owed(ready_at, _, _) {
         result is some(time) and time <= ready_at
       }
     }
@@ -422,7 +422,8 @@ fn Event.seen_from(self, address: Address) -> Observation {
   claim if self is :frame(carried) {
     is_hit = carried.error is some(late) and (carried.senders + late.rejected_by).has(address)
     match result {
-      :error => is_hit
+      :spoiled(frame) => is_hit and frame == carried.frame and carried.senders.has(address)
+      :error => is_hit and not carried.senders.has(address)
       :sent(frame) => not is_hit and frame == carried.frame and carried.senders.has(address)
       :received(frame) => not is_hit and frame == carried.frame and not carried.senders.has(address)
       :silence(_) => false
@@ -433,8 +434,9 @@ fn Event.seen_from(self, address: Address) -> Observation {
     :silence(length) => :silence(length)
     :frame(carried) => {
       is_sender = carried.senders.has(address)
-      if carried.error is some(late) and (is_sender or late.rejected_by.has(address)) {
-        return :error
+      if carried.error is some(late) {
+        if is_sender { return :spoiled(carried.frame) }
+        if late.rejected_by.has(address) { return :error }
       }
 
       if is_sender { :sent(carried.frame) } else { :received(carried.frame) }

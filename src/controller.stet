@@ -7,6 +7,10 @@
 //
 // A sender may die when only some have its confirmation, so whoever hears one repeats it. It may
 // also die before anyone has, so a command is discarded once no confirmation can be on its way.
+//
+// A sender can withdraw a command until it first puts the confirmation on the bus. Nobody can have
+// delivered it by then, and the others discard it just as if its sender had died. After that it's
+// too late, even if an error hits that frame, since the sender can't tell who accepted it.
 part proofs/controller
 
 import sorted { SortedMap }
@@ -36,7 +40,8 @@ pub type Observation =
   | silence(Micros)
   | received(Frame)  // It accepted the frame, and can't tell whether the others did.
   | sent(Frame)      // Its own frame went through, so every working controller accepted it.
-  | error            // It rejected a frame, or its own frame was hit by an error.
+  | spoiled(Frame)   // An error hit its own frame, and it can't tell who accepted it.
+  | error            // It rejected a frame.
 
 pub data Delivery { arrival: Arrival, at: Micros }
 
@@ -45,8 +50,9 @@ pub data Discard { id: CommandId, at: Micros }
 // `expires_at` is in quiet time.
 pub data Held { arrival: Arrival, expires_at: Micros, is_confirmed: Bool = false }
 
-// A confirmation that this controller has yet to get through.
-pub data Owed { ready_at: Micros, copies_heard: Size = 0 }
+// A confirmation that this controller has yet to get through. It's revocable if it's for the
+// controller's own command, and has never been on the bus.
+pub data Owed { ready_at: Micros, copies_heard: Size = 0, is_revocable: Bool }
 
 pub type Controller {
   pub readonly address: Address,
@@ -124,6 +130,19 @@ pub fn Controller.new_id(edit self, priority: Priority) -> CommandId {
   id = CommandId { priority, sender: @address, sequence: @next_sequence }
   @next_sequence += 1
   id
+}
+
+// Gives up on its own command, or returns false if it's too late for that. Any copy that it holds
+// stays until it's discarded.
+pub fn Controller.withdraw(edit self, id: CommandId) -> Bool {
+  claim result == (old self).view(id).is_revocable()
+  claim if result { withdraws(old self, self, id) } else { identical(self, old self) }
+
+  is_revocable = @outbox.has(id) or @owed.get(id)?.is_revocable == true
+  if not is_revocable { return false }
+  _ = @outbox.remove(id)
+  @drop_debt(id)
+  true
 }
 
 // Drops all that a restart loses. The sequence number has to survive, or the others would mistake
@@ -229,17 +248,18 @@ fn Controller.react(edit self, observation: Observation, now: Micros) {
 
   @quiet_time += observation.quiet_time()
   match observation {
-    :silence(_) | :error => {}
+    :spoiled(:confirmation(id)) => if edit @owed.get(id) is some(owed) { owed.is_revocable = false }
+    :silence(_) | :spoiled(_) | :error => {}
     :received(:join(_, _) | :answer(_, _)) | :sent(:join(_, _) | :answer(_, _)) => {}
     :received(:command(command)) => @hold(command, now)
     :received(:confirmation(id)) => {
-      if @confirm(id) and not @owed.has(id) { @owe(id, now) }
+      if @confirm(id) and not @owed.has(id) { @owe(id, now, is_revocable: false) }
       @count_copy(id)
     }
     :sent(:command(command)) => {
       @hold(command, now)
       _ = @outbox.remove(command.id)
-      @owe(command.id, now)
+      @owe(command.id, now, is_revocable: true)
     }
     :sent(:confirmation(id)) => {
       _ = @confirm(id)
@@ -252,7 +272,7 @@ pub fn Observation.quiet_time(self) -> Micros {
   match self {
     :silence(length) => length
     :received(frame) | :sent(frame) => if frame is :confirmation(_) { 0 } else { frame.duration() }
-    :error => 0
+    :spoiled(_) | :error => 0
   }
 }
 
@@ -272,10 +292,10 @@ fn Controller.confirm(edit self, id: CommandId) -> Bool {
   not replace(edit held.is_confirmed, true)
 }
 
-fn Controller.owe(edit self, id: CommandId, now: Micros) {
+fn Controller.owe(edit self, id: CommandId, now: Micros, is_revocable: Bool) {
   @drop_debt(id)
   ready_at = now + @reaction
-  @owed[id] = Owed { ready_at }
+  @owed[id] = Owed { ready_at, is_revocable }
   _ = @by_readiness.put((ready_at, id), ())
 }
 

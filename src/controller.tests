@@ -47,14 +47,14 @@ test "a sender retries its command, and then its confirmation, until each goes t
   var cab = controller()
   id = cab.issue(3, "lower")
   frame = Frame.command(Command { id, payload: "lower" })
-  cab.observe(:error, 600)
+  cab.observe(:spoiled(frame), 600)
   expect cab.offer(600) == frame
 
   cab.observe(:sent(frame), 1120)
   expect cab.offer(1219) is none
   expect cab.offer(1220) == :confirmation(id)
 
-  cab.observe(:error, 1620)
+  cab.observe(:spoiled(:confirmation(id)), 1620)
   expect cab.offer(1620) == :confirmation(id) and cab.delivered.is_empty()
 
   cab.observe(:sent(:confirmation(id)), 1940)
@@ -131,4 +131,52 @@ test "a restart keeps the deliveries and the sequence number, and nothing else" 
   section.observe(:received(:confirmation(stop.id)), 9320)
   expect section.payloads() == ["lower"] and section.discarded.is_empty()
   expect section.issue(3, "raise") != first
+}
+
+test "a command that's withdrawn from the queue isn't sent, or retried" {
+  var cab = controller()
+  id = cab.issue(2, "speed=8")
+  next = cab.issue(2, "speed=9")
+  if each(false, true) {
+    cab.observe(:spoiled(:command(Command { id, payload: "speed=8" })), 680)
+  }
+
+  expect cab.withdraw(id)
+  expect cab.offer(680) == :command(Command { id: next, payload: "speed=9" })
+}
+
+// Returns a sender whose command has just gone through, at 520.
+fn sender_of_lower() -> (Controller, CommandId) {
+  var cab = controller()
+  id = cab.issue(3, "lower")
+  cab.observe(:sent(:command(Command { id, payload: "lower" })), 520)
+  (cab, id)
+}
+
+test "a command that's withdrawn after it went through isn't confirmed, and is discarded on time" {
+  (sender, id) = sender_of_lower()
+  var cab = sender
+  cab.observe(:spoiled(:confirmation(stop.id)), 920)
+  expect cab.withdraw(id)
+  expect cab.offer(920) is none and cab.alarm(920) == 920 + 2220
+
+  cab.observe(:silence(2220), 3140)
+  expect cab.discarded == [Discard { id, at: 3140 }] and cab.delivered.is_empty()
+}
+
+test "a command can't be withdrawn once its confirmation has been on the bus, even with an error" {
+  (sender, id) = sender_of_lower()
+  var cab = sender
+  cab.observe(:spoiled(:confirmation(id)), 1020)
+  expect not cab.withdraw(id) and cab.offer(1020) == :confirmation(id)
+
+  cab.observe(:sent(:confirmation(id)), 1340)
+  expect not cab.withdraw(id) and cab.payloads() == ["lower"]
+}
+
+test "a repeat can't be withdrawn" {
+  var section = controller()
+  section.observe(:received(:command(lower)), 520)
+  section.observe(:received(:confirmation(lower.id)), 840)
+  expect not section.withdraw(lower.id) and section.offer(940) == :confirmation(lower.id)
 }

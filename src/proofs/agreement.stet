@@ -18,7 +18,7 @@ spec fn reserve(tuning: Tuning, errors: Int) -> Int {
 // The listener has seen the command confirmed, or else the speaker won't leave it behind.
 spec fn looks_after(speaker: View, listener: View, errors: Int, tuning: Tuning, now: Int) -> Bool {
   if errors > tuning.fault_limit or listener.is_confirmed() { return true }
-  :owed(ready_at, copies_heard) = speaker.debt else return not speaker.is_confirmed()
+  :owed(ready_at, copies_heard, _) = speaker.debt else return not speaker.is_confirmed()
   copies_heard <= errors
     and listener.hold is :waiting(_, patience)
     and patience >= reserve(tuning, errors) + time_to_turn(ready_at, now)
@@ -49,7 +49,7 @@ pub spec fn Station.answers_for(self, id: CommandId, history: History) -> Bool {
 
 // A sender goes on with its command until it has seen it confirmed.
 spec fn is_pursued(view: View) -> Bool {
-  view.queued is not none or view.debt is :owed(_, _) or view.is_confirmed()
+  view.queued is not none or view.debt is :owed(_, _, _) or view.is_confirmed()
 }
 
 spec fn is_safe(

@@ -17,7 +17,7 @@ spec fn Station.has_nothing_ready(self, now: Int) -> Bool {
     and if @is_working() {
       (@controller.is_busy() or @catch_up.owes_nothing()) and every id: CommandId {
         @controller.queued(id) is none
-          and if @controller.view(id).debt is :owed(ready_at, _) { ready_at > now }
+          and if @controller.view(id).debt is :owed(ready_at, _, _) { ready_at > now }
       }
     }
 }
@@ -125,7 +125,7 @@ spec fn Station.knows_truly(self, id: CommandId, history: History) -> Bool {
   (if is_own and history.issued.has(id) { id.sequence < @controller.next_sequence })
     and (if view.queued is some(payload) { is_own and history.issued.get(id) == payload })
     and (view.hold is :absent or history.issued.has(id))
-    and (if view.debt is :owed(_, _) { through is not none })
+    and (if view.debt is :owed(_, _, _) { through is not none })
     and (if view.is_confirmed() {
       through is not none and saw_confirmed(history.log, @controller.address, @lives, id)
     })
@@ -182,7 +182,7 @@ spec fn Event.is_possible(self, stations: [Station], start: Int, end: Int) -> Bo
 spec fn no_debt_before(stations: [Station], time: Int) -> Bool {
   every station in stations {
     every id: CommandId {
-      if station.is_working() and station.controller.view(id).debt is :owed(ready_at, _) {
+      if station.is_working() and station.controller.view(id).debt is :owed(ready_at, _, _) {
         ready_at >= time
       }
     }

@@ -4,7 +4,7 @@ part of controller
 // `patience` is how much more quiet time the command will be held for.
 pub spec type Hold = absent | waiting(arrival: Arrival, patience: Int) | confirmed(Arrival)
 
-pub spec type Debt = nothing | owed(ready_at: Int, copies_heard: Int)
+pub spec type Debt = nothing | owed(ready_at: Int, copies_heard: Int, is_revocable: Bool)
 
 // All that a controller knows about one command.
 pub spec data View { queued: Payload?, hold: Hold, debt: Debt, is_delivered: Bool }
@@ -18,13 +18,15 @@ pub spec fn Controller.view(self, id: CommandId) -> View {
 
   debt: Debt = match @owed.get(id) {
     none => :nothing
-    some(owed) => :owed(owed.ready_at, owed.copies_heard)
+    some(owed) => :owed(owed.ready_at, owed.copies_heard, owed.is_revocable)
   }
 
   View { queued: @queued(id), hold, debt, is_delivered: @has_delivered(id) }
 }
 
 pub spec fn View.is_confirmed(self) -> Bool { @is_delivered or @hold is :confirmed(_) }
+
+pub spec fn View.is_revocable(self) -> Bool { @queued is not none or @debt is :owed(_, _, true) }
 
 pub spec fn Controller.queued(self, id: CommandId) -> Payload? { @outbox.get(id) }
 
@@ -83,6 +85,20 @@ pub spec fn takes_replay(
     }
 }
 
+// Everything that `withdraw` does, when it isn't too late.
+pub spec fn withdraws(before: Controller, after: Controller, id: CommandId) -> Bool {
+  keeps_settings(before, after)
+    and after.delivered == before.delivered
+    and after.discarded == before.discarded
+    and identical(after.held, before.held)
+    and after.quiet_time == before.quiet_time
+    and every other: CommandId {
+      view = before.view(other)
+      after.view(other)
+        == if other == id { View { ..view, queued: none, debt: :nothing } } else { view }
+    }
+}
+
 // What a controller knows about a command after an observation, and before it releases anything.
 pub spec fn View.reacted(
   self,
@@ -101,17 +117,21 @@ pub spec fn View.reacted(
       ..self,
       queued: none,
       hold: :waiting(Arrival { command, at: now }, tuning.hold_time()),
-      debt: :owed(now + reaction, 0),
+      debt: :owed(now + reaction, 0, true),
     }
     :received(:confirmation(confirmed)) if confirmed == id => {
       is_new = @hold is :waiting(_, _) and @debt is :nothing
-      debt: Debt = if is_new { :owed(now + reaction, 0) } else { @debt }
+      debt: Debt = if is_new { :owed(now + reaction, 0, false) } else { @debt }
       View { ..self, hold: @hold.with_confirmation(), debt: debt.with_copy(tuning) }
     }
     :sent(:confirmation(confirmed)) if confirmed == id => View {
       ..self,
       hold: @hold.with_confirmation(),
       debt: :nothing,
+    }
+    :spoiled(:confirmation(confirmed)) if confirmed == id => View {
+      ..self,
+      debt: @debt.once_tried(),
     }
     else => View { ..self, hold: @hold.aged(observation.quiet_time()) }
   }
@@ -126,11 +146,15 @@ spec fn Hold.aged(self, quiet_time: Int) -> Hold {
 }
 
 spec fn Debt.with_copy(self, tuning: Tuning) -> Debt {
-  if self is :owed(ready_at, copies) and copies < tuning.fault_limit {
-    :owed(ready_at, copies + 1)
+  if self is :owed(ready_at, copies, is_revocable) and copies < tuning.fault_limit {
+    :owed(ready_at, copies + 1, is_revocable)
   } else {
     :nothing
   }
+}
+
+spec fn Debt.once_tried(self) -> Debt {
+  if self is :owed(ready_at, copies, _) { :owed(ready_at, copies, false) } else { self }
 }
 
 // A command stays where it is, or is delivered if it's confirmed, or is discarded if it's expired.
@@ -262,5 +286,5 @@ pub spec fn records_discards(
 // If the bus stays idle, this command's hold ends at that time, or its confirmation gets ready.
 pub spec fn Controller.is_due_at(self, id: CommandId, time: Int, now: Int) -> Bool {
   (@timer(id) is :running(_, left) and time == now + left)
-    or (@view(id).debt is :owed(ready_at, _) and time == ready_at)
+    or (@view(id).debt is :owed(ready_at, _, _) and time == ready_at)
 }

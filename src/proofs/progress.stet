@@ -16,7 +16,7 @@ spec fn Station.work(self, id: CommandId, history: History, now: Int) -> Int {
   }
 
   confirming = match view.debt {
-    :owed(ready_at, _) => if now < ready_at { 2 } else { 1 }
+    :owed(ready_at, _, _) => if now < ready_at { 2 } else { 1 }
     :nothing => 0
   }
 
