@@ -3,6 +3,7 @@
 part proofs/bus, proofs/agreement, proofs/discards, proofs/urgency, proofs/delay, proofs/progress
 part proofs/rejoining
 
+import sorted { SortedMap }
 import ./catch_up { CatchUp }
 import ./controller { Controller, Discard, FaultLimit, Observation, Reaction, Tuning, View }
 import ./fingerprints { Registry }
@@ -97,6 +98,8 @@ pub type Bus {
   pub readonly most_errors: Size = 0,
   error_counts: Map<CommandId, Size> = Map(),
   registry: Registry = Registry(),
+  pub readonly deadlines: SortedMap<(Micros, CommandId), ()> = SortedMap.new(),  // Those to come.
+  pub readonly expired: Map<CommandId, Micros> = Map(),
   pub readonly history: ProofOnly<History> = proof_only(History.empty()),
 }
   // The theorems in guarantees.stet rest on these, whose terms are defined in proofs/.
@@ -190,6 +193,7 @@ pub fn Bus.issue(
   priority: Priority,
   payload: Payload,
   due: Micros,
+  deadline: Micros? = none,
 ) -> CommandId {
   require sender < @stations.size and due <= @now
   claim result.sender == sender and result.priority == priority
@@ -210,8 +214,21 @@ pub fn Bus.issue(
     station.controller.new_id(priority)
   }
 
+  if deadline is some(time) { _ = @deadlines.put((time, id), ()) }
   @history = proof_only(@history.with_command(id, payload, due, @now))
   id
+}
+
+pub fn Bus.next_deadline(self) -> Micros? { @deadlines.first()?.key.0 }
+
+// Takes the next deadline, which is now or was during the last frame. Its command expires if the
+// sender can still withdraw it.
+pub fn Bus.pass_deadline(edit self) {
+  proved require @next_deadline() is some(deadline) and deadline <= @now
+
+  (_, id) = (@deadlines.pop_first() else panic("a deadline is due")).key
+  edit sender = @stations[id.sender]
+  if sender.is_working() and sender.controller.withdraw(id) { @expired[id] = @now }
 }
 
 // Those that are already dead keep their time of death.

@@ -278,3 +278,55 @@ test "the scenarios with restarts reach the hard cases" {
   expect lives.count(life => life.standing is :catching_up and life.died_at is not none) > 20
   expect within.count(run => run.log.any(it => it.frame is :answer(_, :replay(_)))) > 50
 }
+
+// Gives most of the commands deadlines, often within a microsecond of a frame's start or end. Some
+// senders die around a deadline too.
+pub fn expiring(seed: Int) -> Scenario {
+  var rng = random.new(seed + 2)
+  var scenario = if rng.chance(0.5) { generated(seed) } else { restarting(seed) }
+  for index in 0..scenario.traffic.size {
+    if rng.chance(0.3) { continue }
+    Send { at, sender, .. } = scenario.traffic[index]
+    edges = simulate(scenario).log.flat_map(it => [it.start, it.end]).filter(edge => edge > at + 1)
+    deadline = if rng.chance(0.7) and rng.choice(edges.first_items(12)) is some(edge) {
+      edge - 1 + rng.below(3)
+    } else {
+      at + 1 + rng.below(8000)
+    }
+
+    scenario.traffic[index].expires_after = deadline - at
+    if rng.chance(0.05) {
+      scenario.faults.push(:death_at(sender, deadline - 1 + rng.below(3)))
+    }
+  }
+
+  scenario
+}
+
+fn copies(run: Run, id: CommandId) -> List<Transmission> {
+  run.log.filter(sent => sent.frame is :command(command) and command.id == id)
+}
+
+test "the scenarios with deadlines reach the hard cases" {
+  var unsent = 0, spoiled = 0, unconfirmed = 0, confirmed_late = 0, replayed_late = 0
+  for seed in 0..500 {
+    run = simulate(expiring(seed))
+    for entry in run.issued {
+      id = entry.command.id
+      deadline = entry.deadline else continue
+      if run.bus.expired.has(id) {
+        match copies(run, id).last() {
+          none => unsent += 1
+          some(last) => if last.error is none { unconfirmed += 1 } else { spoiled += 1 }
+        }
+      } else if confirmations(run, id) is [first, ..] {
+        if first.error is not none and deadline <= first.end { confirmed_late += 1 }
+        if run.bus.stations.any(it => (it.controller.replayed.get(id) else 0) > deadline) {
+          replayed_late += 1
+        }
+      }
+    }
+  }
+
+  expect [unsent, spoiled, unconfirmed, confirmed_late, replayed_late].all(count => count > 20)
+}

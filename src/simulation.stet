@@ -8,7 +8,16 @@ import ./lives { Life, Lives }
 
 pub data Member { name: Text, reaction: Reaction = 0 }
 
-pub data Send { at: Micros, sender: Address, priority: Priority, payload: Payload }
+// How long after falling due a command expires, in microseconds.
+pub type Lifetime = Int where it >= 1
+
+pub data Send {
+  at: Micros,
+  sender: Address,
+  priority: Priority,
+  payload: Payload,
+  expires_after: Lifetime? = none,
+}
 
 // Frames are numbered in the order that the bus carries them, including those that an error hits.
 pub type FrameNumber = Int where it >= 1
@@ -30,7 +39,7 @@ pub data Scenario {
   faults: List<Fault> = [],
 }
 
-pub data Issued { command: Command, at: Micros }
+pub data Issued { command: Command, at: Micros, deadline: Micros? = none }
 
 pub data Run { bus: Bus, issued: List<Issued> = [], log: List<Transmission> = [] }
 
@@ -286,6 +295,8 @@ fn Player.step(edit self) -> Bool {
     @restart_next()
   } else if @traffic.get(@run.issued.size) is some(send) and send.at <= @run.bus.now {
     @issue_next()
+  } else if @run.bus.next_deadline() is some(deadline) and deadline <= @run.bus.now {
+    @run.bus.pass_deadline()
   } else if not @carry_frame() {
     return @wait()
   }
@@ -293,10 +304,11 @@ fn Player.step(edit self) -> Bool {
   true
 }
 
-// Returns when the next command, timed death or restart is due.
+// Returns when the next command, deadline, timed death or restart is due.
 fn Player.next_event(self) -> Micros? {
   next_fault = frames.earlier(@schedule.deaths_at.last()?.0, @schedule.restarts.last()?.0)
-  frames.earlier(@traffic.get(@run.issued.size)?.at, next_fault)
+  next_traffic = frames.earlier(@traffic.get(@run.issued.size)?.at, @run.bus.next_deadline())
+  frames.earlier(next_traffic, next_fault)
 }
 
 fn Player.kill_next(edit self) {
@@ -318,8 +330,9 @@ fn Player.issue_next(edit self) {
   proved require @traffic.get(@run.issued.size) is some(send) and send.at <= @run.bus.now
 
   send = @traffic[@run.issued.size]
-  id = @run.bus.issue(send.sender, send.priority, send.payload, send.at)
-  @run.issued.push(Issued { command: Command { id, payload: send.payload }, at: send.at })
+  deadline: Micros? = if send.expires_after is some(lifetime) { send.at + lifetime } else { none }
+  id = @run.bus.issue(send.sender, send.priority, send.payload, send.at, deadline)
+  @run.issued.push(Issued { command: Command { id, payload: send.payload }, at: send.at, deadline })
 }
 
 // Lets time pass until there's something to do, or returns false if there never will be.

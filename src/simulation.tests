@@ -87,3 +87,51 @@ test "a restarted controller is replayed what it missed, and nothing that it rem
   expect result.payloads(1) == ["a", "b", "c"] and result.working() == [0, 1, 2]
   expect result.log.count(carried => carried.frame is :answer(_, :replay(_))) == 2
 }
+
+fn perishable(at: Micros, payload: Payload, lifetime: Lifetime) -> Send {
+  Send { ..from_cab(at, payload), expires_after: lifetime }
+}
+
+fn Run.expiries(self) -> List<Micros> { @bus.expired.values() }
+
+// The command's frame ends at 360, and its confirmation would start then.
+test "an expiry waits for the frame on the bus, and comes before one that would start then" {
+  expired = run([perishable(0, "a", each(1, 359, 360))])
+  expect expired.expiries() == [360] and expired.log.size == 1
+  expect expired.payloads(each(0..3)) == []
+}
+
+test "a command doesn't expire once its confirmation has begun" {
+  confirmed = run([perishable(0, "a", each(361, 680, 5000))])
+  expect confirmed.expiries() == [] and confirmed.log == run([from_cab(0, "a")]).log
+  expect confirmed.payloads(each(0..3)) == ["a"]
+}
+
+test "a command doesn't expire after an error in its confirmation, whoever rejected it" {
+  rejected_by = each<List<Address>>([], [1], [1, 2])
+  result = run([perishable(0, "a", 400)], [:error(2, LateError { rejected_by })])
+  expect result.expiries() == [] and result.payloads(each(0..3)) == ["a"]
+}
+
+test "a death comes before an expiry that waited for the same frame" {
+  death: Fault = each(:death_at(0, 50), :death_at(0, 360), :death_after(0, 1))
+  expect run([perishable(0, "a", 100)], [death]).expiries() == []
+  expect run([perishable(0, "a", 100)], [death, :restart(0, 360)]).expiries() == []
+  expect run([perishable(0, "a", 100)], [:death_at(0, 361)]).expiries() == [360]
+}
+
+test "what a restart loses, or what falls due before a rejoin, doesn't expire" {
+  traffic = [from_cab(0, "a"), perishable(0, "b", 9000), perishable(500, "c", 9000)]
+  result = run(traffic, [:death_after(0, 1), :restart(0, 1)])
+  expect result.working() == [0, 1, 2] and result.expiries() == []
+}
+
+// The hold time is 3 * 640, and starts when the first frame ends.
+test "an expired command holds up the next one for as long as a dead sender's does" {
+  next = Send { at: 0, sender: 1, priority: 3, payload: "b" }
+  expired = run([perishable(0, "a", 100), next])
+  orphaned = run([from_cab(0, "a"), next], [:death_after(0, 1)])
+  times = expired.bus.stations[each(0..3)].controller.delivered.map(delivery => delivery.at)
+  expect times == [360 + 3 * 640 + 2 * 320]
+  expect times == orphaned.bus.stations[2].controller.delivered.map(delivery => delivery.at)
+}

@@ -1,11 +1,11 @@
 // Plays generated scenarios a second time, by README.md's account of the protocol and with none of
 // the program's logic. The model has no alarms: an idle bus goes on a microsecond at a time. It has
-// to give the same frames, deliveries, discards and lives, at the same times.
+// to give the same frames, deliveries, discards, expiries and lives, at the same times.
 import ./bus { LateError, Transmission }
 import ./controller { Delivery, Discard }
 import ./frames { Address, Arrival, Command, CommandId, Frame, Micros, Summary }
 import ./lives { Life }
-import ./model { generated, restarting }
+import ./model { expiring, generated, restarting }
 import ./simulation { Scenario, simulate }
 
 data Kept { arrival: Arrival, time_left: Int, is_confirmed: Bool = false }
@@ -18,6 +18,7 @@ data Node {
   past_lives: List<Life> = [],
   issued: Size = 0,
   unsent: List<Command> = [],
+  deadlines: List<(CommandId, Int)> = [],
   queue: List<Kept> = [],
   promises: List<Promise> = [],
   delivered: List<Delivery> = [],
@@ -26,7 +27,13 @@ data Node {
   joins_heard: Map<Address, List<Command>> = Map(),
 }
 
-data World { scenario: Scenario, nodes: List<Node>, now: Micros = 0, log: List<Transmission> = [] }
+data World {
+  scenario: Scenario,
+  nodes: List<Node>,
+  now: Micros = 0,
+  log: List<Transmission> = [],
+  expired: Map<CommandId, Micros> = Map(),
+}
 
 fn rank(frame: Frame) -> (Int, Int, Int, Int) {
   match frame {
@@ -148,6 +155,7 @@ fn World.play_events(edit self, time: Int) -> List<Address> {
     id = CommandId { priority: send.priority, sender: send.sender, sequence: node.issued }
     if node.life.standing is :working(since) and since <= time {
       node.unsent.push(Command { id, payload: send.payload })
+      if send.expires_after is some(lifetime) { node.deadlines.push((id, time + lifetime)) }
     }
 
     node.issued += 1
@@ -164,6 +172,21 @@ fn World.play_events(edit self, time: Int) -> List<Address> {
   } else {
     none
   })
+}
+
+// The model looks in the log for a confirmation, where a controller has to remember it.
+fn World.expire(edit self) {
+  for edit node in @nodes {
+    for (id, deadline) in node.deadlines {
+      if deadline > @now or not node.is_working() { continue }
+      if @log.any(carried => carried.frame == :confirmation(id)) { continue }
+      node.unsent.retain(command => command.id != id)
+      node.promises.retain(promise => promise.id != id)
+      @expired[id] = @now
+    }
+
+    node.deadlines.retain(((_, deadline)) => deadline > @now)
+  }
 }
 
 fn World.carry(edit self, frame: Frame) {
@@ -246,7 +269,8 @@ fn play(scenario: Scenario) -> World {
     if fault is :death_at(_, at) | :restart(_, at) { at } else { none }
   })
 
-  var times = Set.of(scenario.traffic.map(send => send.at) + timed).keys().sorted().reversed()
+  traffic = scenario.traffic.flat_map(send => [send.at, send.at + (send.expires_after else 0)])
+  var times = Set.of(traffic + timed).keys().sorted().reversed()
   var world = World { scenario, nodes: scenario.members.map(it => Node { reaction: it.reaction }) }
   loop {
     var restarts = List<Address>()
@@ -256,6 +280,7 @@ fn play(scenario: Scenario) -> World {
     }
 
     for address in restarts { world.nodes[address].restart(world.now) }
+    world.expire()
     if times.is_empty() and world.nodes.all(node => node.is_done(world.now)) { return world }
     if world.nodes.any(node => node.wants_bus(world.now)) {
       // Of equals, the first in this list wins.
@@ -278,6 +303,7 @@ fn compare(scenario: Scenario) {
 
   expect log == world.log
   expect run.bus.now == world.now
+  expect run.bus.expired == world.expired
   for address, station in run.bus.stations {
     expect station.lives.all() == world.nodes[address].past_lives + [world.nodes[address].life]
     expect station.controller.delivered == world.nodes[address].delivered
@@ -300,13 +326,27 @@ test "restarts go as the model says, in the first 500 scenarios" {
   for seed in 0..500 { compare(restarting(seed)) }
 }
 
-// On a coarse grid, sends and deaths often fall just as a frame, a reaction or a hold ends.
+test "expiries go as the model says" (seed: u32) { compare(expiring(Int(seed))) }
+
+test "expiries go as the model says, in the first 500 scenarios" {
+  set_time_limit(120s)
+  for seed in 0..500 { compare(expiring(seed)) }
+}
+
+// On a coarse grid, sends, deadlines and deaths often fall just as a frame, a reaction or a hold
+// ends.
 test "ties go as the model says" (seed: u32) {
-  var scenario = if each(false, true) { restarting(Int(seed)) } else { generated(Int(seed)) }
+  var scenario = match each(0..3) {
+    0 => generated(Int(seed))
+    1 => restarting(Int(seed))
+    else => expiring(Int(seed))
+  }
+
   for edit member in scenario.members { member.reaction -= member.reaction % 320 }
   for edit send in scenario.traffic {
     send.at -= send.at % 320
     send.payload = "12345678"
+    if send.expires_after is some(lifetime) { send.expires_after = lifetime.round_up(320) }
   }
 
   for edit fault in scenario.faults {
