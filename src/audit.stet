@@ -1,6 +1,6 @@
 // Checks a finished run against the rules, going only by what was issued, what the bus carried and
-// what was delivered or discarded.
-import ./bus { Station, Transmission, saw_confirmed }
+// what was delivered, discarded or expired.
+import ./bus { Expiries, Station, Transmission, saw_confirmed }
 import ./controller { Delivery }
 import ./frames { Command, CommandId }
 import ./simulation { Issued, Run }
@@ -16,7 +16,13 @@ pub table Rule | promise: Str {
 
 // What each rule says. These know nothing of a `Bus`, whose claims would make some of them true of
 // any run, and so of any verdict.
-spec fn Rule.is_kept(self, stations: [Station], issued: [Issued], log: [Transmission]) -> Bool {
+spec fn Rule.is_kept(
+  self,
+  stations: [Station],
+  issued: [Issued],
+  expired: Expiries,
+  log: [Transmission],
+) -> Bool {
   match self {
     :agreement => not has_split(stations, log) and every a in stations {
       every b in stations {
@@ -39,6 +45,7 @@ spec fn Rule.is_kept(self, stations: [Station], issued: [Issued], log: [Transmis
     :nothing_lost => every station in stations {
       every entry in issued {
         if station.is_working()
+            and not expired.has(entry.command.id)
             and stations.get(entry.command.id.sender) is some(sender)
             and sender.lives.has_worked_since(entry.at) {
           station.controller.has_delivered(entry.command.id)
@@ -68,8 +75,16 @@ spec fn has_no_repeat(deliveries: [Delivery]) -> Bool {
 pub data Verdict { broken: List<Rule>, split: Split? }
 
 // A verdict names the rules that were broken, and no others. It gives the first split, if any.
-spec fn Verdict.is_right(self, stations: [Station], issued: [Issued], log: [Transmission]) -> Bool {
-  (every rule: Rule { @broken.has(rule) == not rule.is_kept(stations, issued, log) })
+spec fn Verdict.is_right(
+  self,
+  stations: [Station],
+  issued: [Issued],
+  expired: Expiries,
+  log: [Transmission],
+) -> Bool {
+  (every rule: Rule {
+    @broken.has(rule) == not rule.is_kept(stations, issued, expired, log)
+  })
     and if @split is some(split) {
       split.is_first(stations, log)
     } else {
@@ -78,27 +93,31 @@ spec fn Verdict.is_right(self, stations: [Station], issued: [Issued], log: [Tran
 }
 
 pub fn verdict(run: Run) -> Verdict {
-  claim result.is_right(run.bus.stations, run.issued, run.log)
+  claim result.is_right(run.bus.stations, run.issued, run.bus.expired, run.log)
 
-  judge(run.bus.stations, run.issued, run.log)
+  judge(run.bus.stations, run.issued, run.bus.expired, run.log)
 }
 
-fn judge(stations: [Station], issued: [Issued], log: [Transmission]) -> Verdict {
-  claim result.is_right(stations, issued, log)
+fn judge(stations: [Station], issued: [Issued], expired: Expiries, log: [Transmission]) -> Verdict {
+  claim result.is_right(stations, issued, expired, log)
 
   split = first_split(stations, log)
-  Verdict { broken: Rule.all.filter(rule => not holds(rule, stations, issued, log, split)), split }
+  Verdict {
+    broken: Rule.all.filter(rule => not holds(rule, stations, issued, expired, log, split)),
+    split,
+  }
 }
 
 fn holds(
   rule: Rule,
   stations: [Station],
   issued: [Issued],
+  expired: Expiries,
   log: [Transmission],
   split: Split?,
 ) -> Bool {
   proved require (split is not none) == has_split(stations, log)
-  claim result == rule.is_kept(stations, issued, log)
+  claim result == rule.is_kept(stations, issued, expired, log)
 
   match rule {
     :agreement => {
@@ -112,9 +131,11 @@ fn holds(
       stations.all(station => not station.is_working() or confirmed.has_all(ids_of(station)))
     }
     :nothing_lost => {
-      due = issued.filter(
-        entry => stations[entry.command.id.sender].lives.has_worked_since(entry.at)
-      )
+      due = issued.filter(entry => {
+        id = entry.command.id
+        stations[id.sender].lives.has_worked_since(entry.at) and not expired.has(id)
+      })
+
       expected = Set.of(due.map(entry => entry.command.id))
       stations.all(station => not station.is_working() or ids_of(station).has_all(expected))
     }

@@ -69,6 +69,18 @@ test "a lost command is noticed" {
   expect verdict(result).broken == [:nothing_lost]
 }
 
+test "a command that expired isn't lost, but having a deadline doesn't excuse another" {
+  members = ["cab", "left"].map(name => Member { name })
+  traffic: List<Send> = [Send { at: 0, sender: 0, priority: 3, payload: "lower", expires_after: 1 }]
+  var result = simulate(Scenario { members, fault_limit: 1, traffic })
+  expect result.commands_of(1) == [] and verdict(result).broken == []
+
+  var extra = result.issued[0]
+  extra.command.id.sequence = 1
+  result.issued.push(extra)
+  expect verdict(result).broken == [:nothing_lost]
+}
+
 test "a changed command is noticed" {
   var result = run(1, [])
   result.issued[0].command.payload = "raise"
@@ -108,7 +120,7 @@ fn verdict_on(lists: [List<Command>], dead: [Address] = []) -> List<Rule> {
     stations.push(Station { controller: section, lives })
   }
 
-  judge(stations, [lower, raise].map(command => Issued { command, at: 0 }), log).broken
+  judge(stations, [lower, raise].map(command => Issued { command, at: 0 }), Map(), log).broken
 }
 
 test "another order, or another command, is noticed in any one working controller" {

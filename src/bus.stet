@@ -89,6 +89,9 @@ spec fn Transmission.spoils_confirmation(self, id: CommandId) -> Bool {
   @frame == :confirmation(id) and @error is not none
 }
 
+// When each command expired, for those that did.
+pub type Expiries = Map<CommandId, Micros>
+
 pub type Bus {
   pub readonly tuning: Tuning,
   pub readonly stations: List<Station>,
@@ -99,7 +102,7 @@ pub type Bus {
   error_counts: Map<CommandId, Size> = Map(),
   registry: Registry = Registry(),
   pub readonly deadlines: SortedMap<(Micros, CommandId), ()> = SortedMap.new(),  // Those to come.
-  pub readonly expired: Map<CommandId, Micros> = Map(),
+  pub readonly expired: Expiries = Map(),
   pub readonly history: ProofOnly<History> = proof_only(History.empty()),
 }
   // The theorems in guarantees.stet rest on these, whose terms are defined in proofs/.

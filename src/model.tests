@@ -307,6 +307,19 @@ fn copies(run: Run, id: CommandId) -> List<Transmission> {
   run.log.filter(sent => sent.frame is :command(command) and command.id == id)
 }
 
+test "expiries break no rule within the limit, and nobody ever delivers what expired" (seed: u32) {
+  for round in 0..10 {
+    run = simulate(expiring(Int(seed) * 10 + round))
+    expect audit.verdict(run).broken.all(rule => {
+      not run.bus.is_within_limit() and rule is :agreement | :nothing_lost
+    })
+
+    for address in 0..run.bus.stations.size {
+      expect not run.commands_of(address).any(command => run.bus.expired.has(command.id))
+    }
+  }
+}
+
 test "the scenarios with deadlines reach the hard cases" {
   var unsent = 0, spoiled = 0, unconfirmed = 0, confirmed_late = 0, replayed_late = 0
   for seed in 0..500 {
