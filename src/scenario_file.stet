@@ -3,7 +3,7 @@ import time
 import ./bus { LateError, max_controllers }
 import ./controller { FaultLimit, Reaction }
 import ./frames { Address, Micros, Payload, Priority }
-import ./simulation { Fault, FrameNumber, Member, Scenario, Send }
+import ./simulation { Fault, FrameNumber, Lifetime, Member, Scenario, Send }
 
 pub data Mistake { line_number: Int, message: Text }
 
@@ -48,10 +48,7 @@ fn Draft.add_line(edit self, line: Str) {
         Reaction.of(parse_time(delay)) else fail expected("a reaction of at most 1s", delay)
       @add_member(name, reaction)
     }
-    ["send", name, payload, "priority", priority, "at", at] =>
-      @traffic.push(@parse_send(name, payload, priority, at))
-    ["send", name, payload, "priority", priority, "at", at, "every", period, "times", count] =>
-      @add_series(@parse_send(name, payload, priority, at), parse_time(period), count)
+    ["send", ..] => @add_send(words)
     ["error", "frame", number, ..] => {
       rejected_by = words[3..].map(name => @address_of(name))
       @faults.push(:error(parse_frame_number(number), LateError { rejected_by }))
@@ -100,12 +97,39 @@ fn Draft.address_of(self, name: Str) -> Address {
   Address(index else fail expected("a controller that's declared above", name))
 }
 
-fn Draft.parse_send(self, name: Str, payload: Str, priority: Str, at: Str) -> Send {
+fn Draft.add_send(edit self, words: [Str]) {
+  var rest = words, lifetime: Lifetime? = none
+  if words.last_items(3) is ["expires", "after", word] {
+    rest = words[..words.size - 3]
+    lifetime = parse_lifetime(word)
+  }
+
+  match rest {
+    [_, name, payload, "priority", priority, "at", at] =>
+      @traffic.push(@parse_send(name, payload, priority, at, lifetime))
+    [_, name, payload, "priority", priority, "at", at, "every", period, "times", count] =>
+      @add_series(@parse_send(name, payload, priority, at, lifetime), parse_time(period), count)
+    else => {
+      ending = if words.has("expires") { " [expires after TIME]" } else { "" }
+      fail Problem { message: "expected {form_of("send")}{ending}" }
+    }
+  }
+}
+
+fn Draft.parse_send(
+  self,
+  name: Str,
+  payload: Str,
+  priority: Str,
+  at: Str,
+  expires_after: Lifetime?,
+) -> Send {
   Send {
     sender: @address_of(name),
     payload: Payload.of(payload) else fail expected("a command of at most 8 bytes", payload),
     priority: Priority(parse_number(priority, "a priority", 0, 7)),
     at: parse_time(at),
+    expires_after,
   }
 }
 
@@ -130,8 +154,18 @@ fn parse_frame_number(word: Str) -> FrameNumber {
   fail expected("a frame's number, counting from 1", word)
 }
 
+fn parse_micros(word: Str) -> Int {
+  (time.parse_duration(word) else fail expected("a time such as 1.5ms", word)).micros()
+}
+
+fn parse_lifetime(word: Str) -> Lifetime {
+  micros = parse_micros(word)
+  if not 1 <= micros <= latest_time { fail expected("a time from 1us to 100 years", word) }
+  micros
+}
+
 fn parse_time(word: Str) -> Micros {
-  micros = (time.parse_duration(word) else fail expected("a time such as 1.5ms", word)).micros()
+  micros = parse_micros(word)
   if not 0 <= micros <= latest_time { fail expected("a time from 0s to 100 years", word) }
   micros
 }

@@ -8,6 +8,8 @@ const every_kind_of_line = """
 
   send cab lower priority 3 at 1.5ms
   send left ok priority 7 at 0s every 1s times 2
+  send cab rate=32 priority 5 at 1s expires after 1us
+  send cab speed=9 priority 2 at 0s every 20ms times 2 expires after 30ms
   error frame 2 left
   error frame 3
   die cab after frame 2
@@ -23,6 +25,9 @@ test "every kind of line is read" {
       Send { at: 1500, sender: 0, priority: 3, payload: "lower" },
       Send { at: 0, sender: 1, priority: 7, payload: "ok" },
       Send { at: 1_000_000, sender: 1, priority: 7, payload: "ok" },
+      Send { at: 1_000_000, sender: 0, priority: 5, payload: "rate=32", expires_after: 1 },
+      Send { at: 0, sender: 0, priority: 2, payload: "speed=9", expires_after: 30_000 },
+      Send { at: 20_000, sender: 0, priority: 2, payload: "speed=9", expires_after: 30_000 },
     ],
     faults: [
       :error(2, LateError { rejected_by: [1] }),
@@ -77,6 +82,30 @@ test "each number's range is checked" {
     == `3: expected a count from 1 to 1000000, not "0"`
   expect refusal("send cab go priority 0 at 0s every 100y times 1000000")
     == "3: the series goes on for over 100 years"
+}
+
+test "a command expires after a time from 1us to 100 years" {
+  start = "send cab go priority 0 at 100y {each("", "every 0s times 2 ")}expires after"
+  expect refusal("{start} {each("1us", "100y")}") == "accepted"
+  expect refusal("{start} soon") == `3: expected a time such as 1.5ms, not "soon"`
+
+  word = each("0ms", "0.9us", "-1s", "3153600000000001us", "101y")
+  expect refusal("{start} {word}") == "3: expected a time from 1us to 100 years, not \"{word}\""
+}
+
+test "only a send line can expire, and only by its last three words" {
+  form = "3: expected send NAME COMMAND priority 0-7 at TIME [every TIME times COUNT]"
+  ending = each(
+    "expires",
+    "expires after",
+    "expires 1s",
+    "expires after 1s every 1s times 2",
+    "expires after 1s expires after 1s",
+  )
+  expect refusal("send cab go priority 0 at 0s {ending}") == "{form} [expires after TIME]"
+  expect refusal("send cab go") == form
+  expect refusal("restart cab at 0s expires after 1s") == "3: expected restart NAME at TIME"
+  expect refusal("controller expires\nsend expires after priority 0 at 0s") == "accepted"
 }
 
 test "a bus takes 256 controllers and no more" {
