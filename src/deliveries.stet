@@ -44,7 +44,9 @@ pub fn paragraphs(run: Run, members: [Member], is_summary: Bool) -> List<Text> {
 
   missing = missing_rows(run, groups, members)
   if missing.size > 1 {
-    title = "No working controller delivered {count_commands(missing.size - 1)}"
+    var title = "No working controller delivered {count_commands(missing.size - 1)}"
+    expired = run.bus.expired.size
+    if expired > 0 { title.add(", of which {expired.with_commas()} expired") }
     result.push(titled_table(title, if is_summary { [] } else { missing }, "llrl"))
   }
 
@@ -127,7 +129,9 @@ fn missing_rows(run: Run, groups: [Group], members: [Member]) -> List<List<Text>
   for issued in run.issued {
     id = issued.command.id
     if delivered.has(id) { continue }
-    fate = if discarded_by.get(id) is some(addresses) {
+    fate = if run.bus.expired.has(id) {
+      "expired"
+    } else if discarded_by.get(id) is some(addresses) {
       "discarded by {names(addresses, members)}"
     } else if transmitted.has(id) {
       "reached none of them"

@@ -1,5 +1,5 @@
 // Reads the reports of generated runs back, and compares them with what the controllers did.
-import ./model { generated, restarting }
+import ./model { expiring, generated, restarting }
 import ./scenario_file
 import ./simulation { simulate }
 
@@ -41,6 +41,19 @@ test "a report gives each working controller's own deliveries, and accounts for 
     expect missing.sorted()
       == payloads.filter(payload => not delivered.any((_, list) => list.has(payload))).sorted()
   }
+}
+
+test "a report's title counts the rows that say expired, and those are the commands that did" (
+  seed: u32,
+) {
+  scenario = expiring(Int(seed))
+  run = simulate(scenario)
+  expired = run.issued.filter(entry => run.bus.expired.has(entry.command.id))
+  last = paragraphs(run, scenario.members, false).last() else panic("a report has a paragraph")
+  expect rows_of(last).filter(row => row[3] == "expired").map(row => row[0])
+    == expired.map(entry => entry.command.payload)
+  expect last.cut_text(", of which ").1?.cut_text(" expired:").0.to_int()
+    == if expired.is_empty() { none } else { expired.size }
 }
 
 // Only left sees "lower" confirmed, and only right sees "raise" confirmed.
