@@ -1,6 +1,6 @@
 #!/bin/sh
 # Runs the built program, $PROGRAM, on the widest bus, the longest series, the longest hold, a long
-# run that splits, and long and frequent catch-ups.
+# run that splits, long and frequent catch-ups, and a million deadlines.
 set -e
 
 # Each run takes a few seconds of processor time. One that needs far more is killed.
@@ -91,3 +91,22 @@ expect_line 0 'left, cab delivered 400,000 commands'
   for n in $(seq 255); do echo "die c$n at 49.5s"; echo "restart c$n at 1m"; done
 } > scenario
 expect_line 0 'c254, c255 delivered 5,000 commands'
+
+# A million deadlines are waiting at once. A command takes 1,040us, so half of them are too late.
+cat > scenario <<END
+controller cab
+controller left
+send cab go priority 3 at 0s every 0s times 1000000 expires after 520s
+END
+expect_line 0 'delivered 500,000 commands, of which 500,000 expired'
+
+# Each of these expires after it's sent, and is then held for over four minutes. The last command
+# has the latest deadline that there can be.
+cat > scenario <<END
+limit 255
+controller cab reacts 1s
+controller left
+send cab go priority 3 at 0s every 1ms times 1000000 expires after 1us
+send left stop priority 0 at 100y expires after 100y
+END
+expect_line 0 'delivered 1,000,000 commands, of which 1,000,000 expired'

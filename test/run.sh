@@ -29,6 +29,9 @@ expect_text out 'BROKEN: working controllers deliver the same commands'
 expect_exit 0 "$PROGRAM" run "$examples/restart.txt"
 expect_text out 'left died at 2.000 ms, restarted at 10.000 ms, and rejoined at 13.840 ms'
 
+expect_exit 0 "$PROGRAM" run "$examples/expiry.txt"
+expect_text out 'No working controller delivered 2 commands, of which 2 expired'
+
 expect_exit 2 "$PROGRAM" run missing
 expect_text err 'no such file or folder'
 
