@@ -1,7 +1,7 @@
 // The simulated bus: it picks the most urgent frame, and tells each live controller what that
 // controller would observe. Its caller chooses the traffic and the faults.
 part proofs/bus, proofs/agreement, proofs/discards, proofs/urgency, proofs/delay, proofs/progress
-part proofs/rejoining
+part proofs/rejoining, proofs/expiry
 
 import sorted { SortedMap }
 import ./catch_up { CatchUp }
@@ -126,6 +126,9 @@ pub type Bus {
   claim every station in @stations { station.records_replays(@history.log) }
   claim every station in @stations { station.is_in_step(@registry) }
   claim all_are_heard(@stations)
+  claim every id: CommandId { @expired.get(id) == @history.expired_at.get(id) }
+  claim every id: CommandId { is_sound(id, @stations, @history, @now) }
+  claim @deadlines.is_valid() and @awaits_deadlines()
 
 pub const max_controllers = 256
 
@@ -135,7 +138,7 @@ pub fn Bus.new(reactions: [Reaction], fault_limit: FaultLimit) -> Bus {
   claim result.tuning.fault_limit == fault_limit
   claim result.tuning.slowest_reaction == 0 or reactions.has(result.tuning.slowest_reaction)
   claim result.history.log.is_empty() and result.history.issued.is_empty() and result.now == 0
-  claim result.stations.size == reactions.size
+  claim result.stations.size == reactions.size and result.deadlines.is_empty()
   claim every address, station in result.stations {
     station.lives == Lives() and station.controller.reaction == reactions[address]
   }
@@ -199,6 +202,8 @@ pub fn Bus.issue(
   deadline: Micros? = none,
 ) -> CommandId {
   require sender < @stations.size and due <= @now
+  proved require deadline is not some(time) or due < time
+  claim @history.deadline.get(result) == deadline and @deadlines.size <= old @deadlines.size + 1
   claim result.sender == sender and result.priority == priority
   claim every earlier: CommandId {
     if earlier.sender == sender and (old @history).issued.has(earlier) {
@@ -206,7 +211,7 @@ pub fn Bus.issue(
     }
   }
 
-  claim identical(@history, (old @history).with_command(result, payload, due, @now))
+  claim identical(@history, (old @history).with_command(result, payload, due, deadline, @now))
     and @tuning == old @tuning
   claim same_members(old @stations, @stations) and @now == old @now
 
@@ -217,8 +222,17 @@ pub fn Bus.issue(
     station.controller.new_id(priority)
   }
 
+  prove every i in 0..@stations.size {
+    every discard: Discard {
+      was = (old @stations)[i]
+      @stations[i].does_without(discard.id) == was.does_without(discard.id)
+        and @stations[i].never_defied(discard) == was.never_defied(discard)
+    }
+  }
+
+  prove never_split(@stations, @history.log, @tuning)
   if deadline is some(time) { _ = @deadlines.put((time, id), ()) }
-  @history = proof_only(@history.with_command(id, payload, due, @now))
+  @history = proof_only(@history.with_command(id, payload, due, deadline, @now))
   id
 }
 
@@ -227,11 +241,20 @@ pub fn Bus.next_deadline(self) -> Micros? { @deadlines.first()?.key.0 }
 // Takes the next deadline, which is now or was during the last frame. Its command expires if the
 // sender can still withdraw it.
 pub fn Bus.pass_deadline(edit self) {
-  proved require @next_deadline() is some(deadline) and deadline <= @now
+  proved require @has_deadline_due()
+  claim identical(@history, History { ..old @history, expired_at: @history.expired_at })
+  claim @tuning == old @tuning and @now == old @now and @deadlines.size < old @deadlines.size
+  claim @stations.size == old @stations.size and every address, station in @stations {
+    was = (old @stations)[address]
+    station.lives == was.lives and station.controller.reaction == was.controller.reaction
+  }
 
   (_, id) = (@deadlines.pop_first() else panic("a deadline is due")).key
   edit sender = @stations[id.sender]
-  if sender.is_working() and sender.controller.withdraw(id) { @expired[id] = @now }
+  if sender.is_working() and sender.controller.withdraw(id) {
+    @expired[id] = @now
+    @history = proof_only(@history.with_expiry(id, @now))
+  }
 }
 
 // Those that are already dead keep their time of death.
@@ -346,6 +369,7 @@ pub fn Bus.arbitrate(self) -> Frame? {
 
 // Carries the winning frame, or returns none if nobody has anything to send.
 pub fn Bus.transmit(edit self, error: LateError?) -> Transmission? {
+  proved require not @has_deadline_due()
   claim if result is none { identical(self, old self) and @has_nothing_ready() }
   claim if result is some(carried) {
     wins(carried.frame, old @stations, old @now)
@@ -358,6 +382,7 @@ pub fn Bus.transmit(edit self, error: LateError?) -> Transmission? {
   claim identical(@history.issued, (old @history).issued) and @tuning == old @tuning
   claim identical(@history.issued_at, (old @history).issued_at)
   claim identical(@history.due_at, (old @history).due_at)
+  claim identical(@history.deadline, (old @history).deadline)
   claim same_members(old @stations, @stations)
   claim if result is not none and error is none {
     has_no_more_work(old self, self)
@@ -467,6 +492,7 @@ fn Event.seen_from(self, address: Address) -> Observation {
 // Moves time on to the end of an event.
 fn Bus.pass(edit self, event: Event, end: Micros) {
   proved require event.is_possible(@stations, @now, end)
+  proved require event is :silence(_) or not @has_deadline_due()
   claim identical(@history, (old @history).after(event)) and @tuning == old @tuning
   claim all_follow(old @stations, @stations, event, end) and @now == end
   claim if event.is_clean() { has_no_more_work(old self, self) }
@@ -506,6 +532,14 @@ fn Bus.pass(edit self, event: Event, end: Micros) {
 
   proof all_stay_heard(old @stations, @stations, old @registry, @tuning, event, @now, end)
   proof catching_up_goes_down(old @stations, @stations, event, @now, end)
+  prove every id: CommandId {
+    is_sound(id, @stations, @history.after(event), end) and every i in 0..@stations.size {
+      if @stations[i].can_withdraw(id) { (old @stations)[i].can_withdraw(id) }
+    }
+  } by {
+    stays_sound(old @stations, @stations, id, @history, @tuning, event, @now, end)
+  }
+
   @history = proof_only(@history.after(event))
   @now = end
 }

@@ -1,10 +1,11 @@
 // The rules in NOTES.md, as theorems about every state that a bus can reach. `simulate` claims that
 // a run ends with a settled bus, which had just the scenario's controllers, traffic and faults. The
-// last three theorems put those together, and speak of a scenario.
+// last four theorems put those together, and speak of a scenario.
 part proofs/order
 
 import ./bus {
-  Bus, confirmation_errors, has_replay, saw_confirmed, sender_works_on, time_paused, went_through,
+  Bus, confirmation_errors, has_confirmation_before, has_copies_only_before, has_replay,
+  saw_confirmed, sender_works_on, time_paused, went_through,
 }
 import ./catch_up { is_right }
 import ./controller { Delivery }
@@ -80,10 +81,11 @@ pub proof fn nothing_has_split(bus: Bus) {
   claim not has_split(bus.stations, bus.history.log)
 }
 
-// In the end, every working controller has each command whose sender has worked since it fell due.
+// In the end, every working controller has each command whose sender has worked since it fell due,
+// unless it expired.
 pub proof fn nothing_is_lost(bus: Bus, id: CommandId, address: Address) {
   require within_fault_limit(bus), bus.is_settled(), is_working(bus, address)
-  require sender_works_on(id, bus.now, bus.stations, bus.history)
+  require sender_works_on(id, bus.now, bus.stations, bus.history), not bus.expired.has(id)
   claim any delivery in deliveries(bus, address) { delivery.arrival.command.id == id }
 
   // The sender went on until it saw the command confirmed, and it holds nothing now.
@@ -119,7 +121,7 @@ pub proof fn delivery_needs_a_confirmation(bus: Bus, address: Address) {
 }
 
 // No command takes the bus before it's issued, or while a more urgent one is waiting at a
-// controller that has worked since it fell due.
+// controller that has worked since it fell due. One that has expired isn't waiting.
 pub proof fn no_command_is_passed_over(bus: Bus, index: Size, urgent: CommandId) {
   require index < bus.history.log.size, urgent.sender < bus.stations.size
 
@@ -130,6 +132,7 @@ pub proof fn no_command_is_passed_over(bus: Bus, index: Size, urgent: CommandId)
         not was_issued_by(bus, urgent, carried.start)
           or not sender_works_on(urgent, carried.start, bus.stations, bus.history)
           or went_through(bus.history.log, urgent, carried.start)
+          or (bus.expired.get(urgent) is some(expiry) and expiry <= carried.start)
       }
   }
 }
@@ -143,9 +146,9 @@ pub proof fn nothing_stale_is_sent(bus: Bus) {
   }
 }
 
-// Whatever is in front of a command, such as one that has to be discarded, it's delivered within
-// the hold time and one more frame of going through. Time that goes to errors and confirmations is
-// extra, and a replay can come at any time.
+// Whatever is in front of a command, such as one that has expired or has to be discarded, it's
+// delivered within the hold time and one more frame of going through. Time that goes to errors and
+// confirmations is extra, and a replay can come at any time.
 pub proof fn nothing_is_held_up_for_long(bus: Bus, address: Address) {
   spec hold_time = (bus.tuning.fault_limit + 1) * (bus.tuning.slowest_reaction + 640)
   claim every delivery in deliveries(bus, address) {
@@ -154,6 +157,49 @@ pub proof fn nothing_is_held_up_for_long(bus: Bus, address: Address) {
       and (bus.stations[address].controller.replayed.has(delivery.arrival.command.id)
         or delivery.at - arrived_at
           < hold_time + 640 + time_paused(bus.history.log, arrived_at, delivery.at))
+  }
+}
+
+// Nobody delivers a command that expired, whether before or after it did, or by a replay.
+pub proof fn nothing_expired_is_delivered(bus: Bus, address: Address) {
+  claim every delivery in deliveries(bus, address) {
+    not bus.expired.has(delivery.arrival.command.id)
+  }
+}
+
+// A command that expired is never confirmed or replayed, and no copy of it starts from then on.
+pub proof fn nothing_expired_is_sent(bus: Bus, id: CommandId) {
+  claim if bus.expired.get(id) is some(expiry) {
+    every carried in bus.history.log {
+      match carried.frame {
+        :command(command) => command.id != id or carried.start < expiry
+        :confirmation(confirmed) => confirmed != id
+        :answer(_, :replay(next)) => next.command.id != id
+        :join(_, _) | :answer(_, _) => true
+      }
+    }
+  }
+}
+
+// A command only expires once its deadline has come, and if its sender worked until then.
+pub proof fn nothing_expires_early(bus: Bus, id: CommandId) {
+  claim if bus.expired.get(id) is some(expiry) {
+    bus.history.deadline.get(id) is some(deadline)
+      and deadline <= expiry
+      and sender_works_on(id, expiry - 1, bus.stations, bus.history)
+  }
+}
+
+// This is what a deadline promises. Every copy of the command starts before it, and nobody delivers
+// the command unless a confirmation did too.
+pub proof fn deadlines_are_kept(bus: Bus, id: CommandId, address: Address) {
+  claim if bus.history.deadline.get(id) is some(deadline) {
+    has_copies_only_before(bus.history.log, id, deadline)
+      and every delivery in deliveries(bus, address) {
+        if delivery.arrival.command.id == id {
+          has_confirmation_before(bus.history.log, id, deadline)
+        }
+      }
   }
 }
 
@@ -246,16 +292,33 @@ pub proof fn spared_controllers_agree(scenario: Scenario, a: Address, b: Address
   }
 }
 
-// They don't agree by doing nothing: each obeys every `send` line of a spared controller.
+// Whatever expires has a `send` line that asks for that, and has had all the time that it gives.
+pub proof fn only_what_is_due_expires(scenario: Scenario, id: CommandId) {
+  claim if simulate(scenario) returns run and run.bus.expired.get(id) is some(expiry) {
+    any entry in run.issued {
+      entry.command.id == id and any send in scenario.traffic {
+        entry.is_for(send) and send.expires_after is some(lifetime) and send.at + lifetime <= expiry
+      }
+    }
+  }
+
+  if simulate(scenario) returns run { nothing_expires_early(run.bus, id) }
+}
+
+// They don't agree by doing nothing: each obeys every `send` line of a spared controller, unless
+// the line lets its command expire, and it does.
 pub proof fn spared_controllers_obey(scenario: Scenario, send: Send, address: Address) {
   require scenario.traffic.has(send), is_spared(scenario, send.sender), is_spared(scenario, address)
   claim if simulate(scenario) returns run and within_fault_limit(run.bus) {
-    any delivery in deliveries(run.bus, address) {
+    (any delivery in deliveries(run.bus, address) {
       command = delivery.arrival.command
       command.id.sender == send.sender
         and command.id.priority == send.priority
         and command.payload == send.payload
-    }
+    })
+      or (send.expires_after is not none and any entry in run.issued {
+        entry.is_for(send) and run.bus.expired.has(entry.command.id)
+      })
   }
 
   if simulate(scenario) returns run and within_fault_limit(run.bus) {
@@ -263,7 +326,9 @@ pub proof fn spared_controllers_obey(scenario: Scenario, send: Send, address: Ad
     if run.issued.first_where(entry => entry.is_for(send)) is some(entry) {
       prove run.bus.stations[send.sender].lives.past.is_empty()
       prove run.bus.stations[address].lives.past.is_empty()
-      nothing_is_lost(run.bus, entry.command.id, address)
+      id = entry.command.id
+      nothing_expires_early(run.bus, id)
+      if not run.bus.expired.has(id) { nothing_is_lost(run.bus, id, address) }
     }
   }
 }

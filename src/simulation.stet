@@ -106,6 +106,10 @@ pub spec fn Issued.is_for(self, send: Send) -> Bool {
     and @command.id.priority == send.priority
     and @command.payload == send.payload
     and @at == send.at
+    and match send.expires_after {
+      none => @deadline is none
+      some(lifetime) => @deadline is some(deadline) and deadline == send.at + lifetime
+    }
 }
 
 // Something that's due at a time has to happen by then, or by the end of a frame that has begun.
@@ -194,6 +198,7 @@ spec fn Run.has_issued_in_time(self) -> Bool {
   (every entry in @issued {
     @bus.history.issued_at.get(entry.command.id) is some(time)
       and @bus.history.due_at.get(entry.command.id) == entry.at
+      and @bus.history.deadline.get(entry.command.id) == entry.deadline
       and entry.at <= time
       and is_in_time(time, entry.at, @log)
   })
@@ -222,7 +227,8 @@ pub fn simulate(scenario: Scenario) -> Run {
   claim result.bus.tuning.fault_limit == scenario.fault_limit
   claim result.has_members(scenario.members)
 
-  // Each command of the traffic is issued once, with its priority and at its time.
+  // Each command of the traffic is issued once, with its priority and its deadline, and at its
+  // time.
   claim result.issued.size == scenario.traffic.size and result.has_issued_in_time()
   claim every index, send in in_time_order(scenario.traffic) { result.issued[index].is_for(send) }
 

@@ -40,11 +40,13 @@ spec fn all_look_after(
   }
 }
 
-// It's the command's sender, and has been working since the command fell due.
+// It's the command's sender, and has been working since the command fell due. The command hasn't
+// expired.
 pub spec fn Station.answers_for(self, id: CommandId, history: History) -> Bool {
   @controller.address == id.sender
     and history.due_at.get(id) is some(due)
     and @lives.has_worked_since(due)
+    and not history.expired_at.has(id)
 }
 
 // A sender goes on with its command until it has seen it confirmed.

@@ -62,6 +62,8 @@ pub spec data History {
   issued: SpecMap<CommandId, Payload>,
   issued_at: SpecMap<CommandId, Micros>,
   due_at: SpecMap<CommandId, Micros>,
+  deadline: SpecMap<CommandId, Micros>,
+  expired_at: SpecMap<CommandId, Micros>,
   through: SpecMap<CommandId, Arrival>,  // The copy of each command that no error hit.
   log: List<Transmission>,
 }
@@ -71,6 +73,8 @@ spec fn History.empty() -> History {
     issued: SpecMap<CommandId, Payload>(),
     issued_at: SpecMap<CommandId, Micros>(),
     due_at: SpecMap<CommandId, Micros>(),
+    deadline: SpecMap<CommandId, Micros>(),
+    expired_at: SpecMap<CommandId, Micros>(),
     through: SpecMap<CommandId, Arrival>(),
     log: [],
   }
@@ -81,6 +85,7 @@ spec fn History.with_command(
   id: CommandId,
   payload: Payload,
   due: Micros,
+  deadline: Micros?,
   now: Micros,
 ) -> History {
   History {
@@ -88,6 +93,7 @@ spec fn History.with_command(
     issued: @issued.with_entry(id, payload),
     issued_at: @issued_at.with_entry(id, now),
     due_at: @due_at.with_entry(id, due),
+    deadline: if deadline is some(time) { @deadline.with_entry(id, time) } else { @deadline },
   }
 }
 

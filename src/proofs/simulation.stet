@@ -44,8 +44,12 @@ spec fn Schedule.is_past(self, fault: Fault, now: Int) -> Bool {
 
 spec fn Player.has_event_due(self) -> Bool { @next_event() is some(at) and at <= @run.bus.now }
 
+// A command counts twice, since issuing it can add a deadline.
 spec fn Player.events_left(self) -> Int {
-  @traffic.size - @run.issued.size + @schedule.deaths_at.size + @schedule.restarts.size
+  2 * (@traffic.size - @run.issued.size)
+    + @run.bus.deadlines.size
+    + @schedule.deaths_at.size
+    + @schedule.restarts.size
 }
 
 spec fn Fault.is_error_after(self, frame: Int) -> Bool {

@@ -1,5 +1,5 @@
 // Why no command is passed over: it stays in its sender's queue from when it's issued until it goes
-// through, and the bus only carries a frame that wins.
+// through or expires, and the bus only carries a frame that wins.
 part of bus
 
 spec fn History.is_before(self, now: Int) -> Bool {
@@ -7,6 +7,7 @@ spec fn History.is_before(self, now: Int) -> Bool {
     @issued_at.has(id) == @issued.has(id)
       and @due_at.has(id) == @issued.has(id)
       and (@due_at.get(id) else 0) <= (@issued_at.get(id) else 0) <= now
+      and (@expired_at.get(id) else 0) <= now
   }
 }
 
@@ -31,6 +32,7 @@ spec fn was_fair(carried: Transmission, stations: [Station], history: History) -
           and sender_works_on(id, carried.start, stations, history)
           and frames.is_more_urgent(id, command.id) {
         went_through(history.log, id, carried.start)
+          or (history.expired_at.get(id) is some(expiry) and expiry <= carried.start)
       }
     }
 }
