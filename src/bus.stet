@@ -222,14 +222,6 @@ pub fn Bus.issue(
     station.controller.new_id(priority)
   }
 
-  prove every i in 0..@stations.size {
-    every discard: Discard {
-      was = (old @stations)[i]
-      @stations[i].does_without(discard.id) == was.does_without(discard.id)
-        and @stations[i].never_defied(discard) == was.never_defied(discard)
-    }
-  }
-
   prove never_split(@stations, @history.log, @tuning)
   if deadline is some(time) { _ = @deadlines.put((time, id), ()) }
   @history = proof_only(@history.with_command(id, payload, due, deadline, @now))

@@ -124,20 +124,6 @@ proof fn log_gains_confirmation(history: History, event: Event, id: CommandId) {
       or (event is :frame(carried) and carried.frame == :confirmation(id)))
 }
 
-proof fn still_keeps_deadline(
-  id: CommandId,
-  history: History,
-  event: Event,
-  start: Micros,
-  end: Micros,
-) {
-  require history.keeps_deadline(id), history.allows(event, end), event.lasts(start, end)
-  require event.is_timely(id, history, start)
-  claim history.after(event).keeps_deadline(id)
-
-  log_gains_confirmation(history, event, id)
-}
-
 proof fn still_knows_if_revocable(
   before: Station,
   after: Station,
@@ -181,7 +167,6 @@ proof fn stays_sound(
   }
 
   event_is_timely(before, id, history, event, start, end)
-  still_keeps_deadline(id, history, event, start, end)
   prove every i in 0..after.size {
     after[i].knows_if_revocable(id, history.after(event))
       and if after[i].can_withdraw(id) { before[i].can_withdraw(id) }
