@@ -10,6 +10,7 @@ and rejoin. Give it traffic and faults, and it prints the deliveries and the bus
 
     sections run scenarios/planter.txt --frames                       # scripted faults, frame by frame
     sections run scenarios/restart.txt --frames                       # a section catches up
+    sections run scenarios/expiry.txt                                 # stale readings expire
     sections run scenarios/field.txt --errors 200 --deaths 1 --summary  # random faults; also --seed N
     sections search scenarios/crossing.txt --errors 1 --deaths 3      # every placement of these faults
     sections search scenarios/crossing.txt --errors 2                 # one error too many splits it
@@ -31,6 +32,7 @@ A scenario is a text file, or `-` for standard input.
 
     send cab lower priority 3 at 0ms     # a command of up to 8 bytes; priority 0 is most urgent
     send cab rate=32 priority 5 at 5ms every 100ms times 3
+    send cab fan=on priority 2 at 0ms expires after 20ms   # any send line can end like this
 
     error frame 2 right            # a late error in the second frame, which right rejects
     die cab after frame 2
@@ -77,6 +79,32 @@ and others, 1998).
 **The fault limit** is how many errors may hit the confirmations of any one command. There can be any
 number of deaths, and of errors in the commands themselves. Each run says whether it stayed within
 the limit.
+
+## Deadlines
+
+With `expires after TIME`, from 1us to 100 years, a command's deadline is TIME after it falls due.
+Each command of a series has its own. A command that hasn't been confirmed by then expires: its sender
+sends nothing more for it, and no controller delivers it. An expiry waits for the frame that's on the
+bus to end. It comes after that moment's deaths, and before a frame that would start then.
+
+**A deadline promises that nobody delivers the command unless its confirmation took the bus before
+the deadline.** No copy of the command starts at or after the deadline, either.
+
+**It doesn't promise a delivery by then.** Once a confirmation has taken the bus, the command can't
+expire. That's so even if an error hits that frame, since the sender can't tell whether somebody
+accepted it and has delivered the command. So a delivery can be late by:
+- the confirmation's own frame, and any retries and repeats of it
+- the wait for commands in front of it, which step 4 limits
+- any amount, for a restarted controller, which is replayed the command whatever its deadline
+
+Nobody is told of an expiry. Whoever has a copy, including the sender, holds it until step 4 discards
+it, as if the sender had died. So a deadline that falls just after a command's frame can delay the
+commands behind it by the hold time.
+
+An expired command doesn't count as lost. In the report its fate is `expired`, if its sender worked
+from when it fell due until it expired, and the table's title counts those:
+
+    No working controller delivered 3 commands, of which 2 expired
 
 ## Catching up
 
@@ -129,17 +157,27 @@ sender notices every error in its frame. No proof rules out a crash, such as run
 - Within the fault limit, working controllers end a run having delivered the same commands in the
   same order. Along the way, one may be ahead of another, but they never differ. That includes
   controllers that have rejoined.
-- Within the limit, those commands include each one whose sender has worked ever since it fell due.
+- Within the limit, those commands include each one whose sender has worked ever since it fell due,
+  unless it expired.
 - No run within the limit has a split, whoever dies or restarts.
 - Even over the limit, and across all its restarts, no controller delivers a command twice, or one
   that wasn't issued, or one that it neither saw confirmed nor was replayed. No two commands have the
   same identifier. No working controller still holds a command when a run ends, so one that none of
   them saw confirmed has been discarded by all of them, or forgotten in a restart.
-- A discard can't hold up other commands for long. Each delivery comes less than the time in step 4,
-  plus one longest frame, after its command went through. Time that the bus spends on confirmations
-  and on frames with errors is extra, and no bound on that is proved. Replays are left out.
+- A discard or an expiry can't hold up other commands for long. Each delivery comes less than the time
+  in step 4, plus one longest frame, after its command went through. Time that the bus spends on
+  confirmations and on frames with errors is extra, and no bound on that is proved. Replays are left
+  out.
 - No command takes the bus while a more urgent one is waiting at a working controller. None is sent
   unless its sender has worked ever since it fell due.
+
+**Deadlines** (src/guarantees.stet), even over the limit
+- No controller delivers a command that expired. It's never confirmed or replayed, and no copy of it
+  starts once it has expired.
+- A command only expires if its `send` line gives it a deadline, that deadline has come, and its
+  sender has worked since it fell due.
+- Every copy of a command starts before its deadline, and nobody delivers it unless a confirmation
+  did too.
 
 **Catching up** (src/guarantees.stet)
 - Even over the limit, each answer that a joiner heeds is the right one for its whole list, going by
@@ -152,8 +190,8 @@ sender notices every error in its frame. No proof rules out a crash, such as run
 **The simulation** (`simulate` in src/simulation.stet, and src/bus.stet)
 - Every run ends.
 - The bus has just the declared controllers, with their reaction times and the scenario's limit.
-- Each command is issued once, with its sender and its priority. That happens at its time, or by the
-  end of the frame that's on the bus then.
+- Each command is issued once, with its sender, its priority and any deadline. That happens at its
+  time, or by the end of the frame that's on the bus then.
 - A controller dies and restarts if and when the scenario says so, and not otherwise. Errors hit just
   the frames that it names, and in those just the senders and the receivers that it names.
 - The bus carries the most urgent frame that's ready. Confirmations come first and then commands, each
@@ -163,7 +201,7 @@ sender notices every error in its frame. No proof rules out a crash, such as run
 **The verdict** (src/audit.stet and src/report.stet)
 - Every run is checked as it finishes, and that check finds exactly the rules that it broke. It covers
   the first five rules in NOTES.md. Apart from splits, it counts the controllers that are working at
-  the end.
+  the end. It takes the bus's word for which commands expired.
 - It finds a split if the run had one, and only then. It has the right moment, command and
   controllers for the first one (src/splits.stet).
 - A run's line about the fault limit begins with "Within" if the run was within it, and with "OVER"
@@ -172,19 +210,20 @@ sender notices every error in its frame. No proof rules out a crash, such as run
 **Only tested**
 - Printing the verdict, and the exit code. The line about a split is compared with a plain look at
   each moment of generated runs (src/splits.tests).
-- The exact time of each frame, delivery and discard, and that commands with the same time are issued
-  in the order of their lines. So too that a death comes before a restart that waited for the same
-  frame, and that the first-declared sender's answer wins. Generated runs are compared with a second,
-  plain simulator (src/timed_model.tests).
+- The exact time of each frame, delivery, discard and expiry, and that commands with the same time are
+  issued in the order of their lines. So too that a death comes before a restart or an expiry that
+  waited for the same frame, and that the first-declared sender's answer wins. Generated runs are
+  compared with a second, plain simulator (src/timed_model.tests).
 - That working controllers deliver every command that one of them saw confirmed, even if its sender
   died, in runs with no restart (src/model.tests).
 - That a search tries every combination once. Its counts are compared with a plain search's, for
   three controllers and up to three added faults. For four, its verdict is compared with the results
   of adding one error or death at a time, in any frame or on a grid of times.
-- That the printed deliveries are the ones that happened (src/deliveries.tests).
+- That the printed deliveries and expiries are the ones that happened (src/deliveries.tests).
 - That a command takes about as long to simulate however many are waiting (test/growth.sh), and that a
   long run with many discards is judged in a few seconds. A catch-up of a million commands, or
-  100,000 short ones after a long history, is as quick (test/large.sh).
+  100,000 short ones after a long history, is as quick, and so are a million deadlines
+  (test/large.sh).
 - Reading scenarios, choosing random faults, the load and the rest of the reports.
 
 A run is kept in memory. A million commands among eight controllers took 5 seconds and 1.7 GB.
