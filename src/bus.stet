@@ -351,7 +351,19 @@ pub fn Bus.arbitrate(self) -> Frame? {
   }
 
   var winner: Frame? = none
-  for station in @stations {
+  for index, station in @stations {
+    // The winner so far is one that's on offer, and nothing that's ready so far beats it.
+    invariant winner is none or any i in 0..index { @stations[i].offer(@now) == winner }
+    invariant every i in 0..index {
+      if winner is some(best) {
+        every other: Frame {
+          if @stations[i].has_ready(other, @now) { not frames.beats(other, best) }
+        }
+      } else {
+        @stations[i].has_nothing_ready(@now)
+      }
+    }
+
     offer = station.offer(@now) else continue
     if winner is not some(other) or offer.outranks(other) { winner = offer }
   }
