@@ -1,0 +1,88 @@
+# Reviews
+
+## 2027-01-09, after "Let a command expire"
+
+One small bug, in a report's wording. I found no wrong delivery, expiry or verdict, and no panic.
+
+### What I tried
+- 40,000 random scenarios with errors, deaths, restarts and deadlines, many of them tied, against a
+  separate simulator. Frames, senders, deliveries, their times and expiries all matched. No run within
+  the limit broke a rule, and every run that ended with different lists exited with 1.
+- 46 spellings and edges of a time, keywords as names, non-ASCII commands and extreme options.
+- Files that were empty, cut short, doubled, linked, CRLF or UTF-16, the program's own output as
+  input, and a full or closed standard output.
+- 900 runs with random faults, each of which gave the same report with its faults pasted in.
+- A million commands with every frame listed, a million expiries, and 256 controllers with slow or
+  staggered reactions. Each took 15 seconds or less. The two slow cases are 7 and 8 below.
+
+### Bug: "reached none of them" for a command that reached one of them
+Run this with `sections run - --frames`:
+
+    controller cab
+    controller left
+    controller right
+    send cab lower priority 3 at 0ms
+    error frame 1 right
+    die cab after frame 1
+    die left at 1ms
+    restart left at 2ms
+
+- **The right answer** is a fate that doesn't deny that `lower` reached left. Only right rejected the
+  frame, and left is one of the two working controllers that the report lists. It held the command
+  until its restart, which README.md calls "forgotten in a restart". Without the last two lines, the
+  fate is `discarded by left`.
+- **The program** prints `lower  cab  0.000  reached none of them`, which contradicts its own list of
+  frames. The deliveries and the verdict are right.
+
+### For the owner to decide
+I saw each of these, and don't count them as bugs: they follow the written rules, or could be meant.
+
+1. **Under overload, a deadline can stop every delivery.** With `controller radar reacts 100us`,
+   `controller left reacts 300us` and
+   `send radar speed=9 priority 2 at 0ms every 500us times 1000 expires after 20ms`, 26 commands are
+   delivered. None is after 31.6 ms, though the bus is full until 520 ms and has room for about 420.
+   The oldest reading goes first, and expires before it can be confirmed. At `every 700us`, 187 are
+   delivered. No page warns of this. Should a sender skip a command that it can't confirm in time?
+2. **A restarted section obeys stale commands.** In scenarios/field.txt, give the radar
+   `expires after 20ms`, and add `die section1 at 10s` and `restart section1 at 40s`. Section1 delivers
+   1,639 readings after their deadlines, by up to 30 s. README.md allows this, but it's the harm that
+   the ticket describes.
+3. **One expired command can make another late.** Cab and radar react in 100us, and left in 1s. With
+   `send cab map priority 3 at 0ms expires after 400us` and
+   `send radar speed=9 priority 2 at 1ms expires after 20ms`, everybody delivers the reading at 3.003 s.
+4. **A command is obeyed though nobody accepted a confirmation by its deadline.** This is NOTES.md's
+   open question. With cab and left, `send cab lower priority 3 at 0ms expires after 521us`,
+   `error frame 2 left` and `error frame 3 left`, both deliver it at 1.640 ms.
+5. **With a restart, a search can say "Tried every way" and miss a death that breaks a rule.** NOTES.md
+   says that deaths are only added at the start and after frames. For this scenario,
+   `search - --errors 0 --deaths 1` exits with 0, but adding `die radar at 6ms` gives a split. Only
+   runs over the limit can be missed.
+
+       limit 0
+       controller cab
+       controller radar
+       controller left
+       controller right
+       restart radar at 5ms
+       send radar speed=9 priority 2 at 7ms
+       send right seed=low priority 3 at 10ms
+       send cab lower priority 3 at 20ms
+       error frame 4 right
+       die cab after frame 4
+
+6. **A section can be left out, or a stop lost, while "Every rule held".**
+   - With cab, left and right, `send cab lower priority 3 at 0ms`, `error frame 2 right`, and the deaths
+     of cab and left after frame 2, left has obeyed `lower` and right discards it. If left restarts,
+     it's refused. That's within the limit.
+   - If every controller dies and restarts, as in a power cut, none rejoins.
+   - In field.txt with `die cab at 4s` and `restart cab at 4.999s`, a priority 0 `stop` from the cab at
+     5s is never sent.
+   - In field.txt with `send cab map priority 7 at 0s every 1ms times 60000`, a section that's dead
+     from 1s to 1.1s rejoins at 170 s.
+7. **Each random death costs about another whole run.** With 256 controllers that send 200 commands
+   each, `--deaths 50` took 157 s. The same deaths took 5 s when pasted in.
+8. **A search of a long scenario is silent for hours.** For field.txt, `--max-runs 1000` took 9 s, so
+   the default million would take over two hours before it gave up.
+
+An error that's hidden from its sender, and two lists that share a hash, can't be tried, since the
+program doesn't simulate them. README.md warns of both.
