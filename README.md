@@ -17,6 +17,8 @@ and rejoin. Give it traffic and faults, and it prints the deliveries and the bus
 
 A search grows quickly with the controllers and the frames, so it gives up after `--max-runs`, which
 is a million by default. It prints any faults that break a rule as lines to paste into the scenario.
+It only tries deaths at the start and just after frames. If the scenario has a restart, a death at
+another time can break a rule that the search doesn't find.
 
 The exit code is 0 if every rule held, 1 if one was broken, 2 for bad input, 3 if output was lost and
 4 if a search gave up without finding a broken rule. A closed pipe, as with `| head`, gives 141.
@@ -152,6 +154,8 @@ The report has a line for each death, which says what came of any restart:
 
 These are proved of the code that runs, for any scenario on the simulated bus. The bus assumes that a
 sender notices every error in its frame. No proof rules out a crash, such as running out of memory.
+A controller that has died or is catching up isn't working, so the rules about working controllers
+say nothing of it. Even within the limit, it may have obeyed a command that the others discard.
 
 **The protocol** (src/guarantees.stet)
 - Within the fault limit, working controllers end a run having delivered the same commands in the
@@ -160,14 +164,15 @@ sender notices every error in its frame. No proof rules out a crash, such as run
 - Within the limit, those commands include each one whose sender has worked ever since it fell due,
   unless it expired.
 - No run within the limit has a split, whoever dies or restarts.
-- Even over the limit, and across all its restarts, no controller delivers a command twice, or one
-  that wasn't issued, or one that it neither saw confirmed nor was replayed. No two commands have the
-  same identifier. No working controller still holds a command when a run ends, so one that none of
-  them saw confirmed has been discarded by all of them, or forgotten in a restart.
-- A discard or an expiry can't hold up other commands for long. Each delivery comes less than the time
-  in step 4, plus one longest frame, after its command went through. Time that the bus spends on
-  confirmations and on frames with errors is extra, and no bound on that is proved. Replays are left
-  out.
+- Even over the limit, and across restarts, no controller delivers a command twice, or one that wasn't
+  issued. It only delivers a command that it saw confirmed, or that was replayed to it. No two commands
+  have the same identifier.
+- No working controller still holds a command when a run ends. So a command that none of them saw
+  confirmed has been discarded by all of them, or forgotten in a restart.
+- Once a command has been sent with no error, any delivery of it comes within the hold time (step 4)
+  and one longest frame, even behind commands that are discarded or have expired. Time spent on
+  confirmations and on frames with errors is extra, and has no proved bound. Replays can come at any
+  time.
 - No command takes the bus while a more urgent one is waiting at a working controller. None is sent
   unless its sender has worked ever since it fell due.
 
@@ -176,16 +181,17 @@ sender notices every error in its frame. No proof rules out a crash, such as run
   starts once it has expired.
 - A command only expires if its `send` line gives it a deadline, that deadline has come, and its
   sender has worked since it fell due.
-- Every copy of a command starts before its deadline, and nobody delivers it unless a confirmation
-  did too.
+- Every copy of a command starts before its deadline. Nobody delivers it unless a confirmation started
+  before then too, though that may be one that every receiver rejected. The delivery can be later.
 
 **Catching up** (src/guarantees.stet)
-- Even over the limit, each answer that a joiner heeds is the right one for its whole list, going by
-  the list of a working controller that holds no command and owes no confirmation. So a joiner is
-  welcomed only with just what its welcomer has delivered, in the same order.
+- Even over the limit, each refusal, replay or welcome that a joiner heeds is the right answer, going
+  by the list of a working controller with no command in progress. So a joiner is only welcomed when it
+  has delivered the same commands as its welcomer, in the same order.
 - Within the limit, no working controller is ahead of a joiner as its welcome begins. One may be
   behind for a while.
-- No run ends with a live controller still catching up, if another has worked since its restart.
+- A restarted controller that stays alive is welcomed or refused by the end of the run, if another has
+  worked ever since that restart. It can be refused even within the limit.
 
 **The simulation** (`simulate` in src/simulation.stet, and src/bus.stet)
 - Every run ends.
@@ -199,17 +205,18 @@ sender notices every error in its frame. No proof rules out a crash, such as run
   while no live controller has a frame ready.
 
 **The verdict** (src/audit.stet and src/report.stet)
-- Every run is checked as it finishes, and that check finds exactly the rules that it broke. It covers
-  the first five rules in NOTES.md. Apart from splits, it counts the controllers that are working at
-  the end. It takes the bus's word for which commands expired.
+- The verdict says exactly which of five rules a run broke. The controllers that are working at the
+  end have to agree, lose no working sender's command, and deliver nothing unconfirmed. No controller
+  may deliver a command twice, or one that wasn't issued. "Every rule held" means just that, and no
+  split: the verdict doesn't check deadlines or delays, and takes the bus's word for what expired.
 - It finds a split if the run had one, and only then. It has the right moment, command and
   controllers for the first one (src/splits.stet).
 - A run's line about the fault limit begins with "Within" if the run was within it, and with "OVER"
   if it wasn't.
 
 **Only tested**
-- Printing the verdict, and the exit code. The line about a split is compared with a plain look at
-  each moment of generated runs (src/splits.tests).
+- Printing the verdict, adding up a search's verdicts, and the exit code. The line about a split is
+  compared with a plain look at each moment of generated runs (src/splits.tests).
 - The exact time of each frame, delivery, discard and expiry, and that commands with the same time are
   issued in the order of their lines. So too that a death comes before a restart or an expiry that
   waited for the same frame, and that the first-declared sender's answer wins. Generated runs are
@@ -218,7 +225,7 @@ sender notices every error in its frame. No proof rules out a crash, such as run
   died, in runs with no restart (src/model.tests).
 - That a search tries every combination once. Its counts are compared with a plain search's, for
   three controllers and up to three added faults. For four, its verdict is compared with the results
-  of adding one error or death at a time, in any frame or on a grid of times.
+  of adding one error or death at a time, in any frame or on a grid of times, in runs with no restart.
 - That the printed deliveries and expiries are the ones that happened (src/deliveries.tests).
 - That a command takes about as long to simulate however many are waiting (test/growth.sh), and that a
   long run with many discards is judged in a few seconds. A catch-up of a million commands, or
