@@ -1,10 +1,7 @@
 # Notes
 
 ## Open questions about the spec
-- Does a confirmation that an error hits count as confirming a command by its deadline? Here it does,
-  even if every receiver rejected it. The sender can't tell whether one of them accepted it and has
-  delivered the command, so giving up could break rule 1, 4 or 11. It goes on confirming, however
-  late that gets.
+None.
 
 ## Rules that must always hold
 The fault limit counts the errors in one command's confirmations. A sender always notices an error.
@@ -45,6 +42,8 @@ what a deadline promises.
 - A controller that's catching up or was refused can reject any frame, and can die.
 - A controller still sends an answer that it owes after the joiner has died, rejoined or been refused.
 - A random death only ends a life that would have lasted to the end of the run.
+- A confirmation that an error hits counts for a deadline, even if every receiver rejected it. Its
+  sender goes on confirming, however late that gets.
 - A sender that has sent a command holds its own copy after it expires, for as long as the others do.
 - Between equal priorities, the controller that's declared first wins, and then its oldest command.
 - A controller that dies may have delivered a command that the working ones go on to discard.
