@@ -152,35 +152,80 @@ spec fn is_explained(life: Life, address: Int, faults: [Fault], log: [Transmissi
     }
 }
 
+// Returns a death's own time, if it's that controller's and its frame has come.
+spec fn Fault.death_time(self, address: Int, log: [Transmission]) -> Int? {
+  match self {
+    :death_at(victim, due) if victim == address => due
+    :death_after(victim, frame) if victim == address => log.get(frame - 1)?.end
+    else => none
+  }
+}
+
+// The life began with a restart whose own time is no earlier than that.
+spec fn begins_from(life: Life, due: Int, address: Int, faults: [Fault]) -> Bool {
+  life.restarted_at is some(time) and any fault in faults {
+    fault is :restart(revived, at) and revived == address and due <= at <= time
+  }
+}
+
+// If the life ended, that was by a death whose own time is later than that.
+spec fn outlasts(life: Life, due: Int, address: Int, faults: [Fault], log: [Transmission]) -> Bool {
+  life.died_at is not some(time) or any fault in faults {
+    fault.death_time(address, log) is some(at) and due < at <= time
+  }
+}
+
 // Unless it began later, the life was over in time for a death that was due then.
-spec fn yields_to(life: Life, due: Int, log: [Transmission]) -> Bool {
-  (life.restarted_at is some(restart) and due <= restart)
+spec fn yields_to(
+  life: Life,
+  due: Int,
+  address: Int,
+  faults: [Fault],
+  log: [Transmission],
+) -> Bool {
+  begins_from(life, due, address, faults)
     or (life.died_at is some(time) and is_in_time(time, due, log))
 }
 
-spec fn is_killed(lives: Lives, due: Int, log: [Transmission]) -> Bool {
-  yields_to(lives.current, due, log) and every life in lives.past { yields_to(life, due, log) }
+spec fn is_killed(
+  lives: Lives,
+  due: Int,
+  address: Int,
+  faults: [Fault],
+  log: [Transmission],
+) -> Bool {
+  yields_to(lives.current, due, address, faults, log)
+    and every life in lives.past { yields_to(life, due, address, faults, log) }
 }
 
 // The life began in time for a restart that was due then, and no death up to then ended it.
-spec fn satisfies(life: Life, due: Micros, log: [Transmission]) -> Bool {
-  is_in_time(life.began_at(), due, log) and not life.has_ended_by(due)
+spec fn satisfies(life: Life, due: Int, address: Int, faults: [Fault], log: [Transmission]) -> Bool {
+  is_in_time(life.began_at(), due, log) and outlasts(life, due, address, faults, log)
 }
 
-spec fn is_revived(lives: Lives, due: Micros, log: [Transmission]) -> Bool {
-  satisfies(lives.current, due, log) or any life in lives.past { satisfies(life, due, log) }
+spec fn is_revived(
+  lives: Lives,
+  due: Int,
+  address: Int,
+  faults: [Fault],
+  log: [Transmission],
+) -> Bool {
+  satisfies(lives.current, due, address, faults, log)
+    or any life in lives.past { satisfies(life, due, address, faults, log) }
 }
 
 // If this fault is a death, its victim didn't outlive it. If it's a restart, it left a live
-// controller.
-spec fn Fault.has_struck(self, stations: [Station], log: [Transmission]) -> Bool {
+// controller. Only a fault that's later by its own time undoes it, even if both wait for one frame.
+spec fn Fault.has_struck(self, faults: [Fault], stations: [Station], log: [Transmission]) -> Bool {
   match self {
     :error(_, _) => true
     :death_after(victim, frame) => frame > log.size
-      or (victim < stations.size and is_killed(stations[victim].lives, log[frame - 1].end, []))
-    :death_at(victim, due) => victim < stations.size and is_killed(stations[victim].lives, due, log)
+      or (victim < stations.size
+        and is_killed(stations[victim].lives, log[frame - 1].end, victim, faults, []))
+    :death_at(victim, due) =>
+      victim < stations.size and is_killed(stations[victim].lives, due, victim, faults, log)
     :restart(revived, due) =>
-      revived < stations.size and is_revived(stations[revived].lives, due, log)
+      revived < stations.size and is_revived(stations[revived].lives, due, revived, faults, log)
   }
 }
 
@@ -232,10 +277,10 @@ pub fn simulate(scenario: Scenario) -> Run {
   claim result.issued.size == scenario.traffic.size and result.has_issued_in_time()
   claim every index, send in in_time_order(scenario.traffic) { result.issued[index].is_for(send) }
 
-  // The scenario's faults strike when it says, and no others do.
+  // The scenario's faults strike when it says, in the order of their times, and no others do.
   claim result.has_scripted_errors(scenario.faults)
   claim result.has_only_scripted_lives(scenario.faults)
-  claim every fault in scenario.faults { fault.has_struck(result.bus.stations, result.log) }
+  claim every fault in scenario.faults { fault.has_struck(scenario.faults, result.bus.stations, result.log) }
 
   var player = Player(scenario)
   loop {
@@ -272,7 +317,7 @@ type Player { run: Run, traffic: List<Send>, schedule: Schedule, scenario: Proof
   claim @run.has_scripted_errors(@scenario.faults)
   claim @run.has_only_scripted_lives(@scenario.faults)
   claim every fault in @scenario.faults {
-    (fault.has_struck(@run.bus.stations, @run.log) and @schedule.is_past(fault, @run.bus.now))
+    (fault.has_struck(@scenario.faults, @run.bus.stations, @run.log) and @schedule.is_past(fault, @run.bus.now))
       or @schedule.awaits(fault)
   }
   claim every (at, _) in @schedule.deaths_at { is_in_time(@run.bus.now, at, @run.log) }
@@ -389,14 +434,14 @@ fn Player.carry_frame(edit self) -> Bool {
   prove every fault in @scenario.faults {
     if fault is :death_after(victim, frame) and frame == number {
       victim < @run.bus.stations.size
-        and is_killed(@run.bus.stations[victim].lives, @run.bus.now, [])
+        and is_killed(@run.bus.stations[victim].lives, @run.bus.now, victim, @scenario.faults, [])
     }
   }
 
   prove every fault in @scenario.faults {
-    if fault.has_struck(old @run.bus.stations, old @run.log)
+    if fault.has_struck(@scenario.faults, old @run.bus.stations, old @run.log)
         and @schedule.is_past(fault, old @run.bus.now) {
-      fault.has_struck(@run.bus.stations, @run.log)
+      fault.has_struck(@scenario.faults, @run.bus.stations, @run.log)
     }
   }
 

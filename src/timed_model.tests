@@ -1,6 +1,7 @@
 // Plays generated scenarios a second time, by README.md's account of the protocol and with none of
 // the program's logic. The model has no alarms: an idle bus goes on a microsecond at a time. It has
 // to give the same frames, deliveries, discards, expiries and lives, at the same times.
+import random
 import ./bus { LateError, Transmission }
 import ./controller { Delivery, Discard }
 import ./frames { Address, Arrival, Command, CommandId, Frame, Micros, Summary }
@@ -147,8 +148,7 @@ fn Node.restart(edit self, now: Micros) {
 }
 
 // Plays what the scenario has for one microsecond, which is now or was during the last frame.
-// Returns the controllers that are to restart.
-fn World.play_events(edit self, time: Int) -> List<Address> {
+fn World.play_events(edit self, time: Int) {
   for send in @scenario.traffic {
     if send.at != time { continue }
     edit node = @nodes[send.sender]
@@ -162,16 +162,18 @@ fn World.play_events(edit self, time: Int) -> List<Address> {
   }
 
   for fault in @scenario.faults {
-    if fault is :death_at(address, at) and at == time {
-      @nodes[address].life.died_at = @nodes[address].life.died_at else @now
+    victim = match fault {
+      :death_at(address, at) if at == time => address
+      :death_after(address, frame) if @log.get(frame - 1)?.end == time => address
+      else => continue
     }
+
+    @nodes[victim].life.died_at = @nodes[victim].life.died_at else @now
   }
 
-  @scenario.faults.filter_map(it => if it is :restart(address, at) and at == time {
-    address
-  } else {
-    none
-  })
+  for fault in @scenario.faults {
+    if fault is :restart(address, at) and at == time { @nodes[address].restart(@now) }
+  }
 }
 
 // The model looks in the log for a confirmation, where a controller has to remember it.
@@ -239,7 +241,6 @@ fn World.carry(edit self, frame: Frame) {
     }
 
     node.release(end)
-    if @scenario.faults.has(:death_after(address, number)) { node.life.died_at = end }
   }
 }
 
@@ -273,13 +274,11 @@ fn play(scenario: Scenario) -> World {
   var times = Set.of(traffic + timed).keys().sorted().reversed()
   var world = World { scenario, nodes: scenario.members.map(it => Node { reaction: it.reaction }) }
   loop {
-    var restarts = List<Address>()
     while times.last() is some(time) and time <= world.now {
-      restarts.append(world.play_events(time))
+      world.play_events(time)
       _ = times.pop()
     }
 
-    for address in restarts { world.nodes[address].restart(world.now) }
     world.expire()
     if times.is_empty() and world.nodes.all(node => node.is_done(world.now)) { return world }
     if world.nodes.any(node => node.wants_bus(world.now)) {
@@ -287,6 +286,8 @@ fn play(scenario: Scenario) -> World {
       var ready = List<Frame>()
       for address, node in world.nodes { ready.append(node.ready(Address(address), world.now)) }
       world.carry(ready.min_by(frame => rank(frame)) else panic("somebody wants the bus"))
+      times.push_unique(world.now)
+      times.sort_by(time => -time)
     } else {
       world.stay_idle()
     }
@@ -324,6 +325,25 @@ test "restarts go as the model says" (seed: u32) { compare(restarting(Int(seed))
 test "restarts go as the model says, in the first 500 scenarios" {
   set_time_limit(120s)
   for seed in 0..500 { compare(restarting(seed)) }
+}
+
+test "deaths and restarts that wait for one frame go as the model says" (seed: u32) {
+  var rng = random.new(seed), scenario = expiring(Int(seed))
+  log = simulate(scenario).log
+  if log.is_empty() { return }
+  index = rng.below(log.size)
+  Transmission { start, end, .. } = log[index]
+  for _ in 0..2 + rng.below(6) {
+    address = Address(rng.below(min(2, scenario.members.size)))
+    at = [start + 1, start + 2, end - 1, end][rng.below(4)]
+    scenario.faults.push(match rng.below(5) {
+      0 => :death_after(address, index + 1)
+      1 | 2 => :death_at(address, at)
+      else => :restart(address, at)
+    })
+  }
+
+  compare(scenario)
 }
 
 test "expiries go as the model says" (seed: u32) { compare(expiring(Int(seed))) }
