@@ -30,6 +30,7 @@ what a deadline promises.
     restart onward.
 11. No controller delivers a command that expired, and nothing more is sent for it.
 12. No command expires before its deadline, or without one.
+13. A controller's deaths and restarts happen in the order of their times.
 
 ## Other rules
 - Agreement is also broken if the controllers that are working at the end have different lists. After

@@ -41,8 +41,10 @@ A scenario is a text file, or `-` for standard input.
     die left at 1.5s
     restart left at 2s             # this does nothing to a live controller
 
-A death or a restart waits for the frame that's on the bus to end, and the deaths at that moment come
-first. `--frames` shows the frames' numbers.
+Deaths and restarts wait for the frame that's on the bus to end. Then they take effect in the order of
+their own times, and deaths come first between equal times. The time of `die NAME after frame N` is
+that frame's end. They all come before that moment's commands and expiries. `--frames` shows the
+frames' numbers.
 
 The bus is timed like ISOBUS, at 250 kbit/s: a frame takes 80 bits and 10 for each byte, and an error
 adds 20. The load is the share of the time that the bus was busy, from 0 to the end of the last frame.
@@ -198,8 +200,11 @@ say nothing of it. Even within the limit, it may have obeyed a command that the 
 - The bus has just the declared controllers, with their reaction times and the scenario's limit.
 - Each command is issued once, with its sender, its priority and any deadline. That happens at its
   time, or by the end of the frame that's on the bus then.
-- A controller dies and restarts if and when the scenario says so, and not otherwise. Errors hit just
-  the frames that it names, and in those just the senders and the receivers that it names.
+- A controller dies and restarts if and when the scenario says so, and not otherwise. A death is only
+  undone by a restart whose own time is no earlier, and a restart by a later death, even within one
+  frame.
+- Errors hit just the frames that the scenario names, and in those just the senders and the receivers
+  that it names.
 - The bus carries the most urgent frame that's ready. Confirmations come first and then commands, each
   by priority, by sender and by age. Then come joins and then answers, each by joiner. It's idle only
   while no live controller has a frame ready.
@@ -218,9 +223,9 @@ say nothing of it. Even within the limit, it may have obeyed a command that the 
 - Printing the verdict, adding up a search's verdicts, and the exit code. The line about a split is
   compared with a plain look at each moment of generated runs (src/splits.tests).
 - The exact time of each frame, delivery, discard and expiry, and that commands with the same time are
-  issued in the order of their lines. So too that a death comes before a restart or an expiry that
-  waited for the same frame, and that the first-declared sender's answer wins. Generated runs are
-  compared with a second, plain simulator (src/timed_model.tests).
+  issued in the order of their lines. So too how many lives begin and end with one frame, that a death
+  comes before an expiry that waited for the same frame, and that the first-declared sender's answer
+  wins. Generated runs are compared with a second, plain simulator (src/timed_model.tests).
 - That working controllers deliver every command that one of them saw confirmed, even if its sender
   died, in runs with no restart (src/model.tests).
 - That a search tries every combination once. Its counts are compared with a plain search's, for

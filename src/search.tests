@@ -196,7 +196,7 @@ test "several faults are tried in every combination, each once" {
     (planter(1, "error frame 2 right\ndie left at 2ms"), 1, 2),
     (planter(0, "die right after frame 2"), 1, 2),
     (planter(0, "die left at 0s\nrestart left at 2ms"), 1, 2),
-    (planter(0, "die right after frame 2\nrestart right at 0.6ms"), 1, 1),
+    (planter(0, "die right after frame 2\nrestart right at 0.84ms"), 1, 1),
     (planter(0, "restart cab at 0s\nrestart left at 0.1ms"), 0, 2),
   )
   budget = Budget { errors, deaths }

@@ -22,11 +22,13 @@ pub data Send {
 // Frames are numbered in the order that the bus carries them, including those that an error hits.
 pub type FrameNumber = Int where it >= 1
 
+// Deaths and restarts wait for the frame that's on the bus to end. Then they come in the order of
+// their own times, and a death wins a tie.
 pub type Fault =
   | error(FrameNumber, LateError)
-  | death_after(Address, FrameNumber)
-  | death_at(Address, Micros)  // If the bus is busy then, the death comes when that frame ends.
-  | restart(Address, Micros)   // This waits in the same way, and comes after that moment's deaths.
+  | death_after(Address, FrameNumber)  // Its time is that frame's end.
+  | death_at(Address, Micros)
+  | restart(Address, Micros)
 
 // How many faults of each kind may be added to a scenario.
 pub data Budget { errors: Size, deaths: Size }
@@ -51,19 +53,22 @@ data Schedule {
   // In these, the next one is last.
   deaths_at: List<(Micros, Address)> = [],
   restarts: List<(Micros, Address)> = [],
+
+  // Who has yet to die after the frame that has just ended.
+  dying: List<Address> = [],
 }
 
 fn Schedule.new(faults: [Fault]) -> Schedule {
-  claim result.is_for(faults) and result.is_in_order()
+  claim result.is_for(faults) and result.is_in_order() and result.dying.is_empty()
   claim every fault in faults {
-    fault is not (:death_at(_, _) | :restart(_, _)) or result.awaits(fault)
+    fault is not (:death_at(_, _) | :restart(_, _)) or result.awaits(fault, 0)
   }
 
   var schedule = Schedule {}
   for index, fault in faults {
     invariant schedule.is_for(faults[..index])
     invariant every done in faults[..index] {
-      done is not (:death_at(_, _) | :restart(_, _)) or schedule.awaits(done)
+      done is not (:death_at(_, _) | :restart(_, _)) or schedule.awaits(done, 0)
     }
 
     match fault {
@@ -80,6 +85,13 @@ fn Schedule.new(faults: [Fault]) -> Schedule {
   schedule.deaths_at.sort_by(((at, _)) => -at)
   schedule.restarts.sort_by(((at, _)) => -at)
   schedule
+}
+
+// A restart's time has come, and no death has to come before it.
+fn Schedule.has_restart_next(self, now: Micros) -> Bool {
+  (at, _) = @restarts.last() else return false
+  if @deaths_at.last() is some((death, _)) and death <= at { return false }
+  if @dying.is_empty() { at <= now } else { at < now }
 }
 
 // The history that the proofs speak of is what this run records.
@@ -199,7 +211,13 @@ spec fn is_killed(
 }
 
 // The life began in time for a restart that was due then, and no death up to then ended it.
-spec fn satisfies(life: Life, due: Int, address: Int, faults: [Fault], log: [Transmission]) -> Bool {
+spec fn satisfies(
+  life: Life,
+  due: Int,
+  address: Int,
+  faults: [Fault],
+  log: [Transmission],
+) -> Bool {
   is_in_time(life.began_at(), due, log) and outlasts(life, due, address, faults, log)
 }
 
@@ -280,7 +298,9 @@ pub fn simulate(scenario: Scenario) -> Run {
   // The scenario's faults strike when it says, in the order of their times, and no others do.
   claim result.has_scripted_errors(scenario.faults)
   claim result.has_only_scripted_lives(scenario.faults)
-  claim every fault in scenario.faults { fault.has_struck(scenario.faults, result.bus.stations, result.log) }
+  claim every fault in scenario.faults {
+    fault.has_struck(scenario.faults, result.bus.stations, result.log)
+  }
 
   var player = Player(scenario)
   loop {
@@ -290,6 +310,7 @@ pub fn simulate(scenario: Scenario) -> Run {
       player.work(),
       player.joins_left(),
       player.answers_left(),
+      player.schedule.dying.size,
       player.waits_left(),
     )
 
@@ -317,8 +338,13 @@ type Player { run: Run, traffic: List<Send>, schedule: Schedule, scenario: Proof
   claim @run.has_scripted_errors(@scenario.faults)
   claim @run.has_only_scripted_lives(@scenario.faults)
   claim every fault in @scenario.faults {
-    (fault.has_struck(@scenario.faults, @run.bus.stations, @run.log) and @schedule.is_past(fault, @run.bus.now))
-      or @schedule.awaits(fault)
+    (fault.has_struck(@scenario.faults, @run.bus.stations, @run.log)
+        and @schedule.is_past(fault, @run))
+      or @schedule.awaits(fault, @run.log.size)
+  }
+  claim every address in @schedule.dying {
+    @run.log.last()?.end == @run.bus.now
+      and @scenario.faults.has(:death_after(address, @run.log.size))
   }
   claim every (at, _) in @schedule.deaths_at { is_in_time(@run.bus.now, at, @run.log) }
   claim every (at, _) in @schedule.restarts { is_in_time(@run.bus.now, at, @run.log) }
@@ -337,13 +363,15 @@ fn Player.new(scenario: Scenario) -> Player {
 
 // Does the next thing, or returns false if nothing more can happen.
 fn Player.step(edit self) -> Bool {
-  claim result or (@run.bus.is_settled() and @next_event() is none)
+  claim result or (@run.bus.is_settled() and @next_event() is none and @schedule.dying.is_empty())
   claim if result { is_nearer_the_end(old self, self) }
 
-  if @schedule.deaths_at.last() is some((at, _)) and at <= @run.bus.now {
-    @kill_next()
-  } else if @schedule.restarts.last() is some((at, _)) and at <= @run.bus.now {
+  if @schedule.has_restart_next(@run.bus.now) {
     @restart_next()
+  } else if @schedule.deaths_at.last() is some((at, _)) and at <= @run.bus.now {
+    @kill_next()
+  } else if not @schedule.dying.is_empty() {
+    @kill_dying()
   } else if @traffic.get(@run.issued.size) is some(send) and send.at <= @run.bus.now {
     @issue_next()
   } else if @run.bus.next_deadline() is some(deadline) and deadline <= @run.bus.now {
@@ -364,14 +392,24 @@ fn Player.next_event(self) -> Micros? {
 
 fn Player.kill_next(edit self) {
   proved require @schedule.deaths_at.last() is some((at, _)) and at <= @run.bus.now
+  proved require not @schedule.has_restart_next(@run.bus.now)
 
   (_, address) = @schedule.deaths_at.pop() else panic("a death is due")
   @run.bus.kill([address])
 }
 
+fn Player.kill_dying(edit self) {
+  proved require not @schedule.dying.is_empty() and not @schedule.has_restart_next(@run.bus.now)
+  proved require @schedule.deaths_at.last() is not some((at, _)) or @run.bus.now < at
+  claim is_nearer_the_end(old self, self)
+
+  address = @schedule.dying.pop() else panic("somebody is dying")
+  @run.bus.kill([address])
+  proof work_adds_up(@run.issued, old @run.bus, @run.bus)
+}
+
 fn Player.restart_next(edit self) {
-  proved require @schedule.restarts.last() is some((at, _)) and at <= @run.bus.now
-  proved require @schedule.deaths_at.last() is not some((death, _)) or @run.bus.now < death
+  proved require @schedule.has_restart_next(@run.bus.now)
 
   (_, address) = @schedule.restarts.pop() else panic("a restart is due")
   @run.bus.restart(address)
@@ -392,7 +430,7 @@ fn Player.wait(edit self) -> Bool {
   claim if result {
     is_nearer_the_end(old self, self)
   } else {
-    @run.bus.is_settled() and @next_event() is none
+    @run.bus.is_settled() and @next_event() is none and @schedule.dying.is_empty()
   }
 
   @run.bus.wait(@next_event())
@@ -409,40 +447,15 @@ fn Player.carry_frame(edit self) -> Bool {
   proof if not @schedule.errors.has(number) { work_adds_up(@run.issued, old @run.bus, @run.bus) }
   proof lives_stay_explained(old @run, @run, @scenario.faults)
   proof errors_run_out(@scenario.faults, number)
-  if @schedule.deaths_after.get(number) is some(victims) {
-    spec before = @run.bus
-    @run.bus.kill(victims)
-    proof work_adds_up(@run.issued, before, @run.bus)
-    prove every address, station in @run.bus.stations {
-      is_explained(station.lives.current, address, @scenario.faults, @run.log)
-    } by {
-      prove is_explained(
-        before.stations[address].lives.current,
-        address,
-        @scenario.faults,
-        @run.log,
-      )
-      prove every victim in victims {
-        fault = Fault.death_after(victim, number)
-        @scenario.faults.has(fault) and fault.explains_death(victim, @run.bus.now, @run.log)
-      }
-    }
-
-    prove @run.has_only_scripted_lives(@scenario.faults)
-  }
-
-  prove every fault in @scenario.faults {
-    if fault is :death_after(victim, frame) and frame == number {
-      victim < @run.bus.stations.size
-        and is_killed(@run.bus.stations[victim].lives, @run.bus.now, victim, @scenario.faults, [])
-    }
-  }
+  if @schedule.deaths_after.get(number) is some(victims) { @schedule.dying = victims }
 
   prove every fault in @scenario.faults {
     if fault.has_struck(@scenario.faults, old @run.bus.stations, old @run.log)
-        and @schedule.is_past(fault, old @run.bus.now) {
+        and (fault is not :death_after(_, frame) or frame != number) {
       fault.has_struck(@scenario.faults, @run.bus.stations, @run.log)
     }
+  } by {
+    fault_stays_struck(fault, old @run, @run, @scenario.faults)
   }
 
   true

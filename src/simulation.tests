@@ -56,10 +56,12 @@ test "a restart does nothing to a live controller" {
     == [(none, 0), (5, none)]
 }
 
-test "a restart during a frame comes when that frame ends, and after any death then" {
+test "a restart during a frame comes when that frame ends, and after any death that's no later" {
   death: Fault = each(:death_at(1, 50), :death_at(1, 200), :death_at(1, 360), :death_after(1, 1))
-  expect run([from_cab(0, "a")], [:restart(1, 100), death]).life_spans(1)
+  expect run([from_cab(0, "a")], [:restart(1, 360), death]).life_spans(1)
     == [(none, 360), (360, none)]
+  expect run([from_cab(0, "a")], [:restart(1, 100), death]).life_spans(1)
+    == if death == :death_at(1, 50) { [(none, 360), (360, none)] } else { [(none, 360)] }
 }
 
 test "a controller can die again before it has rejoined" {
@@ -69,7 +71,7 @@ test "a controller can die again before it has rejoined" {
 
 test "a restart loses what was queued, and what falls due just then" {
   traffic = [from_cab(0, "a"), from_cab(0, "b"), from_cab(360, "c")]
-  result = run(traffic, [:death_after(0, 1), :restart(0, 1)])
+  result = run(traffic, [:death_after(0, 1), :restart(0, 360)])
   expect result.log.count(carried => carried.frame is :command(_)) == 1
   expect result.payloads(each(0..3)) == []
 }
@@ -122,7 +124,7 @@ test "a death comes before an expiry that waited for the same frame" {
 
 test "what a restart loses, or what falls due before a rejoin, doesn't expire" {
   traffic = [from_cab(0, "a"), perishable(0, "b", 9000), perishable(500, "c", 9000)]
-  result = run(traffic, [:death_after(0, 1), :restart(0, 1)])
+  result = run(traffic, [:death_after(0, 1), :restart(0, 360)])
   expect result.working() == [0, 1, 2] and result.expiries() == []
 }
 

@@ -25,24 +25,36 @@ spec fn Schedule.is_in_order(self) -> Bool {
   is_descending(@deaths_at) and is_descending(@restarts)
 }
 
-spec fn Schedule.awaits(self, fault: Fault) -> Bool {
+spec fn Schedule.awaits(self, fault: Fault, frames_carried: Int) -> Bool {
   match fault {
     :death_at(address, at) => @deaths_at.has((at, address))
     :restart(address, at) => @restarts.has((at, address))
-    :error(_, _) | :death_after(_, _) => false
+    :death_after(address, frame) => frame == frames_carried and @dying.has(address)
+    :error(_, _) => false
   }
 }
 
-// A timed fault's time has come, and no death that should come before a restart is left.
-spec fn Schedule.is_past(self, fault: Fault, now: Int) -> Bool {
+// A death's time has come, and no restart that should come before it is left.
+spec fn Schedule.is_past_death(self, due: Int, now: Int) -> Bool {
+  due <= now and every (at, _) in @restarts { due <= at }
+}
+
+// Nothing is left that should come before this fault, unless it waits for a frame to come.
+spec fn Schedule.is_past(self, fault: Fault, run: Run) -> Bool {
+  now = run.bus.now
   match fault {
-    :death_at(_, due) => due <= now
-    :restart(_, due) => due <= now and every (at, _) in @deaths_at { due < at }
-    :error(_, _) | :death_after(_, _) => true
+    :death_at(_, due) => @is_past_death(due, now)
+    :death_after(_, frame) => frame > run.log.size or @is_past_death(run.log[frame - 1].end, now)
+    :restart(_, due) => due <= now
+      and (due < now or @dying.is_empty())
+      and every (at, _) in @deaths_at { due < at }
+    :error(_, _) => true
   }
 }
 
-spec fn Player.has_event_due(self) -> Bool { @next_event() is some(at) and at <= @run.bus.now }
+spec fn Player.has_event_due(self) -> Bool {
+  not @schedule.dying.is_empty() or (@next_event() is some(at) and at <= @run.bus.now)
+}
 
 // A command counts twice, since issuing it can add a deadline.
 spec fn Player.events_left(self) -> Int {
@@ -79,7 +91,7 @@ spec fn Player.waits_left(self) -> Int {
 }
 
 // A step plays an event, or uses up an error, or does some of the bus's work, or sends a join or an
-// answer, or waits for an event.
+// answer, or kills somebody after a frame, or waits for an event.
 spec fn is_nearer_the_end(before: Player, after: Player) -> Bool {
   if after.events_left() != before.events_left() {
     return after.events_left() < before.events_left()
@@ -93,6 +105,10 @@ spec fn is_nearer_the_end(before: Player, after: Player) -> Bool {
   if after.joins_left() != before.joins_left() { return after.joins_left() < before.joins_left() }
   if after.answers_left() != before.answers_left() {
     return after.answers_left() < before.answers_left()
+  }
+
+  if after.schedule.dying.size != before.schedule.dying.size {
+    return after.schedule.dying.size < before.schedule.dying.size
   }
 
   after.waits_left() < before.waits_left()
@@ -128,5 +144,22 @@ proof fn lives_stay_explained(before: Run, after: Run, faults: [Fault]) {
   prove every address, station in before.bus.stations {
     is_explained(station.lives.current, address, faults, after.log)
       and every life in station.lives.past { is_explained(life, address, faults, after.log) }
+  }
+}
+
+// Nor does it undo a fault that has struck.
+proof fn fault_stays_struck(fault: Fault, before: Run, after: Run, faults: [Fault]) {
+  require fault.has_struck(faults, before.bus.stations, before.log)
+  require fault is not :death_after(_, frame) or frame != after.log.size
+  require before.log.is_prefix_of(after.log), after.log.size == before.log.size + 1
+  require bus.same_members(before.bus.stations, after.bus.stations)
+  claim fault.has_struck(faults, after.bus.stations, after.log)
+
+  if fault is :restart(revived, due) {
+    prove every life: Life {
+      if outlasts(life, due, revived, faults, before.log) {
+        outlasts(life, due, revived, faults, after.log)
+      }
+    }
   }
 }
