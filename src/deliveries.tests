@@ -1,7 +1,9 @@
 // Reads the reports of generated runs back, and compares them with what the controllers did.
+import random
+import ./bus { LateError }
 import ./model { expiring, generated, restarting }
 import ./scenario_file
-import ./simulation { simulate }
+import ./simulation { Scenario, simulate }
 
 // Returns the words of each row of a table, without its title and its heading.
 fn rows_of(paragraph: Str) -> List<List<Text>> {
@@ -54,6 +56,75 @@ test "a report's title counts the rows that say expired, and those are the comma
     == expired.map(entry => entry.command.payload)
   expect last.cut_text(", of which ").1?.cut_text(" expired:").0.to_int()
     == if expired.is_empty() { none } else { expired.size }
+}
+
+// Kills a command's sender just after a copy of it, and then restarts controllers that may hold it.
+fn orphaning(seed: Int) -> Scenario {
+  var rng = random.new(seed + 3), scenario = expiring(seed)
+  log = simulate(scenario).log
+  if log.is_empty() { return scenario }
+  index = rng.below(log.size)
+  everybody = List.filled_by(scenario.members.size, address => Address(address))
+  if rng.chance(0.7) {
+    rejected_by = everybody.filter(_ => rng.chance(0.5))
+    scenario.faults.push(:error(index + 1, LateError { rejected_by }))
+  }
+
+  for address in everybody {
+    if log[index].senders.has(address) {
+      scenario.faults.push(:death_after(address, index + 1))
+    } else if rng.chance(0.7) {
+      scenario.faults.push(:death_at(address, log[index].end + rng.below(1000)))
+    }
+
+    if rng.chance(0.8) {
+      scenario.faults.push(:restart(address, log[index].end + rng.below(9000)))
+    }
+  }
+
+  scenario
+}
+
+// This goes by the bus's frames for whom a command reached. One that took in a copy, and neither
+// delivered nor discarded it, can only have lost it in a restart.
+fn true_fate(id: CommandId, run: Run, members: [Member]) -> Text {
+  copies = run.log.filter(carried => carried.frame is :command(command) and command.id == id)
+  reached = run.working().filter(address => copies.any(carried => {
+    run.bus.stations[address].lives.is_working_at(carried.start)
+      and (carried.error is not some(late) or not (carried.senders + late.rejected_by).has(address))
+  }))
+
+  discarders =
+    reached.filter(address => run.bus.stations[address].controller.discarded.any(it => it.id == id))
+  if run.bus.expired.has(id) { return "expired" }
+  if copies.is_empty() { return "never sent" }
+  if reached.is_empty() { return "reached none of them" }
+  if discarders.is_empty() { return "forgotten in a restart by {names(reached, members)}" }
+  "discarded by {names(discarders, members)}"
+}
+
+// Returns the first word of each fate in the report, having checked all of it.
+fn check_fates(scenario: Scenario) -> List<Text> {
+  run = simulate(scenario)
+  report = paragraphs(run, scenario.members, false)
+  missing = report.first_where(it => it.starts_with("No working controller")) else return []
+  for row in rows_of(missing) {
+    entry = run.issued.first_where(it => it.command.payload == row[0]) else panic("it was issued")
+    expect row[3..].join(" ") == true_fate(entry.command.id, run, scenario.members)
+  }
+
+  rows_of(missing).map(row => row[3])
+}
+
+test "each fate in a report is true to the frames" (seed: u32) {
+  for round in 0..10 { _ = check_fates(orphaning(Int(seed) * 10 + round)) }
+}
+
+test "every kind of fate is true to the frames, in the first 1,000 scenarios" {
+  fates = List.filled_by(1000, seed => seed).flat_map(seed => check_fates(orphaning(seed)))
+  for kind in ["expired", "never", "reached", "forgotten", "discarded"] {
+    expect fates.count(fate => fate == kind) > 20
+  }
 }
 
 // Only left sees "lower" confirmed, and only right sees "raise" confirmed.
