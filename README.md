@@ -134,6 +134,10 @@ The report has a line for each death, which says what came of any restart:
 
     left died at 2.000 ms, restarted at 10.000 ms, and rejoined at 13.840 ms
 
+A command that no working controller delivered or discarded, and that didn't expire, may have the fate
+`forgotten in a restart by left`. That names each controller that's working at the end and held the
+command when it died, which can include its sender.
+
 ## Limits
 
 - **A sender always notices an error here. Warning: a real bus can break this, and working
@@ -231,7 +235,8 @@ say nothing of it. Even within the limit, it may have obeyed a command that the 
 - That a search tries every combination once. Its counts are compared with a plain search's, for
   three controllers and up to three added faults. For four, its verdict is compared with the results
   of adding one error or death at a time, in any frame or on a grid of times, in runs with no restart.
-- That the printed deliveries and expiries are the ones that happened (src/deliveries.tests).
+- That the printed deliveries, expiries and other fates are the ones that happened
+  (src/deliveries.tests).
 - That a command takes about as long to simulate however many are waiting (test/growth.sh), and that a
   long run with many discards is judged in a few seconds. A catch-up of a million commands, or
   100,000 short ones after a long history, is as quick, and so are a million deadlines

@@ -60,6 +60,7 @@ pub type Controller {
   pub readonly tuning: Tuning,
   pub readonly delivered: List<Delivery> = [],
   pub readonly discarded: List<Discard> = [],
+  pub readonly forgotten: List<CommandId> = [],           // What it held at each restart.
   pub readonly replayed: Map<CommandId, Micros> = Map(),  // The deliveries that came by a replay.
 
   // A clock that stops for errors and confirmations, since those can keep a confirmation waiting
@@ -151,6 +152,7 @@ pub fn Controller.forget(edit self) {
   claim @is_idle() and keeps_settings(old self, self)
   claim @delivered == old @delivered and @discarded == old @discarded
 
+  @forgotten.append(@held.keys())
   @outbox = SortedMap.new()
   @held = Map()
   @owed = Map()

@@ -118,11 +118,14 @@ fn missing_rows(run: Run, groups: [Group], members: [Member]) -> List<List<Text>
     if carried.frame is :command(command) { command.id } else { none }
   }))
 
-  var discarded_by = Map<CommandId, List<Address>>()
+  var discarded_by = Map<CommandId, List<Address>>(), forgotten_by = Map<CommandId, List<Address>>()
   for address in run.working() {
-    for discard in run.bus.stations[address].controller.discarded {
+    controller = run.bus.stations[address].controller
+    for discard in controller.discarded {
       discarded_by.get_or_insert(discard.id, []).push_unique(address)
     }
+
+    for id in controller.forgotten { forgotten_by.get_or_insert(id, []).push_unique(address) }
   }
 
   var rows: List<List<Text>> = [["command", "from", "issued ms", "fate"]]
@@ -133,6 +136,8 @@ fn missing_rows(run: Run, groups: [Group], members: [Member]) -> List<List<Text>
       "expired"
     } else if discarded_by.get(id) is some(addresses) {
       "discarded by {names(addresses, members)}"
+    } else if forgotten_by.get(id) is some(addresses) {
+      "forgotten in a restart by {names(addresses, members)}"
     } else if transmitted.has(id) {
       "reached none of them"
     } else {
