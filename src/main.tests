@@ -1365,6 +1365,59 @@ test "a controller doesn't forget what it rejected, and a discard comes before f
   expect_output("run -", input, 0, output)
 }
 
+test "a search finds a death that comes after a restart which did nothing" with scenarios {
+  input = """
+    limit 0
+    controller cab
+    controller radar
+    controller left
+    controller right
+    restart radar at 5ms
+    send radar speed=9 priority 2 at 7ms
+    send right seed=low priority 3 at 10ms
+    send cab lower priority 3 at 20ms
+    error frame 4 right
+    die cab after frame 4
+    die radar at 6ms
+    """
+  output = """
+    left delivered 2 commands
+
+    right delivered 1 command
+
+    cab died at 20.920 ms, having delivered 1 command
+
+    radar died at 6.000 ms, having delivered nothing
+
+    No working controller delivered 1 command
+
+    Bus load was 9.0% over 20.920 ms:
+      use                     frames  busy ms  load
+      commands                     2    1.160  5.5%
+      retransmitted commands       0    0.000  0.0%
+      confirmations                2    0.720  3.4%
+      repeated confirmations       0    0.000  0.0%
+
+    Faults: 1 error and 2 deaths
+    OVER the fault limit of 0: the worst-hit command had 1 error in its confirmations
+    BROKEN: working controllers deliver the same commands in the same order
+      first at 21.560 ms, over lower from cab: delivered by left; discarded by right
+
+    """
+  expect_output("run - --summary", input, 1, output)
+
+  spared = input.trim_suffix("die radar at 6ms")
+  with_tool(() => {
+    expect run_command("run -", input: spared).exit_code == 0
+    found = run_command("search - --errors 0 --deaths 1", input: spared)
+    expect found.exit_code == 1
+    (_, some(example)) = found.stdout.cut_text("add:\n") else panic("there's no example")
+    (line, some(verdict)) = example.cut('\n') else panic("there's no verdict")
+    expect line.starts_with("  die ") and verdict.starts_with("BROKEN: ")
+    expect run_command("run -", input: spared + line).stdout.ends_with(verdict)
+  })
+}
+
 test "the help gives one lower bound for --max-runs" with scenarios {
   with_tool(() => {
     expect run_command("search --help").stdout.contains("this many runs (at least 1) (1000000 by")
