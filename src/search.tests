@@ -254,3 +254,57 @@ test "a search finds a broken rule just when some line that could be added break
 
   expect splits > 20
 }
+
+// Makes a scenario in which controllers restart, and may be holding a dead sender's command. All of
+// its times, like the length of any frame, are multiples of 40 microseconds.
+fn unsettled(edit rng: random.Rng) -> Scenario {
+  members =
+    List.filled_by(5, address => Member { name: "c{address}", reaction: 200 * rng.below(2) })
+  var traffic: List<Send> = [Send { at: 0, sender: 4, priority: 0, payload: "orphan" }]
+  for _ in 0..1 + rng.below(2) {
+    sender = Address(rng.below(3))
+    traffic.push(Send { at: 40 * rng.below(60), sender, priority: 3, payload: "go" })
+  }
+
+  var faults: List<Fault> = [:death_after(4, 1)]
+  if rng.chance(0.5) {
+    faults.push(:error(1, LateError { rejected_by: group(rng.below(16)) }))
+  }
+
+  for _ in 0..1 + rng.below(4) {
+    (address, at) = (Address(rng.below(3)), 40 * rng.below(100))
+    faults.push(if rng.chance(0.8) { :restart(address, at) } else { :death_at(address, at) })
+  }
+
+  Scenario { members, fault_limit: 0, traffic, faults }
+}
+
+// Returns a scenario, and deaths at any microsecond that split it. It has an error and a death that
+// fall on a late command's confirmation if just as many frames come first as those deaths lead to.
+fn with_trap(seed: Int) -> (Scenario, List<Fault>) {
+  var rng = random.new(seed), scenario = unsettled(edit rng)
+  deaths =
+    List.filled_by(1 + rng.below(2), _ => Fault.death_at(Address(rng.below(3)), rng.below(4000)))
+  frame = with_faults(scenario, deaths).log.size + 2
+  scenario.members.push(Member { name: "c5" })
+  scenario.members.push(Member { name: "c6" })
+  scenario.traffic.push(Send { at: 1_000_000, sender: 5, priority: 3, payload: "late" })
+  scenario.faults.extend([:error(frame, LateError { rejected_by: [6] }), :death_after(5, frame)])
+  (scenario, deaths)
+}
+
+test "a search finds a broken rule whenever deaths at any microsecond break one" {
+  set_time_limit(120s)
+  var traps = 0
+  for seed in 0..1000 {
+    (scenario, deaths) = with_trap(seed)
+    if audit.verdict(with_faults(scenario, deaths)).broken == [] { continue }
+    findings = search(scenario, Budget { errors: 0, deaths: deaths.size }, no_cap)
+    expect (seed, findings.example is not none) == (seed, true)
+    example = findings.example else panic("that was just checked")
+    expect audit.verdict(with_faults(scenario, example.added)) == example.verdict
+    if not example.added.is_empty() { traps += 1 }
+  }
+
+  expect traps > 200
+}
