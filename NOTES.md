@@ -31,6 +31,7 @@ what a deadline promises.
 11. No controller delivers a command that expired, and nothing more is sent for it.
 12. No command expires before its deadline, or without one.
 13. A controller's deaths and restarts happen in the order of their times.
+14. "Tried every way" with no broken rule means that no faults within the allowance break one.
 
 ## Other rules
 - Agreement is also broken if the controllers that are working at the end have different lists. After
@@ -56,8 +57,8 @@ what a deadline promises.
   bounds, and a report counts the faults that struck.
 - Random and searched faults are added to the scenario's own, and aren't kept within the fault limit.
   A search exits with 1 if any run breaks a rule, even one that's over the limit.
-- A search adds deaths at the start and just after frames, and never adds a restart. Adding receivers
-  to one of the scenario's own errors uses up one of its `--errors`.
+- A search never adds a restart. Adding receivers to one of the scenario's own errors uses up one of
+  its `--errors`.
 - A controller has to be declared before a line names it, and `#` always starts a comment.
 - Times are rounded down to a microsecond, and go up to 100 years. One `send` line makes at most a
   million commands.

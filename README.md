@@ -17,8 +17,9 @@ and rejoin. Give it traffic and faults, and it prints the deliveries and the bus
 
 A search grows quickly with the controllers and the frames, so it gives up after `--max-runs`, which
 is a million by default. It prints any faults that break a rule as lines to paste into the scenario.
-It only tries deaths at the start and just after frames. If the scenario has a restart, a death at
-another time can break a rule that the search doesn't find.
+A search that finishes finds a broken rule whenever its allowance can break one, with deaths at any
+microsecond. It tries deaths at the start and just after frames. For a controller with a restart, it
+also tries each other time that could end differently (src/death_times.stet).
 
 The exit code is 0 if every rule held, 1 if one was broken, 2 for bad input, 3 if output was lost and
 4 if a search gave up without finding a broken rule. A closed pipe, as with `| head`, gives 141.
@@ -235,6 +236,9 @@ say nothing of it. Even within the limit, it may have obeyed a command that the 
 - That a search tries every combination once. Its counts are compared with a plain search's, for
   three controllers and up to three added faults. For four, its verdict is compared with the results
   of adding one error or death at a time, in any frame or on a grid of times, in runs with no restart.
+- That the deaths which a search tries stand for all the others. In runs with restarts, it has to find
+  splits that one or two deaths at random times cause, and a death anywhere on a fine grid has to give
+  the same frames as one that it tries (src/search.tests).
 - That the printed deliveries, expiries and other fates are the ones that happened
   (src/deliveries.tests).
 - That a command takes about as long to simulate however many are waiting (test/growth.sh), and that a

@@ -14,7 +14,7 @@ const default_fault_limit: FaultLimit = 2
 const max_repeats = 1_000_000
 
 // A hundred years, which leaves a run's clock far from overflowing.
-const latest_time = 100 * 365 * 24 * 3600 * 1_000_000
+pub const latest_time = 100 * 365 * 24 * 3600 * 1_000_000
 
 data Draft {
   members: List<Member> = [],

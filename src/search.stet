@@ -4,7 +4,8 @@
 // each to a run that already has the earlier ones, and every combination comes up exactly once.
 import ./audit { Verdict }
 import ./bus { LateError }
-import ./frames { Address }
+import ./death_times
+import ./frames { Address, Micros }
 import ./simulation { Budget, Fault, Run, Scenario, simulate }
 
 pub data Tally { runs: Size = 0, broken: Size = 0 }
@@ -18,16 +19,22 @@ pub data Findings {
   is_complete: Bool = true,
 }
 
-// When a fault strikes. A frame's error has the turn 0, and the deaths after it come by address.
-data Place { frame: Int, turn: Int }
+// When a fault strikes. A frame's error has the time and the turn 0. The deaths between that frame
+// and the next come by the time that they take effect, and then by address.
+data Place { frame: Int, time: Micros = 0, turn: Int = 0 }
 
 Place is Ordered
 
-type Search { scenario: Scenario, runs_left: Int, findings: Findings = Findings {} }
+type Search {
+  scenario: Scenario,
+  restarts: List<List<Micros>>,  // By address.
+  runs_left: Int,
+  findings: Findings = Findings {},
+}
 
 pub fn search(scenario: Scenario, budget: Budget, max_runs: Int) -> Findings {
-  var state = Search { scenario, runs_left: max_runs }
-  state.explore([], Place { frame: 0, turn: 0 }, budget)
+  var state = Search { scenario, restarts: death_times.restarts_of(scenario), runs_left: max_runs }
+  state.explore([], Place { frame: 0 }, budget)
   state.findings
 }
 
@@ -49,9 +56,7 @@ fn Search.explore(edit self, added: List<Fault>, latest: Place, budget: Budget) 
   }
 }
 
-// Tries each controller's death after this frame, or at the start for frame 0. To the others, a
-// death at any other time looks just like one of those, unless the controller has a restart. A
-// split that comes before a death is also there in the run without it.
+// Tries each controller's deaths between this frame and the next. Frame 0 stands for the start.
 fn Search.explore_deaths(
   edit self,
   added: List<Fault>,
@@ -60,17 +65,13 @@ fn Search.explore_deaths(
   run: Run,
   budget: Budget,
 ) {
-  if budget.deaths == 0 { return }
-  time = if frame == 0 { 0 } else { run.log[frame - 1].end }
-  for station in run.bus.stations {
-    address = station.controller.address
-    place = Place { frame, turn: 1 + Int(address) }
-
-    // A death would come before a restart at the same moment, and so do nothing.
-    can_die = station.lives.life_at(time) is some(life) and life.restarted_at != time
-    if latest < place and can_die {
-      death: Fault = if frame == 0 { :death_at(address, 0) } else { :death_after(address, frame) }
-      @explore(copy added + [death], place, Budget { ..budget, deaths: budget.deaths - 1 })
+  if budget.deaths == 0 or frame < latest.frame { return }
+  for address, station in run.bus.stations {
+    for (time, death) in death_times.worth_trying(station, @restarts[address], run.log, frame) {
+      place = Place { frame, time, turn: 1 + address }
+      if latest < place {
+        @explore(copy added + [death], place, Budget { ..budget, deaths: budget.deaths - 1 })
+      }
     }
   }
 }
@@ -87,11 +88,7 @@ fn Search.explore_errors(edit self, added: List<Fault>, frame: Int, run: Run, bu
 
   while @findings.is_complete {
     error = Fault.error(frame, LateError { rejected_by })
-    @explore(
-      copy added + [error],
-      Place { frame, turn: 0 },
-      Budget { ..budget, errors: budget.errors - 1 },
-    )
+    @explore(copy added + [error], Place { frame }, Budget { ..budget, errors: budget.errors - 1 })
     rejected_by = next_subset(rejected_by, receivers) else return
   }
 }

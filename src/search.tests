@@ -119,8 +119,9 @@ fn with_faults(scenario: Scenario, added: [Fault]) -> Run {
   simulate(Scenario { ..scenario, faults: scenario.faults + added })
 }
 
-// Says whether a fault strikes just as it's written, in a run that has all the others.
-fn makes_a_difference(fault: Fault, others: Run) -> Bool {
+// Says whether a fault strikes just as it's written, in a run that has all the others. Of the timed
+// deaths that come to the same thing, only one counts.
+fn makes_a_difference(fault: Fault, others: Run, restarts: [Fault]) -> Bool {
   match fault {
     :error(frame, error) => others.log.get(frame - 1) is some(carried)
       and (carried.error is none or not error.rejected_by.is_empty())
@@ -128,9 +129,25 @@ fn makes_a_difference(fault: Fault, others: Run) -> Bool {
         hears(others, address, carried.start)
           and not (carried.senders + (carried.error?.rejected_by else [])).has(address)
       })
-    :death_after(address, frame) =>
-      others.log.get(frame - 1) is some(carried) and outlives(others, address, carried.end)
-    :death_at(address, at) => outlives(others, address, at)
+    :death_after(address, frame) => others.log.get(frame - 1) is some(carried)
+      and (outlives(others, address, carried.end)
+        or (hears(others, address, carried.end)
+          and not restarts.has(:restart(address, carried.end))))
+    :death_at(address, at) => {
+      own = restarts.filter_map(it => if it is :restart(who, time) and who == address {
+        time
+      } else {
+        none
+      })
+
+      if others.log.first_where(it => it.start < at <= it.end) is some(carried) {
+        return at < carried.end
+          and own.filter(time => time <= carried.end).max() == at
+          and outlives(others, address, carried.end)
+      }
+
+      outlives(others, address, at) and (at == 0 or own.has(at - 1))
+    }
     :restart(_, _) => panic("a search adds no restart")
   }
 }
@@ -157,6 +174,14 @@ fn plain_search(scenario: Scenario, budget: Budget) -> (Tally, Tally, Int?) {
     for address in 0..3 { deaths.push(:death_after(Address(address), frame)) }
   }
 
+  // In these scenarios, no controller discards a command before a restart of its own.
+  restarts = scenario.faults.filter(fault => fault is :restart(_, _))
+  for fault in restarts {
+    if fault is :restart(address, at) {
+      for time in [at, at + 1] { deaths.push_unique(:death_at(address, time)) }
+    }
+  }
+
   var within = Tally {}, over = Tally {}, sizes = List<Int>()
   death_sets = sets_of(deaths, budget.deaths)
   for error_set in sets_of(errors, budget.errors) {
@@ -167,7 +192,11 @@ fn plain_search(scenario: Scenario, budget: Budget) -> (Tally, Tally, Int?) {
     for death_set in death_sets {
       added = error_set + death_set
       counts = added.all(fault => {
-        makes_a_difference(fault, with_faults(scenario, added.filter(other => other != fault)))
+        makes_a_difference(
+          fault,
+          with_faults(scenario, added.filter(other => other != fault)),
+          restarts,
+        )
       })
 
       if not counts { continue }
@@ -197,6 +226,8 @@ test "several faults are tried in every combination, each once" {
     (planter(0, "die right after frame 2"), 1, 2),
     (planter(0, "die left at 0s\nrestart left at 2ms"), 1, 2),
     (planter(0, "die right after frame 2\nrestart right at 0.84ms"), 1, 1),
+    (planter(0, "die right after frame 2\nrestart right at 0.6ms"), 1, 1),
+    (planter(1, "restart right at 0.84ms\nrestart left at 0.9ms"), 0, 2),
     (planter(0, "restart cab at 0s\nrestart left at 0.1ms"), 0, 2),
   )
   budget = Budget { errors, deaths }
@@ -307,4 +338,45 @@ test "a search finds a broken rule whenever deaths at any microsecond break one"
   }
 
   expect traps > 200
+}
+
+// Returns the run for each of this controller's deaths that's worth trying, and the run with none.
+fn runs_tried(scenario: Scenario, address: Address) -> List<Run> {
+  run = simulate(scenario)
+  restarts = death_times.restarts_of(scenario)[address]
+  deaths = List.filled_by(run.log.size + 1, frame => frame).flat_map(frame => {
+    death_times.worth_trying(run.bus.stations[address], restarts, run.log, frame)
+  })
+
+  deaths.map(((_, death)) => with_faults(scenario, [death])) + [run]
+}
+
+// Most differences between two runs break no rule, so this sees far more than a verdict would.
+test "a death at any time gives the same frames, and the same comeback, as one that's tried" (
+  seed: u32,
+) {
+  var rng = random.new(seed)
+  scenario = unsettled(edit rng)
+  address = Address(rng.below(3))
+  tried = runs_tried(scenario, address)
+  for at in 0..5000 by 20 {
+    run = with_faults(scenario, [:death_at(address, at)])
+    victim = run.bus.stations[address]
+    comes_back =
+      scenario.faults.any(it => it is :restart(who, time) and who == address and at <= time)
+    expect tried.any(other => {
+      twin = other.bus.stations[address]
+      other.log == run.log
+        and other.working() == run.working()
+        and (not comes_back
+          or (twin.controller.delivered == victim.controller.delivered
+            and twin.controller.discarded == victim.controller.discarded))
+    })
+  }
+}
+
+test "a search adds no death that's too late to be written" {
+  (time, runs) = each(("100y", 2), ("99y", 3))
+  scenario = scenario_file.parse("controller cab\nrestart cab at {time}")
+  expect search(scenario, Budget { errors: 0, deaths: 1 }, no_cap).within_limit.runs == runs
 }
