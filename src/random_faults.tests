@@ -1,5 +1,7 @@
 import ./scenario_file
 
+const field: Str = embed "../scenarios/field.txt"
+
 fn busy() -> Scenario {
   scenario_file.parse("""
     controller cab
@@ -42,4 +44,30 @@ test "a controller that's catching up can be hit, and can die after each restart
   twice = Scenario { ..scenario, faults: scenario.faults + [:restart(0, 5000)] }
   expect choose(twice, Budget { errors: 0, deaths: 1 << 40 }, seed)
     == [Fault.death_after(0, 1), :death_after(0, 2)]
+}
+
+fn with_faults(scenario: Scenario, added: [Fault]) -> Run {
+  simulate(Scenario { ..scenario, faults: scenario.faults + added })
+}
+
+test "in the field, a second death doesn't strike a bystander" {
+  scenario = scenario_file.parse(field)
+  added = choose(scenario, Budget { errors: 0, deaths: 2 }, 11)
+  log = with_faults(scenario, added).log
+  expect added.size == 2
+  expect added.all(it => it is :death_after(victim, frame) and log[frame - 1].senders.has(victim))
+}
+
+test "a second death doesn't cut short a life that the scenario ends" {
+  scenario = scenario_file.parse("""
+    controller cab
+    controller left
+    controller right
+    send left lower priority 3 at 2ms
+    die right at 6ms
+    restart right at 8ms
+    restart cab at 4ms
+    """)
+  run = with_faults(scenario, choose(scenario, Budget { errors: 0, deaths: 2 }, 1))
+  expect run.bus.stations[2].lives.all()[0].died_at == 6000
 }
