@@ -1,3 +1,6 @@
+import ./bus { Transmission }
+import ./lives { Life }
+import ./model { expiring, restarting }
 import ./scenario_file
 
 const field: Str = embed "../scenarios/field.txt"
@@ -70,4 +73,37 @@ test "a second death doesn't cut short a life that the scenario ends" {
     """)
   run = with_faults(scenario, choose(scenario, Budget { errors: 0, deaths: 2 }, 1))
   expect run.bus.stations[2].lives.all()[0].died_at == 6000
+}
+
+// The errors are all in place, and the deaths are added in the order of their frames.
+fn check_deaths(scenario: Scenario, added: [Fault]) {
+  reported = with_faults(scenario, added)
+  var before = added.filter(fault => fault is :error(_, _))
+  deaths = added.filter_map(it => if it is :death_after(who, frame) { (frame, who) } else { none })
+  for (frame, victim) in deaths.sorted_by(death => death.0) {
+    expect reported.log.get(frame - 1)?.senders.has(victim) == true
+
+    Transmission { start, end, .. } = reported.log[frame - 1]
+    expect reported.bus.stations[victim].lives.life_at(start)?.died_at == end
+    expect with_faults(scenario, before).bus.stations[victim].lives.life_at(start)
+      is some(Life { died_at: none, .. })
+    before.push(:death_after(victim, frame))
+  }
+}
+
+test "in the reported run, each death ends a sender's life that would have lasted" (seed: u32) {
+  var rng = random.new(seed)
+  var scenario = if rng.chance(0.5) { expiring(Int(seed)) } else { restarting(Int(seed)) }
+  for _ in 0..rng.below(4) {
+    address = Address(rng.below(scenario.members.size))
+    scenario.faults.push(:restart(address, rng.below(60_000)))
+    if rng.chance(0.5) {
+      scenario.faults.push(:death_after(address, 1 + rng.below(120)))
+    }
+  }
+
+  budget = Budget { errors: each(0, 2, 20), deaths: each(1, 2, 1 << 40) }
+  added = choose(scenario, budget, Int(seed))
+  expect added.count(fault => fault is :death_after(_, _)) <= budget.deaths
+  check_deaths(scenario, added)
 }
