@@ -32,6 +32,7 @@ what a deadline promises.
 12. No command expires before its deadline, or without one.
 13. A controller's deaths and restarts happen in the order of their times.
 14. "Tried every way" with no broken rule means that no faults within the allowance break one.
+15. A random death only strikes a controller that has just sent.
 
 ## Other rules
 - Agreement is also broken if the controllers that are working at the end have different lists. After
@@ -43,7 +44,9 @@ what a deadline promises.
   frame ends is.
 - A controller that's catching up or was refused can reject any frame, and can die.
 - A controller still sends an answer that it owes after the joiner has died, rejoined or been refused.
-- A random death only ends a life that would have lasted to the end of the run.
+- A random death only ends a life that would have lasted to the end of the run, given the errors and
+  the random deaths before it. Deaths favor frames that an error hit, and can fall anywhere in a run.
+  They're listed in the order that they strike, and stop when nobody is left to send.
 - A confirmation that an error hits counts for a deadline, even if every receiver rejected it. Its
   sender goes on confirming, however late that gets.
 - A sender that has sent a command holds its own copy after it expires, for as long as the others do.

@@ -13,16 +13,13 @@ pub fn choose(scenario: Scenario, budget: Budget, seed: Int) -> List<Fault> {
     faulty.faults.append(errors(simulate(faulty), budget.errors, edit rng))
   }
 
-  // A controller can be picked once, and once more for each of its restarts.
-  var deaths_left = List.filled(scenario.members.size, 1)
-  for fault in scenario.faults {
-    if fault is :restart(address, _) { deaths_left[address] += 1 }
-  }
-
-  for _ in 0..budget.deaths {
-    (victim, frame) = death(simulate(faulty), deaths_left, edit rng) else break
-    deaths_left[victim] -= 1
+  // A death renumbers the frames after it, so the deaths are added in the order that they strike.
+  var earliest: FrameNumber = 1
+  for done in 0..budget.deaths {
+    (victim, frame) =
+      next_death(simulate(faulty), earliest, budget.deaths - done, edit rng) else break
     faulty.faults.push(:death_after(victim, frame))
+    earliest = frame
   }
 
   faulty.faults.split_off(scenario.faults.size)
@@ -40,20 +37,32 @@ fn errors(run: Run, count: Size, edit rng: Rng) -> List<Fault> {
   faults
 }
 
-// Picks a sender to die when it hurts most, which is before it can retry. If no error is left to
-// follow, any frame will do.
-fn death(run: Run, deaths_left: [Int], edit rng: Rng) -> (Address, FrameNumber)? {
-  var after_errors = List<(Address, FrameNumber)>(), others = List<(Address, FrameNumber)>()
-  for index, transmission in run.log {
+// Picks up to `count` senders to die, from the earliest frame on, and returns the first to go. That
+// leaves room for the rest, where a single pick would crowd them into the end of the run.
+fn next_death(
+  run: Run,
+  earliest: FrameNumber,
+  count: Int,
+  edit rng: Rng,
+) -> (Address, FrameNumber)? {
+  // A death hurts most before the sender can retry. If no error is left to follow, any frame will
+  // do.
+  var frames = List.filled_by(run.log.size + 1 - earliest, index => earliest + index)
+  rng.shuffle(edit frames)
+  frames.sort_by(frame => run.log[frame - 1].error is none)
+
+  var picks = Map<Address, FrameNumber>()
+  for frame in frames {
+    transmission = run.log[frame - 1]
     sender = transmission.senders.first_where(address => {
-      deaths_left[address] > 0 and lives_on(run.bus.stations[address].lives, transmission.start)
+      not picks.has(address) and lives_on(run.bus.stations[address].lives, transmission.start)
     }) else continue
 
-    edit candidates = if transmission.error is none { others } else { after_errors }
-    candidates.push((sender, index + 1))
+    picks[sender] = frame
+    if picks.size == count { break }
   }
 
-  rng.choice(if after_errors.is_empty() { others } else { after_errors })
+  picks.map((sender, frame) => (sender, frame)).min_by(((_, frame)) => frame)
 }
 
 // It's alive from that time to the end of the run, so a death wouldn't just bring another forward.

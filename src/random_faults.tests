@@ -15,11 +15,25 @@ fn busy() -> Scenario {
     """)
 }
 
-test "the budget is spent exactly, and a seed repeats" (seed: Int) {
+fn check_budget(seed: Int) -> Int {
   budget = Budget { errors: 5, deaths: 2 }
   faults = choose(busy(), budget, seed)
-  expect faults.size == 7 and faults.count(fault => fault is :error(_, _)) == 5
+  expect faults.count(fault => fault is :error(_, _)) == 5
   expect choose(busy(), budget, seed) == faults
+  if faults.size != 7 {
+    [:death_after(victim, frame)] = faults[5..] else panic("there should be one death")
+    expect with_faults(busy(), faults).log[frame - 1..].all(it => it.senders == [victim])
+  }
+
+  faults.size
+}
+
+test "the budget is spent exactly unless a death leaves no sender, and a seed repeats" (seed: Int) {
+  _ = check_budget(seed)
+}
+
+test "a death seldom leaves no sender for the next" {
+  expect List.filled_by(500, seed => check_budget(seed)).count(size => size < 7) < 10
 }
 
 test "a death takes a sender just after its error" (seed: Int) {
@@ -106,4 +120,31 @@ test "in the reported run, each death ends a sender's life that would have laste
   added = choose(scenario, budget, Int(seed))
   expect added.count(fault => fault is :death_after(_, _)) <= budget.deaths
   check_deaths(scenario, added)
+}
+
+test "several deaths fall all over a run, and after errors if there are any" {
+  scenario = scenario_file.parse("""
+    limit 0
+    controller a
+    controller b
+    controller c
+    send a go priority 3 at 0ms every 3ms times 50
+    send b go priority 3 at 1ms every 3ms times 50
+    send c go priority 3 at 2ms every 3ms times 50
+    """)
+  budget = Budget { errors: each(0, 10), deaths: each(1, 3, 1 << 40) }
+  var fifths = [0; 5], after_errors = 0
+  for seed in 0..100 {
+    added = choose(scenario, budget, seed)
+    log = with_faults(scenario, added).log
+    for fault in added {
+      :death_after(_, frame) = fault else continue
+      fifths[min(log[frame - 1].start / 30_000, 4)] += 1
+      if log[frame - 1].error is not none { after_errors += 1 }
+    }
+  }
+
+  expect fifths.sum() > 95 * min(budget.deaths, 3)
+  expect fifths.all(count => count > fifths.sum() / 10)
+  expect budget.errors == 0 or after_errors > fifths.sum() * 3 / 4
 }
