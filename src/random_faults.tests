@@ -1,3 +1,4 @@
+import ./audit
 import ./bus { Transmission }
 import ./lives { Life }
 import ./model { expiring, restarting }
@@ -147,4 +148,38 @@ test "several deaths fall all over a run, and after errors if there are any" {
   expect fifths.sum() > 95 * min(budget.deaths, 3)
   expect fifths.all(count => count > fifths.sum() / 10)
   expect budget.errors == 0 or after_errors > fifths.sum() * 3 / 4
+}
+
+// Cuts a run's frames into equal parts, and checks that each has half to twice its share of errors.
+fn check_spread(log: [Transmission], parts: Int) {
+  total = log.count(carried => carried.error is not none)
+  for part in 0..parts {
+    frames = log[log.size * part / parts..log.size * (part + 1) / parts]
+    expect total <= 2 * parts * frames.count(carried => carried.error is not none) <= 4 * total
+  }
+}
+
+test "in the field, each tenth of the frames gets about its share of many errors" {
+  set_time_limit(120s)
+  scenario = scenario_file.parse(field)
+  errors = each(2000, 10_000, 20_000)
+  run = with_faults(scenario, choose(scenario, Budget { errors, deaths: 0 }, 1))
+  check_spread(run.log, 10)
+  expect run.log.count(carried => carried.error is not none) == min(errors, 14_424)
+  expect errors == 2000 or not run.bus.is_within_limit()
+}
+
+test "a second error doesn't hide the split that one can cause" {
+  scenario = scenario_file.parse("""
+    limit 0
+    controller cab
+    controller left
+    controller right
+    send cab lower priority 3 at 0ms
+    """)
+  budget = Budget { errors: each(1, 2, 1000), deaths: each(1, 3) }
+  seeds = List.filled_by(200, index => index + 1)
+  expect seeds.count(seed => {
+    audit.verdict(with_faults(scenario, choose(scenario, budget, seed))).split is not none
+  }) >= 20
 }
