@@ -133,7 +133,7 @@ test "several deaths fall all over a run, and after errors if there are any" {
     send b go priority 3 at 1ms every 3ms times 50
     send c go priority 3 at 2ms every 3ms times 50
     """)
-  budget = Budget { errors: each(0, 10), deaths: each(1, 3, 1 << 40) }
+  budget = Budget { errors: each(0, 10, 60), deaths: each(1, 3, 1 << 40) }
   var fifths = [0; 5], after_errors = 0
   for seed in 0..100 {
     added = choose(scenario, budget, seed)
@@ -182,4 +182,63 @@ test "a second error doesn't hide the split that one can cause" {
   expect seeds.count(seed => {
     audit.verdict(with_faults(scenario, choose(scenario, budget, seed))).split is not none
   }) >= 20
+}
+
+// Makes a run of a thousand frames or more, in which an error can add frames or take them away.
+fn steady(edit rng: Rng) -> Scenario {
+  var text = "limit {rng.below(4)}\n"
+  for address in 0..4 {
+    text.add("controller c{address} reacts {300 * rng.below(3)}us\n")
+  }
+
+  period = [2, 20][rng.below(2)]
+  ending = ["", "", "expires after 1500us", "expires after 5ms"][rng.below(4)]
+  for address in 0..2 {
+    text.add("send c{address} go priority 3 at {address}ms every {period}ms times 300 {ending}\n")
+  }
+
+  if rng.chance(0.3) { text.add("die c3 at {rng.below(500)}ms\n") }
+  if rng.chance(0.3) { text.add("die c2 after frame {1 + rng.below(2000)}\n") }
+  if rng.chance(0.5) { text.add("restart c2 at 10s\nrestart c3 at 10s\n") }
+  scenario_file.parse(text)
+}
+
+test "errors are spread over the whole run, however they change its length" (seed: u32) {
+  var rng = random.new(seed)
+  scenario = steady(edit rng)
+  budget = Budget { errors: [400, 1000, 1 << 40][rng.below(3)], deaths: 0 }
+  added = choose(scenario, budget, Int(seed))
+  expect added.size == min(budget.errors, simulate(scenario).log.size)
+  check_spread(with_faults(scenario, added).log, 4)
+}
+
+test "errors reach the catching up that a random death leads to" (seed: u32) {
+  scenario = scenario_file.parse("""
+    controller cab
+    controller left
+    controller right
+    send cab go priority 3 at 0ms every 5ms times 300
+    restart left at 10s
+    restart right at 10s
+    """)
+  added = choose(scenario, Budget { errors: 400, deaths: each(1, 2) }, Int(seed))
+  expect added.count(fault => fault is :error(_, _)) == 400
+  check_deaths(scenario, added)
+
+  log = with_faults(scenario, added).log
+  expect log.last_items(max(log.size / 10, 100)).any(carried => carried.error is not none)
+}
+
+test "errors in a short run can fall on frames that only an earlier error leads to" {
+  // With no error, it has the command, its confirmation and one repeat.
+  scenario = scenario_file.parse("controller cab\ncontroller left\nsend cab go priority 3 at 0s")
+  var hit = Set<Int>()
+  for seed in 0..100 {
+    run = with_faults(scenario, choose(scenario, Budget { errors: 2, deaths: 0 }, seed))
+    for index, carried in run.log {
+      if carried.error is not none { hit.add(index + 1) }
+    }
+  }
+
+  expect hit.has_all(Set.of([1, 2, 3, 4]))
 }
