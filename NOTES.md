@@ -44,6 +44,11 @@ what a deadline promises.
   frame ends is.
 - A controller that's catching up or was refused can reject any frame, and can die.
 - A controller still sends an answer that it owes after the joiner has died, rejoined or been refused.
+- `--errors` adds no more errors than the scenario's own run has frames without one. They fall on
+  other frames than the scenario's own errors do.
+- If a random death makes the run longer, the errors after it are spread out to the new end. They
+  aren't if the scenario kills the same controller after a later frame that wouldn't have come. If it
+  makes the run shorter, the errors past the end are listed, but don't strike.
 - A random death only ends a life that would have lasted to the end of the run, given the errors and
   the random deaths before it. Deaths favor frames that an error hit, and can fall anywhere in a run.
   They're listed in the order that they strike, and stop when nobody is left to send.

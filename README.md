@@ -15,6 +15,10 @@ and rejoin. Give it traffic and faults, and it prints the deliveries and the bus
     sections search scenarios/crossing.txt --errors 1 --deaths 3      # every placement of these faults
     sections search scenarios/crossing.txt --errors 2                 # one error too many splits it
 
+Random errors are spread over the whole run, retries included. A random death strikes a sender just
+after its frame, and favors frames that an error hit. Both counts are upper bounds: a death can end a
+run before all of its errors have come.
+
 A search grows quickly with the controllers and the frames, so it gives up after `--max-runs`, which
 is a million by default. It prints any faults that break a rule as lines to paste into the scenario.
 A search that finishes finds a broken rule whenever its allowance can break one, with deaths at any
@@ -245,7 +249,9 @@ say nothing of it. Even within the limit, it may have obeyed a command that the 
   long run with many discards is judged in a few seconds. A catch-up of a million commands, or
   100,000 short ones after a long history, is as quick, and so are a million deadlines
   (test/large.sh).
-- Reading scenarios, choosing random faults, the load and the rest of the reports.
+- That random errors are spread over the run, and that each random death strikes a sender and ends a
+  life that would have lasted (src/random_faults.tests).
+- Reading scenarios, the load and the rest of the reports.
 
 A run is kept in memory. A million commands among eight controllers took 5 seconds and 1.7 GB.
 That grows with the commands times the controllers: 50,000 among 256 took 6 seconds and 1.3 GB.

@@ -242,3 +242,17 @@ test "errors in a short run can fall on frames that only an earlier error leads 
 
   expect hit.has_all(Set.of([1, 2, 3, 4]))
 }
+
+// An error makes a command expire, so whether frame 178 comes depends on where the errors fall.
+test "errors don't move so that a victim's life would have ended anyway" {
+  scenario = scenario_file.parse("""
+    controller cab
+    controller left
+    send cab go priority 3 at 0ms every 5ms times 60 expires after 450us
+    die left after frame 178
+    restart left at 1s
+    """)
+  for seed in 0..200 {
+    check_deaths(scenario, choose(scenario, Budget { errors: 20, deaths: 1 }, seed))
+  }
+}

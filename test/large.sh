@@ -24,6 +24,7 @@ for n in $(seq 0 255); do
 done > scenario
 expect_line 0 'c254, c255 delivered 2,560 commands' --errors 100
 expect_line 0 'and 3 deaths' --errors 100 --deaths 3
+expect_line 0 'OVER the fault limit' --errors 1000000
 
 # All of these are issued at once, so they pile up at their sender.
 cat > scenario <<END
