@@ -244,10 +244,12 @@ proof fn welcomer_is_twin(
   require joiner.answer_in(event) == :welcome, helper.is_free_to_give(:welcome, joiner)
   claim knows_alike(next_joiner, next_helper)
 
+  // A welcome means that their lists match.
   prove every id: CommandId {
     joiner.controller.has_delivered(id) == helper.controller.has_delivered(id)
   }
 
+  // The helper has no command in progress, so the frame changes nothing that it knows.
   prove every id: CommandId {
     next_helper.controller.view(id) == helper.controller.view(id)
   }
