@@ -49,7 +49,8 @@ A scenario is a text file, or `-` for standard input.
 Deaths and restarts wait for the frame that's on the bus to end. Then they take effect in the order of
 their own times, and deaths come first between equal times. The time of `die NAME after frame N` is
 that frame's end. They all come before that moment's commands and expiries. `--frames` shows the
-frames' numbers.
+frames' numbers. For a frame that's cut short, script an error that everybody rejects, and a death
+after it.
 
 The bus is timed like ISOBUS, at 250 kbit/s: a frame takes 80 bits and 10 for each byte, and an error
 adds 20. The load is the share of the time that the bus was busy, from 0 to the end of the last frame.
@@ -77,7 +78,8 @@ src/controller.stet has the rules that each controller follows. They're a varian
 and others, 1998).
 
 1. A sender retransmits a command until no error hits it. Then it sends a confirmation, which
-   outranks every command.
+   outranks every command. Between equal priorities, the controller that's declared first wins the
+   bus, and then its oldest command.
 2. Everybody holds commands in the order that they arrived, and a duplicate moves to the back.
    Commands are delivered from the front, once they're confirmed.
 3. Whoever hears a confirmation repeats it, in case its sender has died. Repeats that are ready
