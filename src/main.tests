@@ -81,6 +81,14 @@ test "bad input is refused, with exit code 2" with scenarios {
       "run -",
       input: "controller cab\nsend cab lower priority 3 at 0ms expires after 0ms\n",
     ) == refusal(`line 2: expected a time from 1us to 100 years, not "0ms"`)
+    expect run_command(
+      "run -",
+      input: "controller cab\nsend cab lower priority 3 at 0ms expires 20ms\n",
+    )
+      == refusal(
+        "line 2: expected send NAME COMMAND priority 0-7 at TIME [every TIME times COUNT] "
+          + "[expires after TIME]"
+      )
     scenarios.write_file("binary", [u8(0xff)])
     expect run_command("run binary") == refusal("the scenario isn't UTF-8")
   })

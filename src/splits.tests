@@ -174,7 +174,7 @@ test "a replay cancels the joiner's discard" {
 
 // Right discards "lower", welcomes the spare and dies, just as left delivers it from behind the
 // radar's command. The spare never held "lower", and so never discards it.
-const handed_over = """
+pub const handed_over = """
   limit 0
   controller cab
   controller radar

@@ -164,3 +164,31 @@ test "a controller doesn't forget what it rejected, and a discard comes before f
     """
   expect_output("run -", input, 0, output)
 }
+
+test "a dead sender's command is never sent, and the bus can stay empty" with scenarios {
+  input = """
+    controller cab
+    controller left
+    die cab at 0ms
+    send cab lower priority 3 at 1ms
+    """
+  output = """
+    The bus carried 0 frames
+
+    left delivered 0 commands
+
+    cab died at 0.000 ms, having delivered nothing
+
+    No working controller delivered 1 command:
+      command  from  issued ms  fate
+      lower    cab       1.000  never sent
+
+    Bus load was 0.0%, as nothing was sent
+
+    Faults: 0 errors and 1 death
+    Within the fault limit of 2: the worst-hit command had 0 errors in its confirmations
+    Every rule held
+
+    """
+  expect_output("run - --frames", input, 0, output)
+}

@@ -1,6 +1,7 @@
 // What a search prints, and its exit codes.
 import server/scenarios { run_command }
 import ../main { expect_output, with_tool }
+import ../splits { handed_over }
 import ./pieces { one_command }
 
 test "a search counts its runs, and exits with 4 if it gave up" with scenarios {
@@ -15,6 +16,16 @@ test "a search counts its runs, and exits with 4 if it gave up" with scenarios {
     stopped = run_command("search - --max-runs 5", input: one_command)
     expect stopped.exit_code == 4 and stopped.stdout.starts_with("GAVE UP")
   })
+}
+
+test "a search that gives up counts the runs that it got through" with scenarios {
+  output = """
+    GAVE UP before trying every way of adding up to 1 error and 0 deaths
+    Within the fault limit of 2: 10 runs, of which 0 broke a rule
+    Over it: 0 runs, of which 0 broke a rule
+
+    """
+  expect_output("search - --deaths 0 --max-runs 10", one_command, 4, output)
 }
 
 test "a search prints faults that break a rule, with exit code 1" with scenarios {
@@ -119,6 +130,34 @@ test "a search finds a death that comes after a restart which did nothing" with 
     expect line.starts_with("  die ") and verdict.starts_with("BROKEN: ")
     expect run_command("run -", input: needless_restart + line).stdout.ends_with(verdict)
   })
+}
+
+test "a search gives the earliest death that comes after such a restart" with scenarios {
+  output = """
+    Tried every way of adding up to 0 errors and 1 death
+    Within the fault limit of 0: 2 runs, of which 0 broke a rule
+    Over it: 22 runs, of which 1 broke a rule
+
+    The shortest way found to break a rule is to add:
+      die radar at 5001us
+    BROKEN: working controllers deliver the same commands in the same order
+      first at 21.560 ms, over lower from cab: delivered by left; discarded by right
+
+    """
+  expect_output("search - --errors 0 --deaths 1", needless_restart, 1, output)
+}
+
+test "a search's example can break agreement with no split" with scenarios {
+  output = """
+    Tried every way of adding up to 0 errors and 0 deaths
+    Within the fault limit of 0: 0 runs, of which 0 broke a rule
+    Over it: 1 run, of which 1 broke a rule
+
+    The scenario breaks a rule with nothing added
+    BROKEN: working controllers deliver the same commands in the same order
+
+    """
+  expect_output("search - --errors 0 --deaths 0", handed_over, 1, output)
 }
 
 test "the help gives one lower bound for --max-runs" with scenarios {
