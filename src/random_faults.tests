@@ -1,7 +1,7 @@
 import ./audit
 import ./bus { Transmission }
+import ./generators { expiring, restarting }
 import ./lives { Life }
-import ./model { expiring, restarting }
 import ./scenario_file
 
 const field: Str = embed "../scenarios/field.txt"

@@ -1,7 +1,7 @@
 // Looks for splits in the plainest way, at each moment in turn, and compares that with the report.
 import ./audit
+import ./generators { often_split, restarting }
 import ./lives { Life }
-import ./model { often_split, restarting }
 import ./report
 import ./scenario_file
 import ./simulation { Member, Run, Scenario, simulate }

@@ -5,8 +5,8 @@ import random
 import ./bus { LateError, Transmission }
 import ./controller { Delivery, Discard }
 import ./frames { Address, Arrival, Command, CommandId, Frame, Micros, Summary }
+import ./generators { expiring, generated, restarting }
 import ./lives { Life }
-import ./model { expiring, generated, restarting }
 import ./simulation { Scenario, simulate }
 
 data Kept { arrival: Arrival, time_left: Int, is_confirmed: Bool = false }
