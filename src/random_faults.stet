@@ -3,7 +3,7 @@ import random { Rng }
 import ./bus { LateError }
 import ./frames { Address, Micros }
 import ./lives { Lives }
-import ./simulation { Budget, Fault, FrameNumber, Run, Scenario, simulate }
+import ./simulation { Budget, Fault, FrameNumber, Run, Scenario, simulate, simulate_with }
 
 // How often to draw the errors again because some fell past the end of the run. That can't always
 // be mended, as when every error makes a command expire.
@@ -57,9 +57,7 @@ fn Draw.faults(self) -> List<Fault> {
     + @deaths.map(((victim, frame)) => Fault.death_after(victim, frame))
 }
 
-fn Draw.play(self) -> Run {
-  simulate(Scenario { ..@scenario, faults: @scenario.faults + @faults() })
-}
+fn Draw.play(self) -> Run { simulate_with(@scenario, @faults()) }
 
 // Returns how many frames can't change any more.
 fn Draw.settled(self) -> Int { @deaths.last()?.1 else 0 }

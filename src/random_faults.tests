@@ -23,7 +23,7 @@ fn check_budget(seed: Int) -> Int {
   expect choose(busy(), budget, seed) == faults
   if faults.size != 7 {
     [:death_after(victim, frame)] = faults[5..] else panic("there should be one death")
-    expect with_faults(busy(), faults).log[frame - 1..].all(it => it.senders == [victim])
+    expect simulate_with(busy(), faults).log[frame - 1..].all(it => it.senders == [victim])
   }
 
   faults.size
@@ -40,7 +40,7 @@ test "a death seldom leaves no sender for the next" {
 test "a death takes a sender just after its error" (seed: Int) {
   faults = choose(busy(), Budget { errors: 1, deaths: 1 }, seed)
   [:error(frame, _), :death_after(address, last_frame)] = faults else panic("wrong kinds of fault")
-  run = simulate(Scenario { ..busy(), faults })
+  run = simulate_with(busy(), faults)
   expect last_frame == frame and run.log[frame - 1].senders.has(address)
 }
 
@@ -64,14 +64,10 @@ test "a controller that's catching up can be hit, and can die after each restart
     == [Fault.death_after(0, 1), :death_after(0, 2)]
 }
 
-fn with_faults(scenario: Scenario, added: [Fault]) -> Run {
-  simulate(Scenario { ..scenario, faults: scenario.faults + added })
-}
-
 test "in the field, a second death doesn't strike a bystander" {
   scenario = scenario_file.parse(field)
   added = choose(scenario, Budget { errors: 0, deaths: 2 }, 11)
-  log = with_faults(scenario, added).log
+  log = simulate_with(scenario, added).log
   expect added.size == 2
   expect added.all(it => it is :death_after(victim, frame) and log[frame - 1].senders.has(victim))
 }
@@ -86,13 +82,13 @@ test "a second death doesn't cut short a life that the scenario ends" {
     restart right at 8ms
     restart cab at 4ms
     """)
-  run = with_faults(scenario, choose(scenario, Budget { errors: 0, deaths: 2 }, 1))
+  run = simulate_with(scenario, choose(scenario, Budget { errors: 0, deaths: 2 }, 1))
   expect run.bus.stations[2].lives.all()[0].died_at == 6000
 }
 
 // The errors are all in place, and the deaths are added in the order of their frames.
 fn check_deaths(scenario: Scenario, added: [Fault]) {
-  reported = with_faults(scenario, added)
+  reported = simulate_with(scenario, added)
   var before = added.filter(fault => fault is :error(_, _))
   deaths = added.filter_map(it => if it is :death_after(who, frame) { (frame, who) } else { none })
   for (frame, victim) in deaths.sorted_by(death => death.0) {
@@ -100,7 +96,7 @@ fn check_deaths(scenario: Scenario, added: [Fault]) {
 
     Transmission { start, end, .. } = reported.log[frame - 1]
     expect reported.bus.stations[victim].lives.life_at(start)?.died_at == end
-    expect with_faults(scenario, before).bus.stations[victim].lives.life_at(start)
+    expect simulate_with(scenario, before).bus.stations[victim].lives.life_at(start)
       is some(Life { died_at: none, .. })
     before.push(:death_after(victim, frame))
   }
@@ -137,7 +133,7 @@ test "several deaths fall all over a run, and after errors if there are any" {
   var fifths = [0; 5], after_errors = 0
   for seed in 0..100 {
     added = choose(scenario, budget, seed)
-    log = with_faults(scenario, added).log
+    log = simulate_with(scenario, added).log
     for fault in added {
       :death_after(_, frame) = fault else continue
       fifths[min(log[frame - 1].start / 30_000, 4)] += 1
@@ -163,7 +159,7 @@ test "in the field, each tenth of the frames gets about its share of many errors
   set_time_limit(120s)
   scenario = scenario_file.parse(field)
   errors = each(2000, 10_000, 20_000)
-  run = with_faults(scenario, choose(scenario, Budget { errors, deaths: 0 }, 1))
+  run = simulate_with(scenario, choose(scenario, Budget { errors, deaths: 0 }, 1))
   check_spread(run.log, 10)
   expect run.log.count(carried => carried.error is not none) == min(errors, 14_424)
   expect errors == 2000 or not run.bus.is_within_limit()
@@ -180,7 +176,7 @@ test "a second error doesn't hide the split that one can cause" {
   budget = Budget { errors: each(1, 2, 1000), deaths: each(1, 3) }
   seeds = List.filled_by(200, index => index + 1)
   expect seeds.count(seed => {
-    audit.verdict(with_faults(scenario, choose(scenario, budget, seed))).split is not none
+    audit.verdict(simulate_with(scenario, choose(scenario, budget, seed))).split is not none
   }) >= 20
 }
 
@@ -209,7 +205,7 @@ test "errors are spread over the whole run, however they change its length" (see
   budget = Budget { errors: [400, 1000, 1 << 40][rng.below(3)], deaths: 0 }
   added = choose(scenario, budget, Int(seed))
   expect added.size == min(budget.errors, simulate(scenario).log.size)
-  check_spread(with_faults(scenario, added).log, 4)
+  check_spread(simulate_with(scenario, added).log, 4)
 }
 
 test "errors reach the catching up that a random death leads to" (seed: u32) {
@@ -225,7 +221,7 @@ test "errors reach the catching up that a random death leads to" (seed: u32) {
   expect added.count(fault => fault is :error(_, _)) == 400
   check_deaths(scenario, added)
 
-  log = with_faults(scenario, added).log
+  log = simulate_with(scenario, added).log
   expect log.last_items(max(log.size / 10, 100)).any(carried => carried.error is not none)
 }
 
@@ -234,7 +230,7 @@ test "errors in a short run can fall on frames that only an earlier error leads 
   scenario = scenario_file.parse("controller cab\ncontroller left\nsend cab go priority 3 at 0s")
   var hit = Set<Int>()
   for seed in 0..100 {
-    run = with_faults(scenario, choose(scenario, Budget { errors: 2, deaths: 0 }, seed))
+    run = simulate_with(scenario, choose(scenario, Budget { errors: 2, deaths: 0 }, seed))
     for index, carried in run.log {
       if carried.error is not none { hit.add(index + 1) }
     }

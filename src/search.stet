@@ -6,7 +6,7 @@ import ./audit { Verdict }
 import ./bus { LateError }
 import ./death_times
 import ./frames { Address, Micros }
-import ./simulation { Budget, Fault, Run, Scenario, simulate }
+import ./simulation { Budget, Fault, Run, Scenario, simulate_with }
 
 pub data Tally { runs: Size = 0, broken: Size = 0 }
 
@@ -46,7 +46,7 @@ fn Search.explore(edit self, added: List<Fault>, latest: Place, budget: Budget) 
   }
 
   @runs_left -= 1
-  run = simulate(Scenario { ..@scenario, faults: @scenario.faults + added })
+  run = simulate_with(@scenario, added)
   @findings.record(run, added)
 
   @explore_deaths(added, latest, 0, run, budget)

@@ -1,6 +1,6 @@
 import random
 import ./scenario_file
-import ./simulation { Member, Send }
+import ./simulation { Member, Send, simulate }
 
 fn planter(fault_limit: Int, more: Str = "") -> Scenario {
   scenario_file.parse("""
@@ -74,8 +74,7 @@ test "one error more than the limit can split the controllers" {
 
   example = findings.example else panic("no example was kept")
   expect example.added.count(fault => fault is :error(_, _)) == fault_limit + 1
-  expect audit.verdict(simulate(Scenario { ..planter(fault_limit), faults: example.added }))
-    == example.verdict
+  expect audit.verdict(simulate_with(planter(fault_limit), example.added)) == example.verdict
 }
 
 test "a search makes one of the scenario's own errors worse" {
@@ -113,10 +112,6 @@ fn sets_of(faults: [Fault], most: Int) -> List<List<Fault>> {
   }
 
   sets
-}
-
-fn with_faults(scenario: Scenario, added: [Fault]) -> Run {
-  simulate(Scenario { ..scenario, faults: scenario.faults + added })
 }
 
 // Says whether a fault strikes just as it's written, in a run that has all the others. Of the timed
@@ -194,14 +189,14 @@ fn plain_search(scenario: Scenario, budget: Budget) -> (Tally, Tally, Int?) {
       counts = added.all(fault => {
         makes_a_difference(
           fault,
-          with_faults(scenario, added.filter(other => other != fault)),
+          simulate_with(scenario, added.filter(other => other != fault)),
           restarts,
         )
       })
 
       if not counts { continue }
 
-      run = with_faults(scenario, added)
+      run = simulate_with(scenario, added)
       expect run.log.size <= last_frame
       edit tally = if run.bus.is_within_limit() { within } else { over }
       tally.runs += 1
@@ -278,7 +273,7 @@ test "a search finds a broken rule just when some line that could be added break
   for seed in 0..200 {
     scenario = fragile(seed)
     can_break =
-      sets_of(lines, 1).any(added => audit.verdict(with_faults(scenario, added)).broken != [])
+      sets_of(lines, 1).any(added => audit.verdict(simulate_with(scenario, added)).broken != [])
     expect (seed, search(scenario, budget, no_cap).example is not none) == (seed, can_break)
     if can_break { splits += 1 }
   }
@@ -316,7 +311,7 @@ fn with_trap(seed: Int) -> (Scenario, List<Fault>) {
   var rng = random.new(seed), scenario = unsettled(edit rng)
   deaths =
     List.filled_by(1 + rng.below(2), _ => Fault.death_at(Address(rng.below(3)), rng.below(4000)))
-  frame = with_faults(scenario, deaths).log.size + 2
+  frame = simulate_with(scenario, deaths).log.size + 2
   scenario.members.push(Member { name: "c5" })
   scenario.members.push(Member { name: "c6" })
   scenario.traffic.push(Send { at: 1_000_000, sender: 5, priority: 3, payload: "late" })
@@ -329,11 +324,11 @@ test "a search finds a broken rule whenever deaths at any microsecond break one"
   var traps = 0
   for seed in 0..1000 {
     (scenario, deaths) = with_trap(seed)
-    if audit.verdict(with_faults(scenario, deaths)).broken == [] { continue }
+    if audit.verdict(simulate_with(scenario, deaths)).broken == [] { continue }
     findings = search(scenario, Budget { errors: 0, deaths: deaths.size }, no_cap)
     expect (seed, findings.example is not none) == (seed, true)
     example = findings.example else panic("that was just checked")
-    expect audit.verdict(with_faults(scenario, example.added)) == example.verdict
+    expect audit.verdict(simulate_with(scenario, example.added)) == example.verdict
     if not example.added.is_empty() { traps += 1 }
   }
 
@@ -348,7 +343,7 @@ fn runs_tried(scenario: Scenario, address: Address) -> List<Run> {
     death_times.worth_trying(run.bus.stations[address], restarts, run.log, frame)
   })
 
-  deaths.map(((_, death)) => with_faults(scenario, [death])) + [run]
+  deaths.map(((_, death)) => simulate_with(scenario, [death])) + [run]
 }
 
 // Most differences between two runs break no rule, so this sees far more than a verdict would.
@@ -360,7 +355,7 @@ test "a death at any time gives the same frames, and the same comeback, as one t
   address = Address(rng.below(3))
   tried = runs_tried(scenario, address)
   for at in 0..5000 by 20 {
-    run = with_faults(scenario, [:death_at(address, at)])
+    run = simulate_with(scenario, [:death_at(address, at)])
     victim = run.bus.stations[address]
     comes_back =
       scenario.faults.any(it => it is :restart(who, time) and who == address and at <= time)

@@ -318,6 +318,11 @@ pub fn simulate(scenario: Scenario) -> Run {
   }
 }
 
+// Plays a scenario with more faults than its own.
+pub fn simulate_with(scenario: Scenario, added: [Fault]) -> Run {
+  simulate(Scenario { ..scenario, faults: scenario.faults + added })
+}
+
 fn in_time_order(traffic: [Send]) -> List<Send> {
   claim is_permutation(result, traffic) and is_ascending(result)
 
