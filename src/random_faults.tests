@@ -16,25 +16,29 @@ fn busy() -> Scenario {
     """)
 }
 
-fn check_budget(seed: Int) -> Int {
-  budget = Budget { errors: 5, deaths: 2 }
-  faults = choose(busy(), budget, seed)
+fn few_faults(seed: Int) -> List<Fault> { choose(busy(), Budget { errors: 5, deaths: 2 }, seed) }
+
+fn check_budget(seed: Int) {
+  faults = few_faults(seed)
   expect faults.count(fault => fault is :error(_, _)) == 5
-  expect choose(busy(), budget, seed) == faults
+  expect few_faults(seed) == faults
   if faults.size != 7 {
     [:death_after(victim, frame)] = faults[5..] else panic("there should be one death")
     expect simulate_with(busy(), faults).log[frame - 1..].all(it => it.senders == [victim])
   }
-
-  faults.size
 }
 
 test "the budget is spent exactly unless a death leaves no sender, and a seed repeats" (seed: Int) {
-  _ = check_budget(seed)
+  check_budget(seed)
+}
+
+// Generated seeds seldom reach a death that leaves no sender.
+test "the budget is spent that way for the first 500 seeds" {
+  for seed in 0..500 { check_budget(seed) }
 }
 
 test "a death seldom leaves no sender for the next" {
-  expect List.filled_by(500, seed => check_budget(seed)).count(size => size < 7) < 10
+  expect List.filled_by(500, seed => few_faults(seed)).count(faults => faults.size < 7) < 10
 }
 
 test "a death takes a sender just after its error" (seed: Int) {
