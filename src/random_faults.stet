@@ -1,17 +1,35 @@
 // Chooses faults for a scenario at random. The same seed always gives the same ones.
+//
+// Errors should be spread over the whole run, but faults change how long it is, and only playing
+// them can show by how much. So the errors are drawn again until they fit the run that they lead
+// to.
 import random { Rng }
 import ./bus { LateError }
 import ./frames { Address, Micros }
 import ./lives { Lives }
 import ./simulation { Budget, Fault, FrameNumber, Run, Scenario, simulate, simulate_with }
 
+// A run may go on past the errors' reach by one frame for every this many that they span, which is
+// 2%. Each draw gives a run of another length, so an exact fit could take draw after draw.
+const frames_per_slack_frame = 50
+
+// A new draw aims one frame short for every this many errors. The next run won't be just as long,
+// and an error that fell past its end wouldn't strike.
+const errors_per_frame_short = 100
+
+// This leaves a third of the frames clean, or no command might get as far as its confirmation.
+const max_errors_per_clean_frame = 2
+
 // How often to draw the errors again because some fell past the end of the run. That can't always
 // be mended, as when every error makes a command expire.
-const max_redraws = 4
+const max_shrinks = 4
 
-// A run with fewer clean frames than this isn't drawn again for that. It would weed out the errors
-// that cut a run short, which do the most harm.
+// The errors aren't shrunk to fit a run with fewer clean frames than this. That would weed out the
+// errors that cut a run short, which do the most harm.
 const long_run = 100
+
+// With even odds for each controller, every set of them is as likely to reject a frame.
+const chance_of_rejecting = 0.5
 
 // The faults that have been chosen so far. A fault renumbers the frames after it, so the deaths are
 // added in the order that they strike, and nothing up to the latest one changes again.
@@ -26,30 +44,47 @@ type Draw {
 // Returns faults to add to the scenario's own. There are fewer than the budget allows if the frames
 // or the senders run out.
 pub fn choose(scenario: Scenario, budget: Budget, seed: Int) -> List<Fault> {
-  var draw = Draw { scenario, rng: random.new(seed) }, redraws = 0
-  if budget.errors > 0 {
-    clean = clean_frames_after(simulate(scenario), 0)
-    if clean > 0 { draw.spread_errors(min(budget.errors, clean), clean) }
+  var draw = Draw { scenario, rng: random.new(seed) }
+  if budget.errors > 0 { draw.add_errors(budget.errors) }
+
+  while draw.deaths.size < budget.deaths {
+    run = draw.fit_errors()
+    if not draw.add_death(run, budget.deaths - draw.deaths.size) { return draw.faults() }
   }
 
-  // Only playing the faults can show how long they make the run.
-  while draw.deaths.size < budget.deaths or draw.movable_errors() > 0 {
-    run = draw.play()
-    if draw.falls_short_of(run) {
-      draw.spread_again(run)
-    } else if redraws < max_redraws and draw.overshoots(run) {
-      draw.spread_again(run)
-      redraws += 1
-    } else if draw.deaths.size < budget.deaths {
-      earliest = max(draw.settled(), 1)
-      count = budget.deaths - draw.deaths.size
-      draw.deaths.push(next_death(run, earliest, count, edit draw.rng) else break)
+  // The latest faults haven't been played yet, and may change the run's length too.
+  if draw.can_move_errors() { _ = draw.fit_errors() }
+  draw.faults()
+}
+
+// Makes a first draw, going by the length of the scenario's own run.
+fn Draw.add_errors(edit self, most: Int) {
+  clean = clean_frames_after(simulate(@scenario), 0)
+  if clean > 0 { @spread_errors(min(most, clean), clean) }
+}
+
+// Stretches or shrinks the errors until they fit the run that they lead to, and returns that run.
+fn Draw.fit_errors(edit self) -> Run {
+  var shrinks = 0
+  loop {
+    run = simulate_with(@scenario, @faults())
+    if @falls_short_of(run) {
+      @spread_again(run)
+    } else if shrinks < max_shrinks and @overshoots(run) {
+      @spread_again(run)
+      shrinks += 1
     } else {
-      break
+      return run
     }
   }
+}
 
-  draw.faults()
+// Adds the first of the deaths that are left, or returns false if this run has no sender to kill.
+fn Draw.add_death(edit self, run: Run, deaths_left: Int) -> Bool {
+  earliest = max(@settled(), 1)
+  death = next_death(run, earliest, deaths_left, edit @rng) else return false
+  @deaths.push(death)
+  true
 }
 
 fn Draw.faults(self) -> List<Fault> {
@@ -57,31 +92,37 @@ fn Draw.faults(self) -> List<Fault> {
     + @deaths.map(((victim, frame)) => Fault.death_after(victim, frame))
 }
 
-fn Draw.play(self) -> Run { simulate_with(@scenario, @faults()) }
-
 // Returns how many frames can't change any more.
 fn Draw.settled(self) -> Int { @deaths.last()?.1 else 0 }
 
-fn Draw.movable_errors(self) -> Int {
-  // The scenario may kill a victim after a later frame, which with these errors wouldn't have come.
-  // With others it might, and then that life wouldn't have lasted.
-  is_pinned = @scenario.faults.any(fault => {
+fn Draw.count_unsettled_errors(self) -> Int {
+  settled = @settled()
+  @errors.count(((frame, _)) => frame > settled)
+}
+
+// The scenario kills a victim after a later frame, which with these errors wouldn't have come. With
+// others it might, and then that life wouldn't have lasted.
+fn Draw.has_pinned_errors(self) -> Bool {
+  @scenario.faults.any(fault => {
     fault is :death_after(address, last)
       and @deaths.any(((victim, frame)) => victim == address and frame < last)
   })
-
-  settled = @settled()
-  if is_pinned { 0 } else { @errors.count(((frame, _)) => frame > settled) }
 }
+
+fn Draw.can_move_errors(self) -> Bool { @count_unsettled_errors() > 0 and not @has_pinned_errors() }
 
 fn clean_frames_after(run: Run, frame: Int) -> Int {
   run.log[min(frame, run.log.size)..].count(transmission => transmission.error is none)
 }
 
-// The run goes on past the errors' reach, by more than the usual gap between them and 2%.
+// The run goes on past the errors' reach, by more than the clean frame that ends any run, the usual
+// gap between errors and some slack. Errors that can't move are as good as they'll get.
 fn Draw.falls_short_of(self, run: Run) -> Bool {
-  (count, span) = (@movable_errors(), @reach - @settled())
-  count > 0 and clean_frames_after(run, @reach) > 1 + span / count + span / 50
+  if not @can_move_errors() { return false }
+  span = @reach - @settled()
+  usual_gap = span / @count_unsettled_errors()
+  slack = span / frames_per_slack_frame
+  clean_frames_after(run, @reach) > 1 + usual_gap + slack
 }
 
 // An error fell past the end of a long run, and not because a random death cut it short.
@@ -92,12 +133,11 @@ fn Draw.overshoots(self, run: Run) -> Bool {
     and clean_frames_after(run, 0) >= long_run
 }
 
-// This aims a little short, since the next run won't be just as long. It leaves a third of the
-// frames clean, or no command might get as far as its confirmation.
+// Draws the unsettled errors again, for a run with about as many clean frames as this one.
 fn Draw.spread_again(edit self, run: Run) {
-  count = @movable_errors()
-  clean = clean_frames_after(run, @settled())
-  @spread_errors(count, max(clean - count / 100, count.ceil_div(2)))
+  count = @count_unsettled_errors()
+  aim = clean_frames_after(run, @settled()) - count / errors_per_frame_short
+  @spread_errors(count, max(aim, count.ceil_div(max_errors_per_clean_frame)))
 }
 
 // Replaces the errors after the settled frames with this many, mixed in with this many clean
@@ -116,7 +156,8 @@ fn Draw.spread_errors(edit self, count: Int, clean: Int) {
   everybody = List.filled_by(@scenario.members.size, index => Address(index))
   @errors.retain(((frame, _)) => frame <= settled)
   for frame in @rng.sample(frames, count).sorted() {
-    @errors.push((frame, LateError { rejected_by: everybody.filter(_ => @rng.chance(0.5)) }))
+    rejected_by = everybody.filter(_ => @rng.chance(chance_of_rejecting))
+    @errors.push((frame, LateError { rejected_by }))
   }
 }
 
