@@ -1,59 +1,34 @@
 // The part of a report that says who delivered what, and what became of the other commands.
-import ./frames { Address, Command, CommandId }
+import ./bus { Station }
+import ./frames { Command }
 import ./layout { milliseconds, names, titled_table }
 import ./lives { Life }
-import ./simulation { Member, Run }
-
-// Working controllers that delivered the same commands in the same order. Within the fault limit,
-// they're all in one group.
-data Group { commands: List<Command>, addresses: List<Address> }
-
-fn groups_of(run: Run) -> List<Group> {
-  var groups = List<Group>()
-  for address in run.working() {
-    commands = run.commands_of(address)
-    if edit groups.first_where(group => group.commands == commands) is some(group) {
-      group.addresses.push(address)
-    } else {
-      groups.push(Group { commands, addresses: [address] })
-    }
-  }
-
-  groups
-}
+import ./outcomes { Evidence, Fate, Group }
+import ./simulation { Issued, Member, Run }
 
 // Returns the report's paragraphs. A summary counts the commands, and doesn't list them.
 pub fn paragraphs(run: Run, members: [Member], is_summary: Bool) -> List<Text> {
-  groups = groups_of(run)
-  var result = List<Text>()
-  for group in groups {
-    title = "{names(group.addresses, members)} delivered {count_commands(group.commands.size)}"
-    rows = if is_summary { [] } else { group_rows(group, run, members) }
-    result.push(titled_table(title, rows, "rllrrr"))
-  }
-
+  groups = outcomes.groups_of(run)
+  var result = groups.map(group => describe_group(group, run, members, is_summary))
   for address, station in run.bus.stations {
-    var lines = describe_deaths(members[address].name, station.lives.all())
-    if not station.is_working() {
-      edit last = lines.last() else panic("a controller works until it dies")
-      last.add(", having delivered {describe_dead(station.commands(), groups, is_summary)}")
-    }
-
-    for line in lines { result.push("{line}\n") }
+    result.append(describe_deaths(members[address].name, station, groups, is_summary))
   }
 
-  missing = missing_rows(run, groups, members)
-  if missing.size > 1 {
-    var title = "No working controller delivered {count_commands(missing.size - 1)}"
-    expired = run.bus.expired.size
-    if expired > 0 { title.add(", of which {expired.with_commas()} expired") }
-    result.push(titled_table(title, if is_summary { [] } else { missing }, "llrl"))
+  undelivered = outcomes.undelivered(run, groups)
+  if not undelivered.is_empty() {
+    result.push(describe_undelivered(undelivered, run, members, is_summary))
   }
 
   result
 }
 
 fn count_commands(count: Int) -> Text { count.with_noun("command", "commands") }
+
+fn describe_group(group: Group, run: Run, members: [Member], is_summary: Bool) -> Text {
+  title = "{names(group.addresses, members)} delivered {count_commands(group.commands.size)}"
+  rows = if is_summary { [] } else { group_rows(group, run, members) }
+  titled_table(title, rows, "rllrrr")
+}
 
 fn group_rows(group: Group, run: Run, members: [Member]) -> List<List<Text>> {
   issued_at = Map.of(run.issued, issued => (issued.command.id, issued.at))
@@ -73,13 +48,21 @@ fn group_rows(group: Group, run: Run, members: [Member]) -> List<List<Text>> {
   rows
 }
 
-// Returns a line for each of a controller's deaths, which says what came of any restart.
-fn describe_deaths(name: Str, lives: [Life]) -> List<Text> {
+// Returns a line for each of a controller's deaths, which says what came of any restart. If it
+// isn't working at the end, the last line also says what it delivered.
+fn describe_deaths(name: Str, station: Station, groups: [Group], is_summary: Bool) -> List<Text> {
+  lives = station.lives.all()
+  deaths = lives.filter_map(life => life.died_at)
   var lines = List<Text>()
-  for index, life in lives {
-    died_at = life.died_at else continue
+  for index, died_at in deaths {
     sequel = if lives.get(index + 1) is some(next) { describe_restart(next) } else { "" }
-    lines.push("{name} died at {milliseconds(died_at)} ms{sequel}")
+    ending = if index == deaths.size - 1 and not station.is_working() {
+      ", having delivered {describe_delivered(station.commands(), groups, is_summary)}"
+    } else {
+      ""
+    }
+
+    lines.push("{name} died at {milliseconds(died_at)} ms{sequel}{ending}\n")
   }
 
   lines
@@ -97,55 +80,42 @@ fn describe_restart(life: Life) -> Text {
 }
 
 // A dead controller's deliveries are usually the start of everybody else's.
-fn describe_dead(commands: [Command], groups: [Group], is_summary: Bool) -> Text {
+fn describe_delivered(commands: [Command], groups: [Group], is_summary: Bool) -> Text {
   if commands.is_empty() { return "nothing" }
   if is_summary { return count_commands(commands.size) }
 
-  var shared = 0
-  if groups is [only] {
-    while shared < commands.size and only.commands.get(shared) == commands[shared] { shared += 1 }
-  }
-
+  shared = outcomes.count_shared(commands, groups)
   others = commands[shared..].map(command => command.payload).join(", ")
   if shared == 0 { return others }
   start = "the first {shared} of those"
   if others.is_empty() { start } else { "{start}, and then {others}" }
 }
 
-fn missing_rows(run: Run, groups: [Group], members: [Member]) -> List<List<Text>> {
-  delivered = Set.of(groups.flat_map(group => group.commands.map(command => command.id)))
-  transmitted = Set.of(run.log.filter_map(carried => {
-    if carried.frame is :command(command) { command.id } else { none }
-  }))
+fn describe_undelivered(commands: [Issued], run: Run, members: [Member], is_summary: Bool) -> Text {
+  var title = "No working controller delivered {count_commands(commands.size)}"
+  expired = run.bus.expired.size
+  if expired > 0 { title.add(", of which {expired.with_commas()} expired") }
+  rows = if is_summary { [] } else { fate_rows(commands, Evidence(run), members) }
+  titled_table(title, rows, "llrl")
+}
 
-  var discarded_by = Map<CommandId, List<Address>>(), forgotten_by = Map<CommandId, List<Address>>()
-  for address in run.working() {
-    controller = run.bus.stations[address].controller
-    for discard in controller.discarded {
-      discarded_by.get_or_insert(discard.id, []).push_unique(address)
-    }
-
-    for id in controller.forgotten { forgotten_by.get_or_insert(id, []).push_unique(address) }
-  }
-
+fn fate_rows(commands: [Issued], evidence: Evidence, members: [Member]) -> List<List<Text>> {
   var rows: List<List<Text>> = [["command", "from", "issued ms", "fate"]]
-  for issued in run.issued {
+  for issued in commands {
     id = issued.command.id
-    if delivered.has(id) { continue }
-    fate = if run.bus.expired.has(id) {
-      "expired"
-    } else if discarded_by.get(id) is some(addresses) {
-      "discarded by {names(addresses, members)}"
-    } else if forgotten_by.get(id) is some(addresses) {
-      "forgotten in a restart by {names(addresses, members)}"
-    } else if transmitted.has(id) {
-      "reached none of them"
-    } else {
-      "never sent"
-    }
-
+    fate = describe_fate(evidence.fate_of(id), members)
     rows.push([issued.command.payload, members[id.sender].name, milliseconds(issued.at), fate])
   }
 
   rows
+}
+
+fn describe_fate(fate: Fate, members: [Member]) -> Text {
+  match fate {
+    :expired => "expired"
+    :discarded(by) => "discarded by {names(by, members)}"
+    :forgotten(by) => "forgotten in a restart by {names(by, members)}"
+    :reached_none => "reached none of them"
+    :never_sent => "never sent"
+  }
 }

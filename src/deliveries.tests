@@ -1,6 +1,7 @@
 // Reads the reports of generated runs back, and compares them with what the controllers did.
 import random
 import ./bus { LateError }
+import ./frames { Address, CommandId }
 import ./generators { expiring, generated, restarting }
 import ./scenario_file
 import ./simulation { Scenario, simulate }
