@@ -47,8 +47,8 @@ pub data Delivery { arrival: Arrival, at: Micros }
 
 pub data Discard { id: CommandId, at: Micros }
 
-// `expires_at` is in quiet time.
-pub data Held { arrival: Arrival, expires_at: Micros, is_confirmed: Bool = false }
+// A command that's still unconfirmed when its hold ends is discarded. That moment is in quiet time.
+pub data Held { arrival: Arrival, hold_ends_at: Micros, is_confirmed: Bool = false }
 
 // A confirmation that this controller has yet to get through. It's revocable if it's for the
 // controller's own command, and has never been on the bus.
@@ -93,11 +93,11 @@ pub type Controller {
     every other_id, other in @held { id == other_id or held.arrival.at != other.arrival.at }
   }
 
-  // They expire in that order too, so none waits for one in front for longer than its own hold.
-  claim every _, held in @held { held.expires_at <= @quiet_time + @tuning.hold_time() }
+  // Their holds end in that order too, so none waits for one in front for longer than its own hold.
+  claim every _, held in @held { held.hold_ends_at <= @quiet_time + @tuning.hold_time() }
   claim every _, held in @held {
     every _, other in @held {
-      held.arrival.at > other.arrival.at or held.expires_at <= other.expires_at
+      held.arrival.at > other.arrival.at or held.hold_ends_at <= other.hold_ends_at
     }
   }
 
@@ -224,7 +224,7 @@ pub fn Controller.alarm(self, now: Micros) -> Micros? {
   }
 
   var alarm: Micros? = none
-  if @front() is some(held) { alarm = now + held.expires_at - @quiet_time }
+  if @front() is some(held) { alarm = now + held.hold_ends_at - @quiet_time }
   frames.earlier(alarm, @by_readiness.first()?.key.0)
 }
 
@@ -282,8 +282,8 @@ pub fn Observation.quiet_time(self) -> Micros {
 fn Controller.hold(edit self, command: Command, now: Micros) {
   proved require @arrivals_are_before(now)
 
-  expires_at = @quiet_time + @tuning.hold_time()
-  held = Held { arrival: Arrival { command, at: now }, expires_at }
+  hold_ends_at = @quiet_time + @tuning.hold_time()
+  held = Held { arrival: Arrival { command, at: now }, hold_ends_at }
   if @held.put(command.id, held) is some(earlier) { _ = @by_arrival.remove(earlier.arrival.at) }
   _ = @by_arrival.put(now, command.id)
 }
@@ -324,7 +324,7 @@ fn Controller.release(edit self, now: Micros) {
     id = held.arrival.command.id
     if held.is_confirmed {
       @delivered.push(Delivery { arrival: held.arrival, at: now })
-    } else if held.expires_at <= @quiet_time {
+    } else if held.hold_ends_at <= @quiet_time {
       @discarded.push(Discard { id, at: now })
     } else {
       return

@@ -138,7 +138,7 @@ pub proof fn no_command_is_passed_over(bus: Bus, index: Size, urgent: CommandId)
 }
 
 // A command is never sent unless its sender has been working ever since it fell due.
-pub proof fn nothing_stale_is_sent(bus: Bus) {
+pub proof fn only_working_senders_send(bus: Bus) {
   claim every carried in bus.history.log {
     if carried.frame is :command(command) {
       sender_works_on(command.id, carried.start, bus.stations, bus.history)

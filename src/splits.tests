@@ -113,7 +113,8 @@ test "the generated scenarios have splits, some of which the survivors don't sho
   expect splits > 100 and hidden > 20
 }
 
-// Generated runs seldom have a tie. Here "a" and "b" both expire during the radar's long frame.
+// Generated runs seldom have a tie. Here the holds on "a" and "b" both end during the radar's long
+// frame.
 test "of two commands that split at once, the one whose last copy came first is given" {
   traffic = each(
     // The other one is more urgent.

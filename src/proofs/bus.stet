@@ -159,7 +159,7 @@ spec fn Event.is_possible(self, stations: [Station], start: Int, end: Int) -> Bo
     :silence(length) => end == start + length
       and length > 0
       and no_debt_before(stations, end)
-      and no_expiry_within(stations, length)
+      and no_hold_ends_within(stations, length)
     :frame(carried) => carried.end == end
       and (end
         == start

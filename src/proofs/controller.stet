@@ -13,7 +13,7 @@ pub spec fn Controller.view(self, id: CommandId) -> View {
   hold: Hold = match @held.get(id) {
     none => :absent
     some(held) if held.is_confirmed => :confirmed(held.arrival)
-    some(held) => :waiting(held.arrival, held.expires_at - @quiet_time)
+    some(held) => :waiting(held.arrival, held.hold_ends_at - @quiet_time)
   }
 
   debt: Debt = match @owed.get(id) {
@@ -157,7 +157,8 @@ spec fn Debt.once_tried(self) -> Debt {
   if self is :owed(ready_at, copies, _) { :owed(ready_at, copies, false) } else { self }
 }
 
-// A command stays where it is, or is delivered if it's confirmed, or is discarded if it's expired.
+// A command stays where it is, or is delivered if it's confirmed, or is discarded if its hold has
+// ended.
 pub spec fn View.may_become(self, after: View) -> Bool {
   after == self or match @hold {
     :absent => false
@@ -203,7 +204,7 @@ pub spec type Timer = stopped | running(since: Int, left: Int)
 
 pub spec fn Controller.timer(self, id: CommandId) -> Timer {
   held = @held.get(id) else return :stopped
-  :running(held.arrival.at, held.expires_at - @quiet_time)
+  :running(held.arrival.at, held.hold_ends_at - @quiet_time)
 }
 
 pub spec fn Controller.has_nothing_overdue(self) -> Bool {

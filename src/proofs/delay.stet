@@ -2,7 +2,7 @@
 // bus doesn't stay idle past the end of a timer.
 part of bus
 
-spec fn no_expiry_within(stations: [Station], length: Int) -> Bool {
+spec fn no_hold_ends_within(stations: [Station], length: Int) -> Bool {
   every station in stations {
     every id: CommandId {
       if station.is_working() and station.controller.timer(id) is :running(_, left) {
