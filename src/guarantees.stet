@@ -1,6 +1,6 @@
 // The rules in NOTES.md, as theorems about every state that a bus can reach. `simulate` claims that
 // a run ends with a settled bus, which had just the scenario's controllers, traffic and faults. The
-// last four theorems put those together, and speak of a scenario.
+// last group of theorems puts those together.
 part proofs/order
 
 import ./bus {
@@ -48,6 +48,8 @@ pub proof fn the_limit_is_counted(bus: Bus) {
     or any id: CommandId { confirmation_errors(bus.history.log, id) == bus.most_errors }
 }
 
+// The first group of theorems only holds within the fault limit.
+
 // At any moment, one working controller can only be ahead of another, and never on another course.
 pub proof fn deliveries_never_diverge(bus: Bus, a: Address, b: Address) {
   require within_fault_limit(bus), is_working(bus, a), is_working(bus, b)
@@ -94,7 +96,33 @@ pub proof fn nothing_is_lost(bus: Bus, id: CommandId, address: Address) {
   is_shared(bus, id.sender, address, id)
 }
 
-// The rest hold for dead controllers too, and whatever the faults.
+// A joiner that's about to be welcomed lacks nothing that a working controller has delivered. It's
+// level with its welcomer, by `every_answer_is_right`.
+pub proof fn nobody_rejoins_behind(bus: Bus, joiner: Address, other: Address) {
+  require within_fault_limit(bus), is_working(bus, other)
+  require is_catching_up(bus, joiner), bus.arbitrate() == :answer(joiner, :welcome)
+  claim deliveries(bus, other).size <= deliveries(bus, joiner).size
+  claim every i, delivery in deliveries(bus, other) {
+    deliveries(bus, joiner)[i].arrival.command == delivery.arrival.command
+  }
+
+  every_answer_is_right(bus, joiner, :welcome)
+  prove every helper: Address {
+    if is_working(bus, helper) and not bus.stations[helper].controller.is_busy() {
+      deliveries(bus, other).size <= deliveries(bus, helper).size
+        and every i, delivery in deliveries(bus, other) {
+          deliveries(bus, helper)[i].arrival.command == delivery.arrival.command
+        }
+    }
+  } by {
+    catches_up(bus, other, helper)
+    deliveries_never_diverge(bus, other, helper)
+  }
+}
+
+// The second group holds whatever the faults, even over the limit.
+
+// This and the other theorems about one controller's deliveries hold for a dead controller too.
 pub proof fn nothing_is_delivered_twice(bus: Bus, address: Address, i: Size, j: Size) {
   require i < j < deliveries(bus, address).size
   claim deliveries(bus, address)[i].arrival.command.id
@@ -224,32 +252,7 @@ pub proof fn every_answer_is_right(bus: Bus, joiner: Address, answer: Answer) {
   bus.winner_is_right(joiner, answer)
 }
 
-// Within the fault limit, a joiner that's about to be welcomed lacks nothing that a working
-// controller has delivered. It's level with its welcomer, by the last theorem.
-pub proof fn nobody_rejoins_behind(bus: Bus, joiner: Address, other: Address) {
-  require within_fault_limit(bus), is_working(bus, other)
-  require is_catching_up(bus, joiner), bus.arbitrate() == :answer(joiner, :welcome)
-  claim deliveries(bus, other).size <= deliveries(bus, joiner).size
-  claim every i, delivery in deliveries(bus, other) {
-    deliveries(bus, joiner)[i].arrival.command == delivery.arrival.command
-  }
-
-  every_answer_is_right(bus, joiner, :welcome)
-  prove every helper: Address {
-    if is_working(bus, helper) and not bus.stations[helper].controller.is_busy() {
-      deliveries(bus, other).size <= deliveries(bus, helper).size
-        and every i, delivery in deliveries(bus, other) {
-          deliveries(bus, helper)[i].arrival.command == delivery.arrival.command
-        }
-    }
-  } by {
-    catches_up(bus, other, helper)
-    deliveries_never_diverge(bus, other, helper)
-  }
-}
-
-// Whatever the faults, a live controller isn't left catching up if another has worked since its
-// restart.
+// A live controller isn't left catching up if another has worked since its restart.
 pub proof fn every_joiner_is_answered(bus: Bus, joiner: Address, helper: Address) {
   require bus.is_settled(), joiner < bus.stations.size, helper < bus.stations.size
   claim if bus.stations[joiner].lives.current.restarted_at is some(restart)
@@ -257,6 +260,8 @@ pub proof fn every_joiner_is_answered(bus: Bus, joiner: Address, helper: Address
     not is_catching_up(bus, joiner)
   }
 }
+
+// The last group speaks of a scenario. All but `only_what_is_due_expires` need the fault limit.
 
 // The controller is declared, and no fault in the scenario kills it.
 spec fn is_spared(scenario: Scenario, address: Address) -> Bool {
