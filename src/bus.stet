@@ -249,13 +249,13 @@ pub fn Bus.pass_deadline(edit self) {
   }
 }
 
-// Those that are already dead keep their time of death.
-pub fn Bus.kill(edit self, victims: [Address]) {
-  require victims.all(address => address < @stations.size)
+// A controller that's already dead keeps its time of death.
+pub fn Bus.kill(edit self, victim: Address) {
+  require victim < @stations.size
   claim identical(@history, old @history) and @tuning == old @tuning and @now == old @now
   claim @stations.size == old @stations.size and every address, station in @stations {
     was = (old @stations)[address]
-    is_killed = was.lives.is_alive() and victims.any(victim => victim == address)
+    is_killed = was.lives.is_alive() and address == victim
     identical(station, Station { ..was, lives: station.lives })
       and station.lives.past == was.lives.past
       and station.lives.current
@@ -264,10 +264,7 @@ pub fn Bus.kill(edit self, victims: [Address]) {
 
   claim has_no_more_work(old self, self) and has_same_catching_up(old self, self)
 
-  for address in victims {
-    if @stations[address].lives.is_alive() { @stations[address].lives.die(@now) }
-  }
-
+  if @stations[victim].lives.is_alive() { @stations[victim].lives.die(@now) }
   proof losses_are_safe(old @stations, @stations, @history, @tuning, @now)
 }
 

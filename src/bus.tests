@@ -61,7 +61,7 @@ test "a command whose sender dies before retrying is discarded" {
   var bus = planter()
   _ = bus.send(cab, 3, "lower")
   bus.carry(rejected_by: [right])
-  bus.kill([cab])
+  bus.kill(cab)
   bus.settle()
   expect bus.payloads(each(left, right)) == []
   expect bus.stations[left].controller.discarded.size == 1
@@ -73,7 +73,7 @@ test "a dead sender's confirmation is repeated, as long as the fault limit cover
   _ = bus.send(cab, 3, "lower")
   bus.carry()
   bus.carry(rejected_by: [right])
-  bus.kill([cab])
+  bus.kill(cab)
   bus.settle()
   expect bus.is_within_limit() == (fault_limit == 1)
   expect bus.payloads(left) == ["lower"]
@@ -92,7 +92,7 @@ test "a confirmation that's relayed as late as possible still arrives in time" {
     bus.carry(rejected_by: [Address(relay)])
     if relay < 2 {
       bus.carry(rejected_by: if relay == 0 { [2, 3] } else { [3] })
-      bus.kill([Address(relay)])
+      bus.kill(Address(relay))
     }
   }
 

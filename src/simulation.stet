@@ -400,7 +400,7 @@ fn Player.kill_next(edit self) {
   proved require not @schedule.has_restart_next(@run.bus.now)
 
   (_, address) = @schedule.deaths_at.pop() else panic("a death is due")
-  @run.bus.kill([address])
+  @run.bus.kill(address)
 }
 
 fn Player.kill_dying(edit self) {
@@ -409,7 +409,7 @@ fn Player.kill_dying(edit self) {
   claim is_nearer_the_end(old self, self)
 
   address = @schedule.dying.pop() else panic("somebody is dying")
-  @run.bus.kill([address])
+  @run.bus.kill(address)
   proof work_adds_up(@run.issued, old @run.bus, @run.bus)
 }
 
