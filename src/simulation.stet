@@ -1,10 +1,10 @@
 // Plays a scenario's traffic and faults on a bus, until nothing more can happen.
-part proofs/simulation
+part proofs/run, proofs/simulation
 
-import ./bus { Bus, LateError, Station, Transmission }
+import ./bus { Bus, LateError, Transmission }
 import ./controller { FaultLimit, Reaction }
 import ./frames { Address, Command, CommandId, Micros, Payload, Priority }
-import ./lives { Life, Lives }
+import ./script { Script, has_struck, is_in_time, is_scripted }
 
 pub data Member { name: Text, reaction: Reaction = 0 }
 
@@ -94,196 +94,6 @@ fn Schedule.has_restart_next(self, now: Micros) -> Bool {
   if @dying.is_empty() { at <= now } else { at < now }
 }
 
-// The history that the proofs speak of is what this run records.
-spec fn Run.is_faithful(self) -> Bool {
-  @bus.history.log == @log
-    and (every entry in @issued {
-      @bus.history.issued.get(entry.command.id) == entry.command.payload
-    })
-    and every id: CommandId {
-      if @bus.history.issued.has(id) {
-        any entry in @issued { entry.command.id == id }
-      }
-    }
-}
-
-spec fn is_ascending(traffic: [Send]) -> Bool {
-  every j in 0..traffic.size {
-    every i in 0..j { traffic[i].at <= traffic[j].at }
-  }
-}
-
-pub spec fn Issued.is_for(self, send: Send) -> Bool {
-  @command.id.sender == send.sender
-    and @command.id.priority == send.priority
-    and @command.payload == send.payload
-    and @at == send.at
-    and match send.expires_after {
-      none => @deadline is none
-      some(lifetime) => @deadline is some(deadline) and deadline == send.at + lifetime
-    }
-}
-
-// Something that's due at a time has to happen by then, or by the end of a frame that has begun.
-spec fn is_in_time(time: Int, due: Int, log: [Transmission]) -> Bool {
-  time <= due or any carried in log { carried.start < due and time <= carried.end }
-}
-
-// A frame has an error if a fault names it, and its rejecters are those that such faults name.
-spec fn is_scripted(error: LateError?, frame: FrameNumber, faults: [Fault]) -> Bool {
-  (error is not none) == (any fault in faults { fault is :error(number, _) and number == frame })
-    and every address: Address {
-      (error is some(late) and late.rejected_by.has(address)) == any fault in faults {
-        fault is :error(number, named) and number == frame and named.rejected_by.has(address)
-      }
-    }
-}
-
-// This fault is a reason for that controller to have died at that time.
-spec fn Fault.explains_death(self, address: Int, time: Int, log: [Transmission]) -> Bool {
-  match self {
-    :error(_, _) | :restart(_, _) => false
-    :death_after(victim, frame) => victim == address and log.get(frame - 1)?.end == time
-    :death_at(victim, due) => victim == address and due <= time and is_in_time(time, due, log)
-  }
-}
-
-spec fn Fault.explains_restart(self, address: Int, time: Int, log: [Transmission]) -> Bool {
-  self is :restart(revived, due)
-    and revived == address
-    and due <= time
-    and is_in_time(time, due, log)
-}
-
-spec fn is_explained(life: Life, address: Int, faults: [Fault], log: [Transmission]) -> Bool {
-  (if life.died_at is some(time) {
-    any fault in faults { fault.explains_death(address, time, log) }
-  })
-    and if life.restarted_at is some(time) {
-      any fault in faults { fault.explains_restart(address, time, log) }
-    }
-}
-
-// Returns a death's own time, if it's that controller's and its frame has come.
-spec fn Fault.death_time(self, address: Int, log: [Transmission]) -> Int? {
-  match self {
-    :death_at(victim, due) if victim == address => due
-    :death_after(victim, frame) if victim == address => log.get(frame - 1)?.end
-    else => none
-  }
-}
-
-// The life began with a restart whose own time is no earlier than that.
-spec fn begins_from(life: Life, due: Int, address: Int, faults: [Fault]) -> Bool {
-  life.restarted_at is some(time) and any fault in faults {
-    fault is :restart(revived, at) and revived == address and due <= at <= time
-  }
-}
-
-// If the life ended, that was by a death whose own time is later than that.
-spec fn outlasts(life: Life, due: Int, address: Int, faults: [Fault], log: [Transmission]) -> Bool {
-  life.died_at is not some(time) or any fault in faults {
-    fault.death_time(address, log) is some(at) and due < at <= time
-  }
-}
-
-// Unless it began later, the life was over in time for a death that was due then.
-spec fn yields_to(
-  life: Life,
-  due: Int,
-  address: Int,
-  faults: [Fault],
-  log: [Transmission],
-) -> Bool {
-  begins_from(life, due, address, faults)
-    or (life.died_at is some(time) and is_in_time(time, due, log))
-}
-
-spec fn is_killed(
-  lives: Lives,
-  due: Int,
-  address: Int,
-  faults: [Fault],
-  log: [Transmission],
-) -> Bool {
-  yields_to(lives.current, due, address, faults, log)
-    and every life in lives.past { yields_to(life, due, address, faults, log) }
-}
-
-// The life began in time for a restart that was due then, and no death up to then ended it.
-spec fn satisfies(
-  life: Life,
-  due: Int,
-  address: Int,
-  faults: [Fault],
-  log: [Transmission],
-) -> Bool {
-  is_in_time(life.began_at(), due, log) and outlasts(life, due, address, faults, log)
-}
-
-spec fn is_revived(
-  lives: Lives,
-  due: Int,
-  address: Int,
-  faults: [Fault],
-  log: [Transmission],
-) -> Bool {
-  satisfies(lives.current, due, address, faults, log)
-    or any life in lives.past { satisfies(life, due, address, faults, log) }
-}
-
-// If this fault is a death, its victim didn't outlive it. If it's a restart, it left a live
-// controller. Only a fault that's later by its own time undoes it, even if both wait for one frame.
-spec fn Fault.has_struck(self, faults: [Fault], stations: [Station], log: [Transmission]) -> Bool {
-  match self {
-    :error(_, _) => true
-    :death_after(victim, frame) => frame > log.size
-      or (victim < stations.size
-        and is_killed(stations[victim].lives, log[frame - 1].end, victim, faults, []))
-    :death_at(victim, due) =>
-      victim < stations.size and is_killed(stations[victim].lives, due, victim, faults, log)
-    :restart(revived, due) =>
-      revived < stations.size and is_revived(stations[revived].lives, due, revived, faults, log)
-  }
-}
-
-spec fn Run.has_members(self, members: [Member]) -> Bool {
-  slowest = @bus.tuning.slowest_reaction
-  (slowest == 0 or any member in members { member.reaction == slowest })
-    and @bus.stations.size == members.size
-    and every address, station in @bus.stations {
-      station.controller.reaction == members[address].reaction
-    }
-}
-
-// Each command reached its sender's queue at its time, and is older than that sender's later ones.
-spec fn Run.has_issued_in_time(self) -> Bool {
-  (every entry in @issued {
-    @bus.history.issued_at.get(entry.command.id) is some(time)
-      and @bus.history.due_at.get(entry.command.id) == entry.at
-      and @bus.history.deadline.get(entry.command.id) == entry.deadline
-      and entry.at <= time
-      and is_in_time(time, entry.at, @log)
-  })
-    and every j in 0..@issued.size {
-      every i in 0..j {
-        (first, second) = (@issued[i].command.id, @issued[j].command.id)
-        first.sender != second.sender or first.sequence < second.sequence
-      }
-    }
-}
-
-spec fn Run.has_scripted_errors(self, faults: [Fault]) -> Bool {
-  every index, carried in @log { is_scripted(carried.error, index + 1, faults) }
-}
-
-spec fn Run.has_only_scripted_lives(self, faults: [Fault]) -> Bool {
-  every address, station in @bus.stations {
-    is_explained(station.lives.current, address, faults, @log)
-      and every life in station.lives.past { is_explained(life, address, faults, @log) }
-  }
-}
-
 pub fn simulate(scenario: Scenario) -> Run {
   claim terminates
   claim result.bus.is_settled() and result.is_faithful()
@@ -299,7 +109,7 @@ pub fn simulate(scenario: Scenario) -> Run {
   claim result.has_scripted_errors(scenario.faults)
   claim result.has_only_scripted_lives(scenario.faults)
   claim every fault in scenario.faults {
-    fault.has_struck(scenario.faults, result.bus.stations, result.log)
+    has_struck(fault, scenario.faults, result.bus.stations, result.log)
   }
 
   var player = Player(scenario)
@@ -343,7 +153,7 @@ type Player { run: Run, traffic: List<Send>, schedule: Schedule, scenario: Proof
   claim @run.has_scripted_errors(@scenario.faults)
   claim @run.has_only_scripted_lives(@scenario.faults)
   claim every fault in @scenario.faults {
-    (fault.has_struck(@scenario.faults, @run.bus.stations, @run.log)
+    (has_struck(fault, @scenario.faults, @run.bus.stations, @run.log)
         and @schedule.is_past(fault, @run))
       or @schedule.awaits(fault, @run.log.size)
   }
@@ -455,9 +265,9 @@ fn Player.carry_frame(edit self) -> Bool {
   if @schedule.deaths_after.get(number) is some(victims) { @schedule.dying = victims }
 
   prove every fault in @scenario.faults {
-    if fault.has_struck(@scenario.faults, old @run.bus.stations, old @run.log)
+    if has_struck(fault, @scenario.faults, old @run.bus.stations, old @run.log)
         and (fault is not :death_after(_, frame) or frame != number) {
-      fault.has_struck(@scenario.faults, @run.bus.stations, @run.log)
+      has_struck(fault, @scenario.faults, @run.bus.stations, @run.log)
     }
   } by {
     fault_stays_struck(fault, old @run, @run, @scenario.faults)

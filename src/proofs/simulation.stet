@@ -142,23 +142,22 @@ proof fn lives_stay_explained(before: Run, after: Run, faults: [Fault]) {
   claim after.has_only_scripted_lives(faults)
 
   prove every address, station in before.bus.stations {
-    is_explained(station.lives.current, address, faults, after.log)
-      and every life in station.lives.past { is_explained(life, address, faults, after.log) }
+    Script { address, faults, log: after.log }.explains_all(station.lives)
   }
 }
 
 // Nor does it undo a fault that has struck.
 proof fn fault_stays_struck(fault: Fault, before: Run, after: Run, faults: [Fault]) {
-  require fault.has_struck(faults, before.bus.stations, before.log)
+  require has_struck(fault, faults, before.bus.stations, before.log)
   require fault is not :death_after(_, frame) or frame != after.log.size
   require before.log.is_prefix_of(after.log), after.log.size == before.log.size + 1
   require bus.same_members(before.bus.stations, after.bus.stations)
-  claim fault.has_struck(faults, after.bus.stations, after.log)
+  claim has_struck(fault, faults, after.bus.stations, after.log)
 
-  if fault is :restart(revived, due) {
-    prove every life: Life {
-      if outlasts(life, due, revived, faults, before.log) {
-        outlasts(life, due, revived, faults, after.log)
+  if fault is :restart(address, due) {
+    prove every time: Int {
+      if (Script { address, faults, log: before.log }).has_death_due(due, time) {
+        Script { address, faults, log: after.log }.has_death_due(due, time)
       }
     }
   }
