@@ -2,7 +2,8 @@ import ./bus { LateError }
 import ./controller { Controller, FaultLimit, Tuning }
 import ./frames { Address, Frame, Payload }
 import ./lives { Lives }
-import ./simulation { Fault, Member, Scenario, Send, simulate }
+import ./scenario { Fault, Member, Scenario, Send }
+import ./simulation { simulate }
 
 fn run(fault_limit: FaultLimit, faults: List<Fault>) -> Run {
   members = ["cab", "left", "right"].map(name => Member { name })

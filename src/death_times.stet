@@ -8,8 +8,8 @@
 // split that comes before a death is also there in the run without it.
 import ./bus { Station, Transmission }
 import ./frames { Micros }
+import ./scenario { Fault, Scenario }
 import ./scenario_file { latest_time }
-import ./simulation { Fault, Scenario }
 
 // Returns the times of each controller's restarts, in order.
 pub fn restarts_of(scenario: Scenario) -> List<List<Micros>> {

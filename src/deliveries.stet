@@ -4,7 +4,8 @@ import ./frames { Command }
 import ./layout { milliseconds, names, titled_table }
 import ./lives { Life }
 import ./outcomes { Evidence, Fate, Group }
-import ./simulation { Issued, Member, Run }
+import ./scenario { Member }
+import ./simulation { Issued, Run }
 
 // Returns the report's paragraphs. A summary counts the commands, and doesn't list them.
 pub fn paragraphs(run: Run, members: [Member], is_summary: Bool) -> List<Text> {

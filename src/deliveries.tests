@@ -3,8 +3,9 @@ import random
 import ./bus { LateError }
 import ./frames { Address, CommandId }
 import ./generators { expiring, generated, restarting }
+import ./scenario { Scenario }
 import ./scenario_file
-import ./simulation { Scenario, simulate }
+import ./simulation { simulate }
 
 // Returns the words of each row of a table, without its title and its heading.
 fn rows_of(paragraph: Str) -> List<List<Text>> {

@@ -4,7 +4,8 @@ import random
 import ./bus { LateError }
 import ./controller { FaultLimit }
 import ./frames { Address, Priority }
-import ./simulation { Fault, Member, Scenario, Send, simulate }
+import ./scenario { Fault, Member, Scenario, Send }
+import ./simulation { simulate }
 
 // Makes a crowded, noisy scenario, in which deaths often come just after errors.
 pub fn generated(seed: Int) -> Scenario {

@@ -10,7 +10,8 @@ import ./bus {
 import ./catch_up { is_right }
 import ./controller { Delivery }
 import ./frames { Address, Answer, CommandId, is_more_urgent }
-import ./simulation { Scenario, Send, simulate }
+import ./scenario { Scenario, Send }
+import ./simulation { simulate }
 import ./splits { has_split }
 
 pub spec fn within_fault_limit(bus: Bus) -> Bool {

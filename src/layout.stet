@@ -1,7 +1,7 @@
 // The pieces that reports are made of.
 import unicode
 import ./frames { Address, Micros }
-import ./simulation { Member }
+import ./scenario { Member }
 
 pub fn milliseconds(time: Micros) -> Text { "{time / 1000}.{(time % 1000).zero_pad(3)}" }
 

@@ -5,9 +5,10 @@ import system
 import ./audit
 import ./random_faults
 import ./report
+import ./scenario { Budget, Scenario }
 import ./scenario_file
 import ./search
-import ./simulation { Budget, Scenario }
+import ./simulation
 
 // Simulates ordered, all-or-nothing delivery among the controllers on a machinery bus.
 type Action =

@@ -6,8 +6,9 @@ import ./bus { Transmission }
 import ./frames { Command, CommandId }
 import ./generators { expiring, generated, often_split, restarting }
 import ./lives { Life }
+import ./scenario { Scenario }
 import ./scenario_file
-import ./simulation { Run, Scenario, simulate }
+import ./simulation { Run, simulate }
 
 fn confirmations(run: Run, id: CommandId) -> List<Transmission> {
   run.log.filter(sent => sent.frame == :confirmation(id))

@@ -7,7 +7,8 @@ import random { Rng }
 import ./bus { LateError }
 import ./frames { Address, Micros }
 import ./lives { Lives }
-import ./simulation { Budget, Fault, FrameNumber, Run, Scenario, simulate, simulate_with }
+import ./scenario { Budget, Fault, FrameNumber, Scenario }
+import ./simulation { Run, simulate, simulate_with }
 
 // A run may go on past the errors' reach by one frame for every this many that they span, which is
 // 2%. Each draw gives a run of another length, so an exact fit could take draw after draw.

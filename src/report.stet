@@ -5,9 +5,10 @@ import ./deliveries
 import ./guarantees { within_fault_limit }
 import ./layout { milliseconds, names }
 import ./load
+import ./scenario { Budget, Fault, Member, Scenario }
 import ./scenario_file
 import ./search { Findings, Tally }
-import ./simulation { Budget, Fault, Member, Run, Scenario }
+import ./simulation { Run }
 import ./splits { Split }
 import ./timeline
 

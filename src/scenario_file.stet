@@ -3,7 +3,7 @@ import time
 import ./bus { LateError, max_controllers }
 import ./controller { FaultLimit, Reaction }
 import ./frames { Address, Micros, Payload, Priority }
-import ./simulation { Fault, FrameNumber, Lifetime, Member, Scenario, Send }
+import ./scenario { Fault, FrameNumber, Lifetime, Member, Scenario, Send }
 
 pub data Mistake { line_number: Int, message: Text }
 

@@ -1,3 +1,5 @@
+import ./simulation
+
 const two_controllers = "controller cab\ncontroller left\n"
 
 const every_kind_of_line = """

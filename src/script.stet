@@ -3,7 +3,7 @@
 import ./bus { LateError, Station, Transmission }
 import ./frames { Address }
 import ./lives { Life, Lives }
-import ./simulation { Fault, FrameNumber }
+import ./scenario { Fault, FrameNumber }
 
 // Something that's due at a time has to happen by then, or by the end of a frame that has begun.
 pub spec fn is_in_time(time: Int, due: Int, log: [Transmission]) -> Bool {

@@ -6,7 +6,8 @@ import ./audit { Verdict }
 import ./bus { LateError }
 import ./death_times
 import ./frames { Address, Micros }
-import ./simulation { Budget, Fault, Run, Scenario, simulate_with }
+import ./scenario { Budget, Fault, Scenario }
+import ./simulation { Run, simulate_with }
 
 pub data Tally { runs: Size = 0, broken: Size = 0 }
 

@@ -1,6 +1,7 @@
 import random
+import ./scenario { Member, Send }
 import ./scenario_file
-import ./simulation { Member, Send, simulate }
+import ./simulation { simulate }
 
 fn planter(fault_limit: Int, more: Str = "") -> Scenario {
   scenario_file.parse("""

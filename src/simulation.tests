@@ -1,3 +1,6 @@
+import ./frames { Payload }
+import ./scenario { Lifetime }
+
 fn run(traffic: List<Send>, faults: List<Fault> = []) -> Run {
   members = ["cab", "left", "right"].map(name => Member { name })
   simulate(Scenario { members, fault_limit: 2, traffic, faults })

@@ -3,8 +3,9 @@ import ./audit
 import ./generators { often_split, restarting }
 import ./lives { Life }
 import ./report
+import ./scenario { Member, Scenario }
 import ./scenario_file
-import ./simulation { Member, Run, Scenario, simulate }
+import ./simulation { Run, simulate }
 
 // Returns the commands with the ends of their last copies, in the order of those copies.
 fn last_ends(run: Run) -> List<(Command, Int)> {

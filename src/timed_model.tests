@@ -7,7 +7,8 @@ import ./controller { Delivery, Discard }
 import ./frames { Address, Arrival, Command, CommandId, Frame, Micros, Summary }
 import ./generators { expiring, generated, restarting }
 import ./lives { Life }
-import ./simulation { Scenario, simulate }
+import ./scenario { Scenario }
+import ./simulation { simulate }
 
 data Kept { arrival: Arrival, time_left: Int, is_confirmed: Bool = false }
 

@@ -1,7 +1,8 @@
 // The part of a report that lists every frame. Its numbers are the ones that faults refer to.
 import ./bus { Transmission }
 import ./layout { milliseconds, names, titled_table }
-import ./simulation { Member, Run }
+import ./scenario { Member }
+import ./simulation { Run }
 
 pub fn paragraph(run: Run, members: [Member]) -> Text {
   payloads = Map.of(run.issued, issued => (issued.command.id, issued.command.payload))

@@ -64,12 +64,12 @@ spec fn Player.events_left(self) -> Int {
     + @schedule.restarts.size
 }
 
-spec fn Fault.is_error_after(self, frame: Int) -> Bool {
-  self is :error(number, _) and number > frame
+spec fn is_error_after(fault: Fault, frame: Int) -> Bool {
+  fault is :error(number, _) and number > frame
 }
 
 spec fn errors_after(faults: [Fault], frame: Int) -> Int {
-  faults.count(fault => fault.is_error_after(frame))
+  faults.count(fault => is_error_after(fault, frame))
 }
 
 spec fn Player.errors_left(self) -> Int { errors_after(@scenario.faults, @run.log.size) }
