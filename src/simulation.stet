@@ -1,63 +1,15 @@
 // Plays a scenario's traffic and faults on a bus, until nothing more can happen.
 part proofs/run, proofs/simulation
 
-import ./bus { Bus, LateError, Transmission }
+import ./bus { Bus, Transmission }
 import ./frames { Address, Command, CommandId, Micros }
-import ./scenario { Fault, FrameNumber, Member, Scenario, Send }
+import ./scenario { Fault, Member, Scenario, Send }
+import ./schedule { Schedule }
 import ./script { Script, has_struck, is_in_time, is_scripted }
 
 pub data Issued { command: Command, at: Micros, deadline: Micros? = none }
 
 pub data Run { bus: Bus, issued: List<Issued> = [], log: List<Transmission> = [] }
-
-// A scenario's faults, arranged by when they strike.
-data Schedule {
-  errors: Map<FrameNumber, LateError> = Map(),
-  deaths_after: Map<FrameNumber, List<Address>> = Map(),
-
-  // In these, the next one is last.
-  deaths_at: List<(Micros, Address)> = [],
-  restarts: List<(Micros, Address)> = [],
-
-  // Who has yet to die after the frame that has just ended.
-  dying: List<Address> = [],
-}
-
-fn Schedule.new(faults: [Fault]) -> Schedule {
-  claim result.is_for(faults) and result.is_in_order() and result.dying.is_empty()
-  claim every fault in faults {
-    fault is not (:death_at(_, _) | :restart(_, _)) or result.awaits(fault, 0)
-  }
-
-  var schedule = Schedule {}
-  for index, fault in faults {
-    invariant schedule.is_for(faults[..index])
-    invariant every done in faults[..index] {
-      done is not (:death_at(_, _) | :restart(_, _)) or schedule.awaits(done, 0)
-    }
-
-    match fault {
-      :error(frame, error) => {
-        edit merged = schedule.errors.get_or_insert(frame, LateError { rejected_by: [] })
-        merged.rejected_by.extend(error.rejected_by)
-      }
-      :death_after(address, frame) => schedule.deaths_after.get_or_insert(frame, []).push(address)
-      :death_at(address, at) => schedule.deaths_at.push((at, address))
-      :restart(address, at) => schedule.restarts.push((at, address))
-    }
-  }
-
-  schedule.deaths_at.sort_by(((at, _)) => -at)
-  schedule.restarts.sort_by(((at, _)) => -at)
-  schedule
-}
-
-// A restart's time has come, and no death has to come before it.
-fn Schedule.has_restart_next(self, now: Micros) -> Bool {
-  (at, _) = @restarts.last() else return false
-  if @deaths_at.last() is some((death, _)) and death <= at { return false }
-  if @dying.is_empty() { at <= now } else { at < now }
-}
 
 pub fn simulate(scenario: Scenario) -> Run {
   claim terminates
@@ -80,12 +32,11 @@ pub fn simulate(scenario: Scenario) -> Run {
   var player = Player(scenario)
   loop {
     decreases (
+      player.frame_faults_left(),
       player.events_left(),
-      player.errors_left(),
       player.work(),
       player.joins_left(),
       player.answers_left(),
-      player.schedule.dying.size,
       player.waits_left(),
     )
 
@@ -114,20 +65,14 @@ type Player { run: Run, traffic: List<Send>, schedule: Schedule, scenario: Proof
   claim every index in @run.issued.size..@traffic.size {
     is_in_time(@run.bus.now, @traffic[index].at, @run.log)
   }
-  claim @schedule.is_for(@scenario.faults) and @schedule.is_in_order()
+  claim @schedule.is_for(@scenario.faults, @run.log, @run.bus.now) and @schedule.is_in_order()
   claim @run.has_scripted_errors(@scenario.faults)
   claim @run.has_only_scripted_lives(@scenario.faults)
   claim every fault in @scenario.faults {
     (has_struck(fault, @scenario.faults, @run.bus.stations, @run.log)
-        and @schedule.is_past(fault, @run))
-      or @schedule.awaits(fault, @run.log.size)
+        and @schedule.is_past(fault, @run.log, @run.bus.now))
+      or @schedule.awaits(fault, @run.log, @run.bus.now)
   }
-  claim every address in @schedule.dying {
-    @run.log.last()?.end == @run.bus.now
-      and @scenario.faults.has(:death_after(address, @run.log.size))
-  }
-  claim every (at, _) in @schedule.deaths_at { is_in_time(@run.bus.now, at, @run.log) }
-  claim every (at, _) in @schedule.restarts { is_in_time(@run.bus.now, at, @run.log) }
 
 fn Player.new(scenario: Scenario) -> Player {
   claim result.traffic == in_time_order(scenario.traffic) and identical(result.scenario, scenario)
@@ -143,15 +88,11 @@ fn Player.new(scenario: Scenario) -> Player {
 
 // Does the next thing, or returns false if nothing more can happen.
 fn Player.step(edit self) -> Bool {
-  claim result or (@run.bus.is_settled() and @next_event() is none and @schedule.dying.is_empty())
+  claim result or (@run.bus.is_settled() and @next_event() is none)
   claim if result { is_nearer_the_end(old self, self) }
 
-  if @schedule.has_restart_next(@run.bus.now) {
-    @restart_next()
-  } else if @schedule.deaths_at.last() is some((at, _)) and at <= @run.bus.now {
-    @kill_next()
-  } else if not @schedule.dying.is_empty() {
-    @kill_dying()
+  if @schedule.next_change() is some(change) and change.at <= @run.bus.now {
+    @make_change()
   } else if @traffic.get(@run.issued.size) is some(send) and send.at <= @run.bus.now {
     @issue_next()
   } else if @run.bus.next_deadline() is some(deadline) and deadline <= @run.bus.now {
@@ -163,36 +104,18 @@ fn Player.step(edit self) -> Bool {
   true
 }
 
-// Returns when the next command, deadline, timed death or restart is due.
+// Returns when the next command, deadline, death or restart is due.
 fn Player.next_event(self) -> Micros? {
-  next_fault = frames.earlier(@schedule.deaths_at.last()?.0, @schedule.restarts.last()?.0)
   next_traffic = frames.earlier(@traffic.get(@run.issued.size)?.at, @run.bus.next_deadline())
-  frames.earlier(next_traffic, next_fault)
+  frames.earlier(next_traffic, @schedule.next_change()?.at)
 }
 
-fn Player.kill_next(edit self) {
-  proved require @schedule.deaths_at.last() is some((at, _)) and at <= @run.bus.now
-  proved require not @schedule.has_restart_next(@run.bus.now)
+// Plays the next death or restart.
+fn Player.make_change(edit self) {
+  proved require @schedule.next_change() is some(change) and change.at <= @run.bus.now
 
-  (_, address) = @schedule.deaths_at.pop() else panic("a death is due")
-  @run.bus.kill(address)
-}
-
-fn Player.kill_dying(edit self) {
-  proved require not @schedule.dying.is_empty() and not @schedule.has_restart_next(@run.bus.now)
-  proved require @schedule.deaths_at.last() is not some((at, _)) or @run.bus.now < at
-  claim is_nearer_the_end(old self, self)
-
-  address = @schedule.dying.pop() else panic("somebody is dying")
-  @run.bus.kill(address)
-  proof work_adds_up(@run.issued, old @run.bus, @run.bus)
-}
-
-fn Player.restart_next(edit self) {
-  proved require @schedule.has_restart_next(@run.bus.now)
-
-  (_, address) = @schedule.restarts.pop() else panic("a restart is due")
-  @run.bus.restart(address)
+  change = @schedule.take_change()
+  if change.is_restart { @run.bus.restart(change.address) } else { @run.bus.kill(change.address) }
 }
 
 fn Player.issue_next(edit self) {
@@ -210,7 +133,7 @@ fn Player.wait(edit self) -> Bool {
   claim if result {
     is_nearer_the_end(old self, self)
   } else {
-    @run.bus.is_settled() and @next_event() is none and @schedule.dying.is_empty()
+    @run.bus.is_settled() and @next_event() is none
   }
 
   @run.bus.wait(@next_event())
@@ -223,12 +146,17 @@ fn Player.carry_frame(edit self) -> Bool {
   claim result or (identical(self, old self) and @run.bus.has_nothing_ready())
 
   number = @run.log.size + 1
-  @run.log.push(@run.bus.transmit(@schedule.errors.get(number)) else return false)
-  proof if not @schedule.errors.has(number) { work_adds_up(@run.issued, old @run.bus, @run.bus) }
-  proof lives_stay_explained(old @run, @run, @scenario.faults)
-  proof errors_run_out(@scenario.faults, number)
-  if @schedule.deaths_after.get(number) is some(victims) { @schedule.dying = victims }
+  @run.log.push(@run.bus.transmit(@schedule.error_in(number)) else return false)
+  @schedule.end_frame(number, @run.bus.now)
 
+  // A frame that a fault names uses that fault up. Any other adds no event, and does some work.
+  proof frame_faults_run_out(@scenario.faults, number)
+  prove @frame_faults_left() < (old self).frame_faults_left()
+    or (@schedule.error_in(number) is none
+      and @schedule.count_changes() == (old @schedule).count_changes())
+  proof if @schedule.error_in(number) is none { work_adds_up(@run.issued, old @run.bus, @run.bus) }
+
+  proof lives_stay_explained(old @run, @run, @scenario.faults)
   prove every fault in @scenario.faults {
     if has_struck(fault, @scenario.faults, old @run.bus.stations, old @run.log)
         and (fault is not :death_after(_, frame) or frame != number) {

@@ -1,3 +1,4 @@
+import ./bus { LateError }
 import ./frames { Payload }
 import ./scenario { Lifetime }
 

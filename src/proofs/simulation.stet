@@ -1,78 +1,22 @@
-// How a schedule stands for a scenario's faults, and why a run ends.
+// Why a run ends, and why a frame doesn't undo the faults before it.
 part of simulation
 
-spec fn Schedule.is_for(self, faults: [Fault]) -> Bool {
-  (every frame: FrameNumber { is_scripted(@errors.get(frame), frame, faults) })
-    and (every fault in faults {
-      if fault is :death_after(address, frame) {
-        @deaths_after.get(frame) is some(victims) and victims.has(address)
-      }
-    })
-    and (every frame, victims in @deaths_after {
-      every address in victims { faults.has(:death_after(address, frame)) }
-    })
-    and (every (at, address) in @deaths_at { faults.has(:death_at(address, at)) })
-    and every (at, address) in @restarts { faults.has(:restart(address, at)) }
-}
-
-spec fn is_descending(events: [(Micros, Address)]) -> Bool {
-  every j in 0..events.size {
-    every i in 0..j { events[i].0 >= events[j].0 }
-  }
-}
-
-spec fn Schedule.is_in_order(self) -> Bool {
-  is_descending(@deaths_at) and is_descending(@restarts)
-}
-
-spec fn Schedule.awaits(self, fault: Fault, frames_carried: Int) -> Bool {
-  match fault {
-    :death_at(address, at) => @deaths_at.has((at, address))
-    :restart(address, at) => @restarts.has((at, address))
-    :death_after(address, frame) => frame == frames_carried and @dying.has(address)
-    :error(_, _) => false
-  }
-}
-
-// A death's time has come, and no restart that should come before it is left.
-spec fn Schedule.is_past_death(self, due: Int, now: Int) -> Bool {
-  due <= now and every (at, _) in @restarts { due <= at }
-}
-
-// Nothing is left that should come before this fault, unless it waits for a frame to come.
-spec fn Schedule.is_past(self, fault: Fault, run: Run) -> Bool {
-  now = run.bus.now
-  match fault {
-    :death_at(_, due) => @is_past_death(due, now)
-    :death_after(_, frame) => frame > run.log.size or @is_past_death(run.log[frame - 1].end, now)
-    :restart(_, due) => due <= now
-      and (due < now or @dying.is_empty())
-      and every (at, _) in @deaths_at { due < at }
-    :error(_, _) => true
-  }
-}
-
-spec fn Player.has_event_due(self) -> Bool {
-  not @schedule.dying.is_empty() or (@next_event() is some(at) and at <= @run.bus.now)
-}
+spec fn Player.has_event_due(self) -> Bool { @next_event() is some(at) and at <= @run.bus.now }
 
 // A command counts twice, since issuing it can add a deadline.
 spec fn Player.events_left(self) -> Int {
-  2 * (@traffic.size - @run.issued.size)
-    + @run.bus.deadlines.size
-    + @schedule.deaths_at.size
-    + @schedule.restarts.size
+  2 * (@traffic.size - @run.issued.size) + @run.bus.deadlines.size + @schedule.count_changes()
 }
 
-spec fn is_error_after(fault: Fault, frame: Int) -> Bool {
-  fault is :error(number, _) and number > frame
+spec fn is_for_later_frame(fault: Fault, frame: Int) -> Bool {
+  fault is :error(number, _) | :death_after(_, number) and number > frame
 }
 
-spec fn errors_after(faults: [Fault], frame: Int) -> Int {
-  faults.count(fault => is_error_after(fault, frame))
+spec fn faults_after(faults: [Fault], frame: Int) -> Int {
+  faults.count(fault => is_for_later_frame(fault, frame))
 }
 
-spec fn Player.errors_left(self) -> Int { errors_after(@scenario.faults, @run.log.size) }
+spec fn Player.frame_faults_left(self) -> Int { faults_after(@scenario.faults, @run.log.size) }
 
 spec fn total_work(issued: [Issued], bus: Bus) -> Int {
   claim result >= 0
@@ -90,15 +34,15 @@ spec fn Player.waits_left(self) -> Int {
   if @has_event_due() { 0 } else { 1 }
 }
 
-// A step plays an event, or uses up an error, or does some of the bus's work, or sends a join or an
-// answer, or kills somebody after a frame, or waits for an event.
+// A step carries a frame that a fault names, or plays an event, or does some of the bus's work, or
+// sends a join or an answer, or waits for an event.
 spec fn is_nearer_the_end(before: Player, after: Player) -> Bool {
-  if after.events_left() != before.events_left() {
-    return after.events_left() < before.events_left()
+  if after.frame_faults_left() != before.frame_faults_left() {
+    return after.frame_faults_left() < before.frame_faults_left()
   }
 
-  if after.errors_left() != before.errors_left() {
-    return after.errors_left() < before.errors_left()
+  if after.events_left() != before.events_left() {
+    return after.events_left() < before.events_left()
   }
 
   if after.work() != before.work() { return after.work() < before.work() }
@@ -107,17 +51,15 @@ spec fn is_nearer_the_end(before: Player, after: Player) -> Bool {
     return after.answers_left() < before.answers_left()
   }
 
-  if after.schedule.dying.size != before.schedule.dying.size {
-    return after.schedule.dying.size < before.schedule.dying.size
-  }
-
   after.waits_left() < before.waits_left()
 }
 
-proof fn errors_run_out(faults: [Fault], frame: Int) {
-  claim errors_after(faults, frame) <= errors_after(faults, frame - 1)
-  claim if any fault in faults { fault is :error(number, _) and number == frame } {
-    errors_after(faults, frame) < errors_after(faults, frame - 1)
+proof fn frame_faults_run_out(faults: [Fault], frame: Int) {
+  claim faults_after(faults, frame) <= faults_after(faults, frame - 1)
+  claim if any fault in faults {
+    fault is :error(number, _) | :death_after(_, number) and number == frame
+  } {
+    faults_after(faults, frame) < faults_after(faults, frame - 1)
   }
 }
 
