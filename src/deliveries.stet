@@ -92,7 +92,12 @@ fn describe_delivered(commands: [Command], groups: [Group], is_summary: Bool) ->
   if others.is_empty() { start } else { "{start}, and then {others}" }
 }
 
-fn describe_undelivered(commands: [Issued], run: Run, members: [Member], is_summary: Bool) -> Text {
+fn describe_undelivered(
+  commands: [read Issued],
+  run: Run,
+  members: [Member],
+  is_summary: Bool,
+) -> Text {
   var title = "No working controller delivered {count_commands(commands.size)}"
   expired = run.bus.expired.size
   if expired > 0 { title.add(", of which {expired.with_commas()} expired") }
@@ -100,7 +105,7 @@ fn describe_undelivered(commands: [Issued], run: Run, members: [Member], is_summ
   titled_table(title, rows, "llrl")
 }
 
-fn fate_rows(commands: [Issued], evidence: Evidence, members: [Member]) -> List<List<Text>> {
+fn fate_rows(commands: [read Issued], evidence: Evidence, members: [Member]) -> List<List<Text>> {
   var rows: List<List<Text>> = [["command", "from", "issued ms", "fate"]]
   for issued in commands {
     id = issued.command.id

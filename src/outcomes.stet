@@ -31,9 +31,14 @@ pub fn count_shared(commands: [Command], groups: [Group]) -> Int {
 }
 
 // Returns the commands that no working controller delivered, in the order that they were issued.
-pub fn undelivered(run: Run, groups: [Group]) -> List<Issued> {
+pub fn undelivered(run: Run, groups: [Group]) -> List<read Issued> {
   delivered = Set.of(groups.flat_map(group => group.commands.map(command => command.id)))
-  run.issued.filter(issued => not delivered.has(issued.command.id))
+  var result = List<read Issued>()
+  for issued in run.issued {
+    if not delivered.has(issued.command.id) { result.push(issued) }
+  }
+
+  result
 }
 
 // Why no working controller delivered a command.
