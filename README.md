@@ -1,36 +1,73 @@
 # All Sections or None
 
-`sections` simulates the controllers on a planter's shared bus. The most urgent frame wins, a late
-error can leave a frame with only some receivers, and a sender can die before it retries. Even so,
-the working controllers obey the same commands in the same order, and one that restarts can catch up
-and rejoin. Give it traffic and faults, and it prints the deliveries and the bus load.
+Every section of a planter has to obey the same commands, in the same order. That's hard on the bus
+that their controllers share. The most urgent frame wins, a late error can leave a frame with only
+some receivers, and a sender can die before it retries.
 
-    stet build                    # writes tmp/main
-    alias sections=tmp/main
+This program simulates such a bus, with controllers that follow a protocol to overcome that. Each one
+holds a command until it hears it confirmed, and only then *delivers* it, which means obeys it. You
+give the program traffic and faults, and it prints who delivered what, how busy the bus was, and
+whether the controllers agreed.
 
-    sections run scenarios/planter.txt --frames                       # scripted faults, frame by frame
-    sections run scenarios/restart.txt --frames                       # a section catches up
-    sections run scenarios/expiry.txt                                 # stale readings expire
-    sections run scenarios/field.txt --errors 200 --deaths 1 --summary  # random faults; also --seed N
-    sections search scenarios/crossing.txt --errors 1 --deaths 3      # every placement of these faults
-    sections search scenarios/crossing.txt --errors 2                 # one error too many splits it
+## A first run
 
-Random errors are spread over the whole run, retries included. A random death strikes a sender just
-after its frame, and favors frames that an error hit. Both counts are upper bounds: a death can end a
-run before all of its errors have come.
+From the top of this project, build the program and play one of its scenarios:
 
-A search grows quickly with the controllers and the frames, so it gives up after `--max-runs`, which
-is a million by default. It prints any faults that break a rule as lines to paste into the scenario.
-A search that finishes finds a broken rule whenever its allowance can break one, with deaths at any
-microsecond. It tries deaths at the start and just after frames. For a controller with a restart, it
-also tries each other time that could end differently (src/death_times.stet).
+    stet build
+    tmp/main run scenarios/planter.txt
+
+In that scenario, a cab and a headland controller send four commands to three sections, named left,
+middle and right. Three errors hit the bus, and both senders die. The run prints this:
+
+    left, middle, right delivered 3 commands:
+      #  command  from      issued ms  first ms  last ms
+      1  fan=on   headland      0.100     1.480    2.320
+      2  lower    cab           0.000     2.640    2.640
+      3  rate=32  cab           5.000     6.000    6.520
+
+    cab died at 6.000 ms, having delivered the first 2 of those
+
+    headland died at 10.600 ms, having delivered the first 3 of those
+
+    No working controller delivered 1 command:
+      command  from      issued ms  fate
+      raise    headland     10.000  discarded by left, right
+
+    Bus load was 49.1% over 10.600 ms:
+      use                     frames  busy ms   load
+      commands                     4    2.360  22.3%
+      retransmitted commands       1    0.520   4.9%
+      confirmations                3    1.040   9.8%
+      repeated confirmations       4    1.280  12.1%
+
+    Faults: 3 errors and 2 deaths
+    Within the fault limit of 1: the worst-hit command had 1 error in its confirmations
+    Every rule held
+
+Here is how to read it, from the top.
+
+- The three sections were *working* at the end, and delivered the same commands in the same order.
+  The table says when each command was issued, and when the first and the last of them delivered it.
+  Controllers that disagreed would get separate tables.
+- Each death has a line, which compares that controller's deliveries with the table.
+- The headland controller died before it could confirm `raise`, so no section obeyed it. The two that
+  had received it discarded it.
+- The load is the share of the time that the bus was busy, from 0 to the end of the last frame.
+- Each scenario has a *fault limit*, which is how many errors may hit the confirmations of any one
+  command. The controllers are only sure to agree within it.
+- The report ends with the verdict. A rule that didn't hold gets a line that begins with `BROKEN`, as
+  you can see with scenarios/over-limit.txt.
+
+Add `--frames` to list every frame that the bus carried, or `--summary` to count the commands without
+listing them. In scenarios/restart.txt a section restarts and catches up, and in scenarios/expiry.txt
+some readings miss their deadlines.
 
 The exit code is 0 if every rule held, 1 if one was broken, 2 for bad input, 3 if output was lost and
 4 if a search gave up without finding a broken rule. A closed pipe, as with `| head`, gives 141.
 
-## Scenarios
+## Writing a scenario
 
-A scenario is a text file, or `-` for standard input.
+A scenario is a text file, or `-` for standard input. These are the lines that it can have:
 
     limit 1                        # the fault limit, from 0 to 255 (2 if it's left out)
     controller cab                 # up to 256 of them
@@ -46,14 +83,108 @@ A scenario is a text file, or `-` for standard input.
     die left at 1.5s
     restart left at 2s             # this does nothing to a live controller
 
-Deaths and restarts wait for the frame that's on the bus to end. Then they take effect in the order of
-their own times, and deaths come first between equal times. The time of `die NAME after frame N` is
-that frame's end. They all come before that moment's commands and expiries. `--frames` shows the
-frames' numbers. For a frame that's cut short, script an error that everybody rejects, and a death
-after it.
+`expires after` gives a command a deadline. If it isn't confirmed by then, it *expires*, and nobody
+delivers it. `--frames` shows the frames' numbers. For a frame that's cut short, script an error that
+everybody rejects, and a death after it.
+
+## Trying more faults
+
+A run can add faults at random. The same `--seed` always chooses the same ones.
+
+    tmp/main run scenarios/field.txt --errors 200 --deaths 1 --seed 7 --summary
+
+Random errors are spread over the whole run, retries included. A random death strikes a sender just
+after its frame, and favors frames that an error hit. Both counts are upper bounds: a death can end a
+run before all of its errors have come.
+
+A search plays a small scenario with every way of adding a few faults. The first of these finds no
+broken rule, and the second finds one by going over the fault limit.
+
+    tmp/main search scenarios/crossing.txt --errors 1 --deaths 3
+    tmp/main search scenarios/crossing.txt --errors 2
+
+A search grows quickly with the controllers and the frames, so it gives up after `--max-runs`, which
+is a million by default. It prints any faults that break a rule as lines to paste into the scenario.
+A search that finishes finds a broken rule whenever its allowance can break one, with deaths at any
+microsecond. It tries deaths at the start and just after frames. For a controller with a restart, it
+also tries each other time that could end differently (src/death_times.stet).
+
+## How sure you can be
+
+The compiler proves that within the fault limit, working controllers deliver the same commands in the
+same order, whoever dies or restarts. It proves that those include every command whose sender kept
+working, unless the command expired. Even over the limit, it proves that no controller delivers a
+command twice, or one that wasn't issued or that expired. It also proves that every run ends, and that
+the verdict finds just those of its five rules that the run broke.
+
+The exact times, the searches, the random faults, reading a scenario and printing a report are only
+tested. All of this is about the simulated bus, so read the limits below before you rely on it for a
+real one. [The last section](#whats-proved-and-whats-only-tested) has the full lists.
+
+## Limits
+
+- **A sender always notices an error here. Warning: a real bus can break this, and working
+  controllers can then lose a command.** On CAN, a second disturbance can hide the error flag from
+  the sender. It then doesn't retry, so those who rejected the command never get it, whatever the
+  fault limit. That isn't simulated, and no proof or verdict covers it.
+- **A restarted controller can stay out for good, even if somebody is working at every moment.** Only
+  a controller that was working when its request to join went by can answer it, and that request isn't
+  sent again. If all of those die first, it stays out until it dies and restarts, and the verdict can
+  still be "Every rule held". Say that left and right restart together, and the cab welcomes left and
+  then dies. Left is working, but never answers right. And if nobody is working, as after a power cut,
+  nobody rejoins.
+- **Catching up has no bound on its delay,** since busy controllers don't answer. Steady traffic can
+  keep them busy for as long as it lasts.
+- **A request to join says exactly what its sender has delivered.** A real frame has room only for a
+  count and a hash, and two lists could share a hash. That isn't simulated.
+- **Priority only wins the bus, and promises no deadline.** An urgent command waits for every
+  confirmation that's ready, and is delivered after the commands in front of it. Under a flood at
+  priority 7, a stop at priority 0 took 1.5 ms with reactions of 200us, and 2.1 s with reactions of
+  1s.
+- **A priority 0 command with a short deadline can expire because of priority 7 traffic,** since it
+  waits for that traffic's confirmations. In scenarios/field.txt, 50 stops with deadlines of 2ms were
+  all delivered. With a priority 7 command every millisecond too, 17 of them expired, and every rule
+  held.
+- **Under overload, deadlines can stop nearly every delivery.** The oldest command goes first, and
+  expires before it can be confirmed. Of 1,000 readings that were sent every 500us with deadlines of
+  20ms, 26 got through, though the bus had room for about 420.
+- **Each random death costs about another run.** With 256 controllers that sent 200 commands each, 50
+  random deaths took 157 seconds. The same deaths took 5 seconds as lines of the scenario.
+- **A search of a long scenario can be silent for hours,** since it prints nothing until it ends. For
+  scenarios/field.txt, 1,000 runs took 9 seconds, and the default is a million.
+- **With 16 sections, a default search can give up before it finds a split that takes two faults.**
+  With a cab, one command and `limit 0`, an error and a death are enough to make the sections disagree,
+  but none of the first million runs shows that. So `GAVE UP` doesn't mean that a scenario is safe.
+- **A run is kept in memory.** A million commands among eight controllers took 5 seconds and 1.7 GB.
+  That grows with the commands times the controllers: 50,000 among 256 took 6 seconds and 1.3 GB.
+  Replaying all of those to one controller added about 1.5 seconds in either case.
+
+## The protocol
+
+src/controller.stet has the rules that each controller follows. They're a variant of TOTCAN (Rufino
+and others, 1998).
+
+1. A sender retransmits a command until no error hits it. Then it sends a confirmation, which
+   outranks every command. Between equal priorities, the controller that's declared first wins the
+   bus, and then its oldest command.
+2. Everybody holds commands in the order that they arrived, and a duplicate moves to the back.
+   Commands are delivered from the front, once they're confirmed.
+3. Whoever hears a confirmation repeats it, in case its sender has died. Repeats that are ready
+   together share one frame, and a repeat is dropped once `limit + 1` copies have been heard.
+4. An unconfirmed command is discarded after the *hold time*, which is
+   `(limit + 1) × (slowest reaction + longest frame)`. Its timer stops during errors and confirmations.
+
+The fault limit only counts the errors that hit one command's confirmations. There can be any number
+of deaths, and of errors in the commands themselves. Each run says whether it stayed within the limit.
+
+## Timing
 
 The bus is timed like ISOBUS, at 250 kbit/s: a frame takes 80 bits and 10 for each byte, and an error
-adds 20. The load is the share of the time that the bus was busy, from 0 to the end of the last frame.
+adds 20.
+
+Deaths and restarts wait for the frame that's on the bus to end. Then they take effect in the order of
+their own times, and deaths come first between equal times. The time of `die NAME after frame N` is
+that frame's end. They all come before that moment's commands and expiries.
 
 ## Splits
 
@@ -71,25 +202,6 @@ a search's example then has this line:
 That's the earliest moment of any split. If several commands split then, it's the one whose last
 copy came first. The names are those of all the controllers that are working at that moment and have
 delivered it, or discarded it for good, in the order that they were declared.
-
-## The protocol
-
-src/controller.stet has the rules that each controller follows. They're a variant of TOTCAN (Rufino
-and others, 1998).
-
-1. A sender retransmits a command until no error hits it. Then it sends a confirmation, which
-   outranks every command. Between equal priorities, the controller that's declared first wins the
-   bus, and then its oldest command.
-2. Everybody holds commands in the order that they arrived, and a duplicate moves to the back.
-   Commands are delivered from the front, once they're confirmed.
-3. Whoever hears a confirmation repeats it, in case its sender has died. Repeats that are ready
-   together share one frame, and a repeat is dropped once `limit + 1` copies have been heard.
-4. An unconfirmed command is discarded after `(limit + 1) × (slowest reaction + longest frame)`. That
-   timer stops during errors and confirmations.
-
-**The fault limit** is how many errors may hit the confirmations of any one command. There can be any
-number of deaths, and of errors in the commands themselves. Each run says whether it stayed within
-the limit.
 
 ## Deadlines
 
@@ -145,25 +257,7 @@ A command that no working controller delivered or discarded, and that didn't exp
 `forgotten in a restart by left`. That names each controller that's working at the end and held the
 command when it died, which can include its sender.
 
-## Limits
-
-- **A sender always notices an error here. Warning: a real bus can break this, and working
-  controllers can then lose a command.** On CAN, a second disturbance can hide the error flag from
-  the sender. It then doesn't retry, so those who rejected the command never get it, whatever the
-  fault limit. That isn't simulated, and no proof or verdict covers it.
-- **With nobody working, nobody rejoins.** Only a controller that was working when a join went by can
-  answer it, and a join isn't sent again. If all of those die, the joiner stays out until it dies and
-  restarts.
-- **Catching up has no bound on its delay,** since busy controllers don't answer. Steady traffic can
-  keep them busy for as long as it lasts.
-- **A join says exactly what its sender has delivered.** A real frame has room only for a count and a
-  hash, and two lists could share a hash. That isn't simulated.
-- **Priority only wins the bus, and promises no deadline.** An urgent command waits for every
-  confirmation that's ready, and is delivered after the commands in front of it. Under a flood at
-  priority 7, a stop at priority 0 took 1.5 ms with reactions of 200us, and 2.1 s with reactions of
-  1s.
-
-## What's proved, and what's tested
+## What's proved, and what's only tested
 
 These are proved of the code that runs, for any scenario on the simulated bus. The bus assumes that a
 sender notices every error in its frame. No proof rules out a crash, such as running out of memory.
@@ -206,7 +300,7 @@ say nothing of it. Even within the limit, it may have obeyed a command that the 
 - A restarted controller that stays alive is welcomed or refused by the end of the run, if another has
   worked ever since that restart. It can be refused even within the limit.
 
-**The simulation** (`simulate` in src/simulation.stet, and src/bus.stet)
+**The simulation** (`simulate` in src/simulation.stet, with src/script.stet and src/bus.stet)
 - Every run ends.
 - The bus has just the declared controllers, with their reaction times and the scenario's limit.
 - Each command is issued once, with its sender, its priority and any deadline. That happens at its
@@ -231,30 +325,28 @@ say nothing of it. Even within the limit, it may have obeyed a command that the 
   if it wasn't.
 
 **Only tested**
-- Printing the verdict, adding up a search's verdicts, and the exit code. The line about a split is
-  compared with a plain look at each moment of generated runs (src/splits.tests).
-- The exact time of each frame, delivery, discard and expiry, and that commands with the same time are
-  issued in the order of their lines. So too how many lives begin and end with one frame, that a death
-  comes before an expiry that waited for the same frame, and that the first-declared sender's answer
-  wins. Generated runs are compared with a second, plain simulator (src/timed_model.tests).
-- That working controllers deliver every command that one of them saw confirmed, even if its sender
-  died, in runs with no restart (src/model.tests).
-- That a search tries every combination once. Its counts are compared with a plain search's, for
-  three controllers and up to three added faults. For four, its verdict is compared with the results
-  of adding one error or death at a time, in any frame or on a grid of times, in runs with no restart.
-- That the deaths which a search tries stand for all the others. In runs with restarts, it has to find
-  splits that one or two deaths at random times cause, and a death anywhere on a fine grid has to give
-  the same frames as one that it tries (src/search.tests).
-- That the printed deliveries, expiries and other fates are the ones that happened
+- Tests check how the verdict is printed, how a search adds up its verdicts, and the exit code. The
+  line about a split is compared with a plain look at each moment of generated runs (src/splits.tests).
+- Generated runs are compared with a second, plain simulator (src/timed_model.tests). That checks the
+  exact time of each frame, delivery, discard and expiry, and that commands with the same time are
+  issued in the order of their lines. It also checks how many lives begin and end with one frame, that
+  a death comes before an expiry that waited for the same frame, and that the first-declared sender's
+  answer wins.
+- In generated runs with no restart, working controllers have to deliver every command that one of
+  them saw confirmed, even if its sender died (src/model.tests).
+- A search has to try every combination once. Its counts are compared with a plain search's, for three
+  controllers and up to three added faults. For four, its verdict is compared with the results of
+  adding one error or death at a time, in any frame or on a grid of times, in runs with no restart.
+- The deaths that a search tries have to stand for all the others. In runs with restarts, it has to
+  find splits that one or two deaths at random times cause, and a death anywhere on a fine grid has to
+  give the same frames as one that it tries (src/search.tests).
+- The printed deliveries, expiries and other fates are compared with the ones that happened
   (src/deliveries.tests).
-- That a command takes about as long to simulate however many are waiting (test/growth.sh), and that a
-  long run with many discards is judged in a few seconds. A catch-up of a million commands, or
-  100,000 short ones after a long history, is as quick, and so are a million deadlines
-  (test/large.sh).
-- That random errors are spread over the run, and that each random death strikes a sender and ends a
+- Scripts check that a command takes about as long to simulate however many are waiting
+  (test/growth.sh), and that a long run with many discards is judged in a few seconds. A catch-up of a
+  million commands, or 100,000 short ones after a long history, has to be as quick, and so do a million
+  deadlines (test/large.sh).
+- Random errors have to be spread over the run, and each random death has to strike a sender and end a
   life that would have lasted (src/random_faults.tests).
-- Reading scenarios, the load and the rest of the reports.
-
-A run is kept in memory. A million commands among eight controllers took 5 seconds and 1.7 GB.
-That grows with the commands times the controllers: 50,000 among 256 took 6 seconds and 1.3 GB.
-Replaying all of those to one controller added about 1.5 seconds in either case.
+- Reading scenarios, the load and the rest of the reports are tested on examples. Those of whole
+  commands are in src/main.tests, and by subject in src/end_to_end/.

@@ -50,6 +50,14 @@ test "a run prints the deliveries, from a file or from standard input" with scen
   })
 }
 
+const readme: Str = embed "../README.md"
+
+test "the first run in README.md prints what it shows" {
+  indented = planter_report.lines().map(line => if line.is_empty() { "" } else { "    {line}" })
+  expect readme.contains("    tmp/main run scenarios/planter.txt\n")
+  expect readme.contains(indented.join("\n"))
+}
+
 test "--frames puts the list of frames before the report" with scenarios {
   with_tool(() => {
     printed = run_command("run planter --frames").stdout
