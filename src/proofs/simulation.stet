@@ -82,10 +82,6 @@ proof fn lives_stay_explained(before: Run, after: Run, faults: [Fault]) {
   require before.has_only_scripted_lives(faults), before.log.is_prefix_of(after.log)
   require bus.same_members(before.bus.stations, after.bus.stations)
   claim after.has_only_scripted_lives(faults)
-
-  prove every address, station in before.bus.stations {
-    Script { address, faults, log: after.log }.explains_all(station.lives)
-  }
 }
 
 // Nor does it undo a fault that has struck.
